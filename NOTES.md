@@ -1,0 +1,15 @@
+# Notes
+
+## Open questions about the spec
+- **May a field be narrowed?** The spec chooses among three ways to mark a blank, so a field keeps the width that its caller gave it, and "smallest" counts only the bits that are added to mark blanks.
+- **Can a null bitmap hold several reasons?** Here it holds one, as it does in other formats, whose readers ignore the value under a null bit. Hiding the reason in that value would be smaller than reason codes, but would be a fourth representation.
+- **What can a field hold?** The spec speaks of counts, so a field holds whole numbers of up to 64 bits, and a reason is one of 256 numbers to which the caller gives meanings.
+
+## Rules that must always hold
+1. A real number never turns into a blank, or into another number.
+2. A blank never turns into zero, or into any other number.
+3. Different reasons for a blank stay different.
+4. A reserved value is chosen only if no real value in that field equals it.
+5. Compacting picks the smallest representation that loses nothing.
+6. Writing one cell changes no other, even when the representation has to change, and a write that's refused changes nothing.
+7. Records that can't be read or converted exactly are refused, and never guessed at.
