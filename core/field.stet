@@ -1,0 +1,126 @@
+// What a field's stored numbers mean, wherever in a record they're kept.
+
+// Why an answer is missing. The caller decides what each number stands for.
+pub type Reason = u8
+
+// One field of one record.
+pub type Cell = number(Int) | blank(Reason)
+
+pub type Width = Int where 1 <= it <= 64
+
+// A type of whole number. A signed one is in two's complement. Every value has to fit in an Int, so
+// only a signed kind can have 64 bits.
+pub data Kind { bits: Width, is_signed: Bool } where is_signed or bits < 64
+
+pub fn Kind.highest(self) -> Int { Int.max_value() >> (63 - @bits + Int(@is_signed)) }
+
+pub fn Kind.lowest(self) -> Int {
+  if @is_signed { -1 - @highest() } else { 0 }
+}
+
+pub fn Kind.has(self, value: Int) -> Bool { @lowest() <= value <= @highest() }
+
+// A reserved value or a code, and the reason that it stands for. If several stand for one reason,
+// they're all read, and the first is written.
+pub data Marker { value: Int, reason: Reason }
+
+// A bit that says whether the field is blank. Some formats set it for a blank, and others clear it.
+pub data Bitmap { reason: Reason, is_set_for_blank: Bool = true }
+
+// A code that's `present` if the field has a number, and otherwise one of the markers.
+pub data Codes { kind: Kind, markers: List<Marker>, present: Int = 0 }
+
+// How a field marks its blanks. One that can't be blank reserves no values.
+pub type Representation = reserved(List<Marker>) | bitmap(Bitmap) | codes(Codes)
+
+pub data Field { name: Text, kind: Kind, representation: Representation = :reserved([]) }
+
+// What a record holds for a cell. The tag is its bitmap bit or its code, and is 0 if it has
+// neither.
+internal data Stored { value: Int, tag: Int }
+
+// Returns the kind of the tag that's kept beside the value, if there is one.
+internal fn Representation.tag_kind(self) -> Kind? {
+  match self {
+    :reserved(_) => none
+    :bitmap(_) => Kind { bits: 1, is_signed: false }
+    :codes(codes) => codes.kind
+  }
+}
+
+// Whether no stored number has two meanings.
+internal fn Representation.is_unambiguous(self) -> Bool {
+  match self {
+    :reserved(markers) => have_different_values(markers)
+    :bitmap(_) => true
+    :codes(codes) => have_different_values(codes.markers)
+      and codes.markers.all(marker => marker.value != codes.present)
+  }
+}
+
+fn have_different_values(markers: [Marker]) -> Bool {
+  markers.size.all_below(i => i.all_below(j => markers[i].value != markers[j].value))
+}
+
+// Whether each reserved value or code fits in the bits that will hold it.
+internal fn Field.markers_fit(self) -> Bool {
+  match @representation {
+    :reserved(markers) => markers.all(marker => @kind.has(marker.value))
+    :bitmap(_) => true
+    :codes(codes) =>
+      codes.kind.has(codes.present) and codes.markers.all(marker => codes.kind.has(marker.value))
+  }
+}
+
+// Returns none if the field has no way to store this cell.
+internal fn Field.encode(self, cell: Cell) -> Stored? {
+  // Whatever is stored reads back as the same number, or as a blank with the same reason.
+  claim if result is some(stored) and @representation.is_unambiguous() { @decode(stored) == cell }
+
+  match cell {
+    :number(value) => {
+      if not @kind.has(value) { return none }
+      match @representation {
+        :reserved(markers) => if reason_for(markers, value) is none {
+          Stored { value, tag: 0 }
+        } else {
+          none
+        }
+        :bitmap(bitmap) => Stored { value, tag: Int(not bitmap.is_set_for_blank) }
+        :codes(codes) => Stored { value, tag: codes.present }
+      }
+    }
+    :blank(reason) => match @representation {
+      :reserved(markers) => Stored { value: try value_for(markers, reason), tag: 0 }
+      :bitmap(bitmap) if bitmap.reason == reason => Stored {
+        value: 0,
+        tag: Int(bitmap.is_set_for_blank),
+      }
+      :bitmap(_) => none
+      :codes(codes) => Stored { value: 0, tag: try value_for(codes.markers, reason) }
+    }
+  }
+}
+
+// Returns none for a code that has no meaning. The value beside a blank's tag is ignored, since
+// other writers leave anything there.
+internal fn Field.decode(self, stored: Stored) -> Cell? {
+  match @representation {
+    :reserved(markers) => {
+      reason = reason_for(markers, stored.value) else return :number(stored.value)
+      :blank(reason)
+    }
+    :bitmap(bitmap) if stored.tag == Int(bitmap.is_set_for_blank) => :blank(bitmap.reason)
+    :bitmap(_) => :number(stored.value)
+    :codes(codes) if stored.tag == codes.present => :number(stored.value)
+    :codes(codes) => :blank(try reason_for(codes.markers, stored.tag))
+  }
+}
+
+fn reason_for(markers: [Marker], value: Int) -> Reason? {
+  markers.first_where(marker => marker.value == value)?.reason
+}
+
+fn value_for(markers: [Marker], reason: Reason) -> Int? {
+  markers.first_where(marker => marker.reason == reason)?.value
+}
