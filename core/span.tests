@@ -1,0 +1,28 @@
+test "a big-endian number has its high byte first" {
+  span = Span { at: 8, kind: Kind { bits: 24, is_signed: true }, is_swapped: true }
+  var bytes: List<u8> = [7, 0xff, 0xfe, 0x00]
+  expect span.load(bytes, 0) == -512
+  span.store(edit bytes, 0, 0x010203)
+  expect bytes == [7, 1, 2, 3]
+}
+
+fn bit(bytes: [u8], at: Int) -> Int { Int(bytes[at / 8] >> (at % 8)) & 1 }
+
+test "a store sets just its own bits, for every width and shift, up to the last byte" {
+  for bits in 1..=64 {
+    kind = Kind { bits, is_signed: true }
+    for at in 0..16 {
+      for value in [kind.lowest(), kind.highest(), kind.highest() / 3, -1, 0] {
+        span = Span { at, kind, is_swapped: false }
+        before = List.filled((span.end() + 7) / 8, u8(0b1001_0110))
+        var bytes = copy before
+        span.store(edit bytes, 0, value)
+        expect span.load(bytes, 0) == value
+        expect (8 * bytes.size).all_below(i => {
+          bit(bytes, i)
+            == if at <= i < span.end() { (value >> (i - at)) & 1 } else { bit(before, i) }
+        })
+      }
+    }
+  }
+}
