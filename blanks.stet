@@ -4,6 +4,8 @@
 pub module
 
 import ./core/field
+import ./core/layout
+import ./core/span
 
 pub type Reason = field.Reason
 pub type Cell = field.Cell
@@ -14,6 +16,11 @@ pub type Bitmap = field.Bitmap
 pub type Codes = field.Codes
 pub type Representation = field.Representation
 pub type Field = field.Field
+pub type ByteOrder = span.ByteOrder
+pub type Placed = layout.Placed
+pub type Layout = layout.Layout
+pub type Flaw = layout.Flaw
+pub type BadLayout = layout.BadLayout
 
 pub fn unsigned(bits: Width) -> Kind {
   require bits < 64

@@ -1,0 +1,146 @@
+// Where each field is in a record. A Layout can only be made if its records have one meaning.
+
+import ./field { Field, Kind }
+import ./span { ByteOrder, Span }
+
+// A field, and the bit positions of its value and of its bitmap bit or code. Bit 0 is the lowest
+// bit of a record's first byte. The byte order applies to both, where they're over 8 bits wide.
+pub data Placed { field: Field, at: Size, tag_at: Size? = none, order: ByteOrder = :little }
+
+pub type Flaw =
+  | repeated_name
+  | ambiguous_marker
+  | marker_out_of_range
+  | missing_tag_position
+  | needless_tag_position
+  | partial_byte
+  | outside_record
+  | overlap
+
+pub type BadLayout = no_fields | bad_field(Text, Flaw)
+
+BadLayout is Shown {
+  fn text(self) -> Text {
+    match self {
+      :no_fields => "a layout needs at least one field"
+      :bad_field(name, flaw) => "the field {name} {describe(flaw)}"
+    }
+  }
+}
+
+table describe(flaw: Flaw) -> Str {
+  :repeated_name         => "has the same name as another"
+  :ambiguous_marker      => "lists a reserved value or a code twice"
+  :marker_out_of_range   => "has a reserved value or a code that doesn't fit in its bits"
+  :missing_tag_position  => "needs a tag_at for its bitmap bit or its code"
+  :needless_tag_position => "has a tag_at, but no bitmap bit or code"
+  :partial_byte          => "is big-endian, but isn't made of whole bytes"
+  :outside_record        => "goes past the end of the record"
+  :overlap               => "uses a bit that's already in use"
+}
+
+// A field, with its place worked out for reading and writing.
+internal data Slot { field: Field, value: Span, tag: Span? }
+
+// The layout of records that all have the same size in bytes. Bits that no field uses are padding.
+pub type Layout { pub readonly record_size: Size, internal readonly slots: List<Slot> }
+  where record_size > 0
+  claim every slot in @slots { slot.field.representation.is_unambiguous() }
+
+Layout is Equal
+
+// Describes records whose fields are in given places, such as those of another program.
+pub fn Layout.new(record_size: Size, fields: [Placed]) -> Layout fails BadLayout {
+  if fields.is_empty() { fail :no_fields }
+
+  var slots = List<Slot>(), names = Set<Text>()
+  for placed in fields {
+    if names.has(placed.field.name) { fail :bad_field(placed.field.name, :repeated_name) }
+    names.add(placed.field.name)
+    slots.push(slot_for(placed, record_size))
+  }
+
+  refuse_overlaps(slots)
+  Layout { record_size, slots }
+}
+
+// Lays out the values in order with no gaps, and then the bitmap bits and codes. Only the last byte
+// can have padding.
+pub fn Layout.packed(fields: [Field]) -> Layout fails BadLayout {
+  var placed = List<Placed>(), at = 0, end = fields.sum(field => Int(field.kind.bits))
+  for field in fields {
+    tag = field.representation.tag_kind()
+    placed.push(Placed { field, at, tag_at: if tag is none { none } else { end } })
+    at += field.kind.bits
+    if tag is some(kind) { end += kind.bits }
+  }
+
+  Layout.new(end.ceil_div(8), placed)
+}
+
+pub fn Layout.field_count(self) -> Size { @slots.size }
+
+pub fn Layout.field(self, index: Int) -> read Field {
+  require 0 <= index < @slots.size
+
+  @slots[index].field
+}
+
+// Returns the index of the field that has this name.
+pub fn Layout.find(self, name: Str) -> Int? { @slots.find_where(slot => slot.field.name == name) }
+
+// Returns what Layout.new needs, along with record_size, to make this layout again.
+pub fn Layout.placed_fields(self) -> List<Placed> {
+  @slots.map(slot => {
+    is_big = slot.value.is_swapped or (slot.tag is some(tag) and tag.is_swapped)
+    Placed {
+      field: slot.field,
+      at: slot.value.at,
+      tag_at: slot.tag?.at,
+      order: if is_big { :big } else { :little },
+    }
+  })
+}
+
+fn slot_for(placed: Placed, record_size: Size) -> Slot fails BadLayout {
+  field = placed.field
+  if not field.representation.is_unambiguous() { fail :bad_field(field.name, :ambiguous_marker) }
+  if not field.markers_fit() { fail :bad_field(field.name, :marker_out_of_range) }
+
+  tag: Span? = match (field.representation.tag_kind(), placed.tag_at) {
+    (some(kind), some(at)) => span_for(placed, at, kind, record_size)
+    (some(_), none) => fail :bad_field(field.name, :missing_tag_position)
+    (none, some(_)) => fail :bad_field(field.name, :needless_tag_position)
+    (none, none) => none
+  }
+
+  Slot { field, value: span_for(placed, placed.at, field.kind, record_size), tag }
+}
+
+fn span_for(placed: Placed, at: Size, kind: Kind, record_size: Size) -> Span fails BadLayout {
+  span = Span { at, kind, is_swapped: placed.order == :big and kind.bits > 8 }
+  if span.end() > 8 * record_size { fail :bad_field(placed.field.name, :outside_record) }
+
+  // Formats disagree on the order of a big-endian number's bits unless they fill whole bytes.
+  is_in_one_byte = at % 8 + kind.bits <= 8
+  if placed.order == :big and not is_in_one_byte and (at % 8 != 0 or kind.bits % 8 != 0) {
+    fail :bad_field(placed.field.name, :partial_byte)
+  }
+
+  span
+}
+
+// If two spans shared a bit, writing one would change the other.
+fn refuse_overlaps(slots: [Slot]) fails BadLayout {
+  var spans = List<(Span, Str)>()
+  for slot in slots {
+    spans.push((slot.value, slot.field.name))
+    if slot.tag is some(tag) { spans.push((tag, slot.field.name)) }
+  }
+
+  spans.sort_by(((span, _)) => span.at)
+  for i in 1..spans.size {
+    (span, name) = spans[i]
+    if span.at < spans[i - 1].0.end() { fail :bad_field(name, :overlap) }
+  }
+}
