@@ -6,6 +6,7 @@ pub module
 import ./core/field
 import ./core/layout
 import ./core/span
+import ./core/view
 
 pub type Reason = field.Reason
 pub type Cell = field.Cell
@@ -21,6 +22,9 @@ pub type Placed = layout.Placed
 pub type Layout = layout.Layout
 pub type Flaw = layout.Flaw
 pub type BadLayout = layout.BadLayout
+pub type View = view.View
+pub type UnknownCode = view.UnknownCode
+pub type BadRecords = view.BadRecords
 
 pub fn unsigned(bits: Width) -> Kind {
   require bits < 64

@@ -1,0 +1,69 @@
+// Reads records where they are, without copying or converting them.
+
+import ./field { Cell, Stored }
+import ./layout { Layout, Slot }
+
+// A code that its field doesn't list. Reading it as a number or as any one reason would be a guess.
+pub data UnknownCode { record: Size, field: Text, code: Int }
+
+pub type BadRecords = partial_record(Size) | unknown_code(UnknownCode)
+
+BadRecords is Shown {
+  fn text(self) -> Text {
+    match self {
+      :partial_record(record) => "record {record} is cut short"
+      :unknown_code(found) =>
+        "record {found.record} has the unknown code {found.code} for {found.field}"
+    }
+  }
+}
+
+// Borrowed records, in which every cell has a meaning.
+pub type View {
+  pub readonly layout: read Layout,
+  pub readonly bytes: [u8],
+  pub readonly size: Size,
+}
+
+// Checks that the bytes are whole records, and that their codes are all known. It only looks at
+// the records if the layout has codes.
+pub fn View.new(layout: Layout, bytes: [u8]) -> View fails BadRecords {
+  size = bytes.size / layout.record_size
+  if bytes.size % layout.record_size != 0 { fail :partial_record(size) }
+
+  view = View { layout, bytes, size }
+  if layout.slots.any(slot => slot.field.representation is :codes(_)) { view.check_codes(0, size) }
+  view
+}
+
+fn View.check_codes(self, first: Int, end: Int) fails BadRecords {
+  for record in first..end {
+    for slot in @layout.slots {
+      stored = load(slot, @bytes, record * @layout.record_size)
+      if slot.field.decode(stored) is none {
+        fail :unknown_code(UnknownCode { record, field: slot.field.name, code: stored.tag })
+      }
+    }
+  }
+}
+
+// Reads one cell. Layout.find gives a field's index.
+pub inline fn View.get(self, record: Int, field: Int) -> Cell {
+  require 0 <= record < @size, 0 <= field < @layout.field_count()
+
+  slot = @layout.slots[field]
+  stored = load(slot, @bytes, record * @layout.record_size)
+  slot.field.decode(stored) else panic("a view's codes were checked when it was made")
+}
+
+// Reads all of a record's cells, in the order of the layout's fields.
+pub fn View.record(self, record: Int) -> List<Cell> {
+  require 0 <= record < @size
+
+  List.filled_by(@layout.field_count(), field => @get(record, field))
+}
+
+inline fn load(slot: Slot, bytes: [u8], start: Int) -> Stored {
+  tag = if slot.tag is some(span) { span.load(bytes, start) } else { 0 }
+  Stored { value: slot.value.load(bytes, start), tag }
+}

@@ -1,0 +1,26 @@
+import blanks { UnknownCode, View }
+import ./samples { cells_of, report_bytes, report_cells, report_layout }
+
+test "all three representations are read in place" {
+  layout = report_layout()
+  expect cells_of(View.new(layout, report_bytes)) == report_cells
+  expect View.new(layout, []).size == 0
+}
+
+test "a record that's cut short is refused" {
+  layout = report_layout()
+  expect View.new(layout, report_bytes[..each(13..18)]) fails :partial_record(2)
+}
+
+test "the first unknown code is reported, wherever it is" {
+  layout = report_layout()
+  record = each(0, 255, 256, 257, 998, 999)
+  var bytes = report_bytes.repeat(250)
+  bytes[6 * 999 + 4] = '!'
+  bytes[6 * record + 4] = '?'
+  expect View.new(layout, bytes) fails :unknown_code(UnknownCode {
+    record,
+    field: "soap",
+    code: '?',
+  })
+}
