@@ -48,6 +48,24 @@ internal fn Representation.tag_kind(self) -> Kind? {
   }
 }
 
+// Returns the reserved values or the tags that stand for blanks.
+internal fn Representation.markers(self) -> List<Marker> {
+  match self {
+    :reserved(markers) => markers
+    :bitmap(bitmap) => [Marker { value: Int(bitmap.is_set_for_blank), reason: bitmap.reason }]
+    :codes(codes) => codes.markers
+  }
+}
+
+// Returns the tag that's stored beside a number.
+internal fn Representation.present_tag(self) -> Int {
+  match self {
+    :reserved(_) => 0
+    :bitmap(bitmap) => Int(not bitmap.is_set_for_blank)
+    :codes(codes) => codes.present
+  }
+}
+
 // Whether no stored number has two meanings.
 internal fn Representation.is_unambiguous(self) -> Bool {
   match self {

@@ -1,6 +1,6 @@
 // Where each field is in a record. A Layout can only be made if its records have one meaning.
 
-import ./field { Field, Kind }
+import ./field { Field, Kind, Marker }
 import ./span { ByteOrder, Span }
 
 // A field, and the bit positions of its value and of its bitmap bit or code. Bit 0 is the lowest
@@ -39,8 +39,9 @@ table describe(flaw: Flaw) -> Str {
   :overlap               => "uses a bit that's already in use"
 }
 
-// A field, with its place worked out for reading and writing.
-internal data Slot { field: Field, value: Span, tag: Span? }
+// A field, with its place and its markers worked out for reading and writing. The markers are
+// values of the tag if there is one, and otherwise of the value.
+internal data Slot { field: Field, value: Span, tag: Span?, markers: List<Marker> }
 
 // The layout of records that all have the same size in bytes. Bits that no field uses are padding.
 pub type Layout { pub readonly record_size: Size, internal readonly slots: List<Slot> }
@@ -114,7 +115,8 @@ fn slot_for(placed: Placed, record_size: Size) -> Slot fails BadLayout {
     (none, none) => none
   }
 
-  Slot { field, value: span_for(placed, placed.at, field.kind, record_size), tag }
+  value = span_for(placed, placed.at, field.kind, record_size)
+  Slot { field, value, tag, markers: field.representation.markers() }
 }
 
 fn span_for(placed: Placed, at: Size, kind: Kind, record_size: Size) -> Span fails BadLayout {

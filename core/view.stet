@@ -1,5 +1,7 @@
 // Reads records where they are, without copying or converting them.
 
+import ./block { Block, block_size }
+import ./column { Column }
 import ./field { Cell, Stored }
 import ./layout { Layout, Slot }
 
@@ -32,11 +34,37 @@ pub fn View.new(layout: Layout, bytes: [u8]) -> View fails BadRecords {
   if bytes.size % layout.record_size != 0 { fail :partial_record(size) }
 
   view = View { layout, bytes, size }
-  if layout.slots.any(slot => slot.field.representation is :codes(_)) { view.check_codes(0, size) }
+  view.check_codes()
   view
 }
 
-fn View.check_codes(self, first: Int, end: Int) fails BadRecords {
+fn View.check_codes(self) fails BadRecords {
+  coded = @layout.slots.filter(slot => slot.field.representation is :codes(_))
+  if coded.is_empty() { return }
+
+  var column = Column.new()
+  @each_block((first, block) => {
+    for slot in coded {
+      column.decode(block, slot)
+      if column.has_unknown_code(slot) { @report_unknown_code(first, first + block.size) }
+    }
+  })
+}
+
+// Calls visit with each block of records, and the index of its first.
+internal fn View.each_block<E>(self, visit: fn(Int, Block) fails E) fails E {
+  var block = Block.new()
+  for first in 0..@size by block_size {
+    block.load(
+      @bytes[first * @layout.record_size..],
+      @layout.record_size,
+      min(block_size, @size - first),
+    )
+    visit(first, block)
+  }
+}
+
+fn View.report_unknown_code(self, first: Int, end: Int) fails BadRecords {
   for record in first..end {
     for slot in @layout.slots {
       stored = load(slot, @bytes, record * @layout.record_size)
@@ -45,6 +73,8 @@ fn View.check_codes(self, first: Int, end: Int) fails BadRecords {
       }
     }
   }
+
+  panic("a block had an unknown code, but none of its records does")
 }
 
 // Reads one cell. Layout.find gives a field's index.
