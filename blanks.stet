@@ -3,6 +3,8 @@
 
 pub module
 
+import ./core/batch
+import ./core/convert
 import ./core/field
 import ./core/layout
 import ./core/span
@@ -25,6 +27,10 @@ pub type BadLayout = layout.BadLayout
 pub type View = view.View
 pub type UnknownCode = view.UnknownCode
 pub type BadRecords = view.BadRecords
+pub type Batch = batch.Batch
+pub type Obstacle = convert.Obstacle
+pub type CantStore = convert.CantStore
+pub type UnmatchedField = convert.UnmatchedField
 
 pub fn unsigned(bits: Width) -> Kind {
   require bits < 64

@@ -20,6 +20,10 @@ pub fn Kind.lowest(self) -> Int {
 
 pub fn Kind.has(self, value: Int) -> Bool { @lowest() <= value <= @highest() }
 
+internal fn Kind.includes(self, other: Kind) -> Bool {
+  @has(other.lowest()) and @has(other.highest())
+}
+
 // A reserved value or a code, and the reason that it stands for. If several stand for one reason,
 // they're all read, and the first is written.
 pub data Marker { value: Int, reason: Reason }
@@ -55,6 +59,13 @@ internal fn Representation.markers(self) -> List<Marker> {
     :bitmap(bitmap) => [Marker { value: Int(bitmap.is_set_for_blank), reason: bitmap.reason }]
     :codes(codes) => codes.markers
   }
+}
+
+// Returns the reasons that it can store, from lowest to highest.
+pub fn Representation.reasons(self) -> List<Reason> {
+  var reasons = @markers().map(marker => marker.reason).sorted()
+  reasons.dedup()
+  reasons
 }
 
 // Returns the tag that's stored beside a number.
@@ -139,6 +150,6 @@ fn reason_for(markers: [Marker], value: Int) -> Reason? {
   markers.first_where(marker => marker.value == value)?.reason
 }
 
-fn value_for(markers: [Marker], reason: Reason) -> Int? {
+internal fn value_for(markers: [Marker], reason: Reason) -> Int? {
   markers.first_where(marker => marker.reason == reason)?.value
 }

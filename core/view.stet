@@ -38,6 +38,11 @@ pub fn View.new(layout: Layout, bytes: [u8]) -> View fails BadRecords {
   view
 }
 
+// For records that this package wrote, whose codes need no check.
+internal inline fn View.trusted(layout: Layout, bytes: [u8], size: Size) -> View {
+  View { layout, bytes, size }
+}
+
 fn View.check_codes(self) fails BadRecords {
   coded = @layout.slots.filter(slot => slot.field.representation is :codes(_))
   if coded.is_empty() { return }

@@ -1,0 +1,29 @@
+// Records that are owned, along with their layout.
+
+import ./convert { CantStore, UnmatchedField, converted_bytes }
+import ./field { Cell }
+import ./layout { Layout }
+import ./view { View }
+
+// The bytes only have a meaning together with the layout. Their padding is always 0.
+pub type Batch {
+  pub readonly layout: Layout,
+  pub readonly bytes: List<u8>,
+  pub readonly size: Size,
+}
+
+Batch is Equal
+
+// Copies records into another layout, whose fields have the same names in any order. It fails at
+// the first cell that the layout can't store exactly. Padding isn't copied.
+pub fn Batch.convert(records: View, target: Layout) -> Batch fails UnmatchedField | CantStore {
+  Batch { layout: target, bytes: converted_bytes(records, target), size: records.size }
+}
+
+pub inline fn Batch.view(self) -> View { View.trusted(@layout, @bytes, @size) }
+
+pub inline fn Batch.get(self, record: Int, field: Int) -> Cell {
+  require 0 <= record < @size, 0 <= field < @layout.field_count()
+
+  @view().get(record, field)
+}

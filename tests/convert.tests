@@ -1,0 +1,105 @@
+import blanks {
+  Batch, Bitmap, CantStore, Field, Layout, Marker, Representation, UnmatchedField, View, signed,
+  unsigned,
+}
+import random
+import ./model { any_format, any_kind, any_kinds, any_records, can_store, write }
+import ./samples { cells_of, not_counted, not_stocked, report_bytes, report_cells, report_layout }
+
+test "fields are matched by name" {
+  layout = report_layout()
+  records = View.new(layout, report_bytes)
+  (gloves, masks, soap) = (layout.field(0), layout.field(1), layout.field(2))
+  reordered = Batch.convert(records, Layout.packed([soap, masks, gloves]))
+  expect cells_of(reordered.view()) == report_cells.map(cells => cells.reversed())
+
+  extra = Field { name: "gauze", kind: signed(8) }
+  expect Batch.convert(records, Layout.packed([soap, gloves])) fails UnmatchedField {
+    name: "masks",
+  }
+
+  expect Batch.convert(records, Layout.packed([soap, extra, masks, gloves])) fails UnmatchedField {
+    name: "gauze",
+  }
+}
+
+test "a conversion that would lose something says what, and where" {
+  layout = report_layout()
+  records = View.new(layout, report_bytes)
+  markers = [Marker { value: 511, reason: not_counted }, Marker { value: 510, reason: not_stocked }]
+  (kind, representation, message) = each(
+    (
+      unsigned(9),
+      Representation.reserved(markers + [Marker { value: 0, reason: 9 }]),
+      "record 0 can't have the number 0 for gloves, since that value is reserved for a blank",
+    ),
+    (
+      unsigned(9),
+      Representation.bitmap(Bitmap { reason: not_counted }),
+      "record 2 can't have a blank with reason 2 for gloves, since nothing stands for that reason",
+    ),
+    (
+      unsigned(8),
+      layout.field(2).representation,
+      "record 3 can't have the number 258 for gloves, since it's out of range",
+    ),
+  )
+
+  target = Layout.packed([
+    Field { name: "gloves", kind, representation },
+    layout.field(1),
+    layout.field(2),
+  ])
+  outcome = {
+    _ = Batch.convert(records, target)
+    "converted"
+  } catch e {
+    "{e}"
+  }
+
+  expect outcome == message
+}
+
+test "reading and converting agree with the plain version, byte for byte" (seed: u32) {
+  var rng = random.new(seed)
+  kinds = any_kinds(edit rng)
+  source = any_format(edit rng, kinds)
+  target =
+    any_format(edit rng, kinds.map(kind => if rng.chance(0.3) { any_kind(edit rng) } else { kind }))
+  cells = any_records(edit rng, [source, target])
+  layout = Layout.new(source.record_size, source.fields)
+  bytes = write(source, cells, filler: u8.wrap(rng.next()))
+
+  records = View.new(layout, bytes)
+  expect cells_of(records) == cells
+  converted = Batch.convert(records, Layout.new(target.record_size, target.fields))
+  expect converted.bytes == write(target, cells)
+  expect cells_of(converted.view()) == cells
+}
+
+test "the first cell that doesn't fit is refused, wherever it is" (seed: u32) {
+  var rng = random.new(seed)
+  kinds = any_kinds(edit rng)
+  source = any_format(edit rng, kinds)
+  target =
+    any_format(edit rng, kinds.map(kind => if rng.chance(0.3) { any_kind(edit rng) } else { kind }))
+  cells = any_records(edit rng, [source, target]) + any_records(edit rng, [source]).first_items(2)
+  layout = Layout.new(source.record_size, source.fields)
+  bytes = write(source, cells, filler: 0xff)
+  records = View.new(layout, bytes)
+  target_layout = Layout.new(target.record_size, target.fields)
+
+  for record, row in cells {
+    for i, cell in row {
+      if can_store(target.fields[i].field, cell) { continue }
+      _ = Batch.convert(records, target_layout) catch CantStore(e) {
+        expect (e.record, e.field, e.cell) == (record, "f{i}", cell)
+        return
+      }
+
+      panic("record {record} was converted")
+    }
+  }
+
+  expect Batch.convert(records, target_layout).bytes == write(target, cells)
+}

@@ -1,0 +1,165 @@
+// A plain version of the record format, which works a bit at a time and calls none of the package's
+// functions, and a source of random layouts and records for it.
+import blanks {
+  Bitmap, ByteOrder, Cell, Codes, Field, Kind, Marker, Placed, Reason, Representation,
+}
+import random { Rng }
+
+pub data Format { record_size: Size, fields: List<Placed> }
+
+pub fn lowest(kind: Kind) -> Int {
+  if kind.is_signed { Int(-(i128(1) << (kind.bits - 1))) } else { 0 }
+}
+
+pub fn highest(kind: Kind) -> Int { Int(i128(lowest(kind)) + (i128(1) << kind.bits) - 1) }
+
+// Returns the position in a record of a number's nth lowest bit.
+fn position(at: Int, kind: Kind, order: ByteOrder, n: Int) -> Int {
+  if order == :big and kind.bits > 8 { at + kind.bits - 8 - 8 * (n / 8) + n % 8 } else { at + n }
+}
+
+fn put(edit record: [u8], at: Int, kind: Kind, order: ByteOrder, value: Int) {
+  for n in 0..kind.bits {
+    p = position(at, kind, order, n)
+    record[p / 8] = (record[p / 8] & ~(u8(1) << (p % 8))) | (u8((value >> n) & 1) << (p % 8))
+  }
+}
+
+fn marker_of(markers: [Marker], reason: Reason) -> Int {
+  markers.first_where(marker => marker.reason == reason)?.value else panic("no marker")
+}
+
+pub fn can_store(field: Field, cell: Cell) -> Bool {
+  if cell is :number(n) and not (lowest(field.kind) <= n <= highest(field.kind)) { return false }
+  match (field.representation, cell) {
+    (:reserved(markers), :number(n)) => markers.all(marker => marker.value != n)
+    (_, :number(_)) => true
+    (:reserved(markers), :blank(reason)) => markers.any(marker => marker.reason == reason)
+    (:bitmap(bitmap), :blank(reason)) => bitmap.reason == reason
+    (:codes(codes), :blank(reason)) => codes.markers.any(marker => marker.reason == reason)
+  }
+}
+
+// Padding, and the values beside blanks' tags, are left as the filler.
+pub fn write(format: Format, records: [List<Cell>], filler: u8 = 0) -> List<u8> {
+  records.flat_map(cells => {
+    var record = List.filled(format.record_size, filler)
+    for i, placed in format.fields { write_cell(edit record, placed, cells[i]) }
+    record
+  })
+}
+
+fn write_cell(edit record: [u8], placed: Placed, cell: Cell) {
+  Placed { field, at, tag_at, order } = placed
+  if cell is :number(n) { put(edit record, at, field.kind, order, n) }
+  match field.representation {
+    :reserved(markers) => if cell is :blank(reason) {
+      put(edit record, at, field.kind, order, marker_of(markers, reason))
+    }
+    :bitmap(bitmap) => {
+      is_set = (cell is :blank(_)) == bitmap.is_set_for_blank
+      put(
+        edit record,
+        tag_at else panic("no bit"),
+        Kind { bits: 1, is_signed: false },
+        order,
+        Int(is_set),
+      )
+    }
+    :codes(codes) => {
+      code = if cell is :blank(reason) { marker_of(codes.markers, reason) } else { codes.present }
+      put(edit record, tag_at else panic("no code"), codes.kind, order, code)
+    }
+  }
+}
+
+// Narrow kinds are common, since those are the ones that run out of values.
+pub fn any_kind(edit rng: Rng) -> Kind {
+  bits = if rng.chance(0.3) {
+    1 + rng.below(64)
+  } else {
+    [1, 2, 2, 3, 4, 8, 16, 24, 64][rng.below(9)]
+  }
+
+  Kind { bits, is_signed: bits == 64 or rng.chance(0.5) }
+}
+
+// Values cluster at both ends of the range and at zero, so that they often meet markers.
+pub fn any_value(edit rng: Rng, kind: Kind) -> Int {
+  offset = match rng.below(4) {
+    0 => i128(rng.below(4))
+    1 => (i128(1) << kind.bits) * 4 - 1 - rng.below(4)
+    2 => i128(rng.below(4)) - lowest(kind)
+    else => i128(rng.next())
+  }
+
+  Int(offset % (i128(1) << kind.bits) + lowest(kind))
+}
+
+pub fn any_cell(edit rng: Rng, kind: Kind) -> Cell {
+  if rng.chance(0.3) { :blank(any_reason(edit rng)) } else { :number(any_value(edit rng, kind)) }
+}
+
+fn any_reason(edit rng: Rng) -> Reason { [u8(0), 1, 2, 3, 255][rng.below(5)] }
+
+fn any_markers(edit rng: Rng, kind: Kind) -> List<Marker> {
+  var values = List<Int>()
+  for _ in 0..rng.below(9) { values.push_unique(any_value(edit rng, kind)) }
+  values.map(value => Marker { value, reason: any_reason(edit rng) })
+}
+
+fn any_representation(edit rng: Rng, kind: Kind) -> Representation {
+  match rng.below(3) {
+    0 => :reserved(any_markers(edit rng, kind))
+    1 => :bitmap(Bitmap { reason: any_reason(edit rng), is_set_for_blank: rng.chance(0.5) })
+    else => {
+      code_kind = any_kind(edit rng)
+      present = any_value(edit rng, code_kind)
+      markers = any_markers(edit rng, code_kind).filter(marker => marker.value != present)
+      :codes(Codes { kind: code_kind, markers, present })
+    }
+  }
+}
+
+// Field i is named "f{i}". The fields are placed in a random order, with gaps.
+pub fn any_format(edit rng: Rng, kinds: [Kind]) -> Format {
+  var order_in_record = List.filled_by(kinds.size, i => i), fields = List<Placed>(), end = 0
+  rng.shuffle(edit order_in_record)
+  for i in order_in_record {
+    kind = kinds[i]
+    field = Field { name: "f{i}", kind, representation: any_representation(edit rng, kind) }
+    tag_bits = match field.representation {
+      :reserved(_) => 0
+      :bitmap(_) => 1
+      :codes(codes) => Int(codes.kind.bits)
+    }
+
+    is_big = kind.bits % 8 == 0 and (tag_bits <= 8 or tag_bits % 8 == 0) and rng.chance(0.5)
+    at = (end + rng.below(3)).round_up(if is_big { 8 } else { 1 })
+    tag_at: Size? = if tag_bits > 0 { at + kind.bits } else { none }
+    fields.push(Placed { field, at, tag_at, order: if is_big { :big } else { :little } })
+    end = at + kind.bits + tag_bits
+  }
+
+  Format {
+    record_size: end.ceil_div(8) + rng.below(2),
+    fields: fields.sorted_by(placed => placed.field.name),
+  }
+}
+
+pub fn any_kinds(edit rng: Rng) -> List<Kind> {
+  List.filled_by(1 + rng.below(4), _ => any_kind(edit rng))
+}
+
+// Returns records that every one of the formats can store, or none of them if it finds no such
+// cell. Their number is sometimes near the end of a block.
+pub fn any_records(edit rng: Rng, formats: [Format]) -> List<List<Cell>> {
+  pools = List.filled_by(formats[0].fields.size, i => {
+    cells = List.filled_by(30, _ => any_cell(edit rng, formats[0].fields[i].field.kind))
+    cells.filter(cell => formats.all(format => can_store(format.fields[i].field, cell)))
+  })
+
+  if pools.any(pool => pool.is_empty()) { return [] }
+  count = if rng.chance(0.1) { 254 + rng.below(20) } else { rng.below(24) }
+  List.filled_by(count, _ => pools.map(pool => pool[rng.below(pool.size)]))
+}
