@@ -8,6 +8,7 @@ import ./core/convert
 import ./core/field
 import ./core/layout
 import ./core/span
+import ./core/survey
 import ./core/view
 
 pub type Reason = field.Reason
@@ -27,6 +28,9 @@ pub type BadLayout = layout.BadLayout
 pub type View = view.View
 pub type UnknownCode = view.UnknownCode
 pub type BadRecords = view.BadRecords
+pub type Survey = survey.Survey
+pub type FieldSurvey = survey.FieldSurvey
+pub type Tally = survey.Tally
 pub type Batch = batch.Batch
 pub type Obstacle = convert.Obstacle
 pub type CantStore = convert.CantStore

@@ -4,6 +4,7 @@
 import ./block { Block }
 import ./field { Marker, Reason, value_for }
 import ./layout { Slot }
+import ./usage { Usage }
 
 // The entry in `reasons` for a cell that isn't blank.
 const no_reason = -1
@@ -93,6 +94,22 @@ internal simd fn Column.count(self, reason: Reason) -> Int {
   var count = 0
   for each in @reasons { count +%= Int(each == reason) }
   count
+}
+
+// Returns the highest number, or `floor` if none is higher.
+internal simd fn Column.highest_number(self, floor: Int) -> Int {
+  reasons = @reasons[..@values.size]
+  var highest = floor
+  for i, value in @values {
+    highest = max(highest, if reasons[i] == no_reason { value } else { floor })
+  }
+
+  highest
+}
+
+internal fn Column.note_numbers(self, edit usage: Usage) {
+  reasons = @reasons[..@values.size]
+  for i, value in @values { usage.note(value, is_used: reasons[i] == no_reason) }
 }
 
 inline fn any_without_reason(items: [Int], reasons: [Int], matches: fn(Int) -> Bool) -> Bool {

@@ -163,3 +163,20 @@ pub fn any_records(edit rng: Rng, formats: [Format]) -> List<List<Cell>> {
   count = if rng.chance(0.1) { 254 + rng.below(20) } else { rng.below(24) }
   List.filled_by(count, _ => pools.map(pool => pool[rng.below(pool.size)]))
 }
+
+pub fn reasons_in(cells: [Cell]) -> List<Reason> {
+  Set.of(cells.filter_map(cell => if cell is :blank(reason) { some(reason) } else { none }))
+    .keys()
+    .sorted()
+}
+
+// Tries each value from the top down, until it has found enough.
+pub fn unused_in(cells: [Cell], kind: Kind, count: Int) -> List<Int> {
+  var unused = List<Int>(), value = i128(highest(kind))
+  while unused.size < count and value >= lowest(kind) {
+    if not cells.has(:number(Int(value))) { unused.push(Int(value)) }
+    value -= 1
+  }
+
+  unused
+}
