@@ -77,6 +77,14 @@ internal fn Representation.present_tag(self) -> Int {
   }
 }
 
+internal spec fn Representation.can_mark(self, reason: Reason) -> Bool {
+  match self {
+    :reserved(markers) => markers.any(marker => marker.reason == reason)
+    :bitmap(bitmap) => bitmap.reason == reason
+    :codes(codes) => codes.markers.any(marker => marker.reason == reason)
+  }
+}
+
 // Whether no stored number has two meanings.
 internal fn Representation.is_unambiguous(self) -> Bool {
   match self {

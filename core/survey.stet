@@ -1,8 +1,9 @@
 // Finds what each field of a batch holds, and what it leaves unused.
 
+import ./choice { smallest_representation }
 import ./column { Column }
 import ./field { Field, Kind, Reason }
-import ./layout { Slot }
+import ./layout { Layout, Slot }
 import ./usage { Usage }
 import ./view { View }
 
@@ -46,6 +47,20 @@ pub fn Survey.new(records: View, unused_wanted: Size = 0) -> Survey {
   }
 
   Survey { fields }
+}
+
+// Returns the smallest layout that can store the records that were surveyed.
+pub fn Survey.smallest_layout(self) -> Layout {
+  fields = @fields.map(field => {
+    reasons = field.blanks.map(tally => tally.reason)
+    Field {
+      name: field.name,
+      kind: field.kind,
+      representation: smallest_representation(reasons, field.unused),
+    }
+  })
+
+  Layout.packed(fields) catch e { panic("a survey chose a bad layout: {e}") }
 }
 
 // No number in the field is above `highest`.

@@ -128,12 +128,7 @@ pub fn any_format(edit rng: Rng, kinds: [Kind]) -> Format {
   for i in order_in_record {
     kind = kinds[i]
     field = Field { name: "f{i}", kind, representation: any_representation(edit rng, kind) }
-    tag_bits = match field.representation {
-      :reserved(_) => 0
-      :bitmap(_) => 1
-      :codes(codes) => Int(codes.kind.bits)
-    }
-
+    tag_bits = added_bits(field)
     is_big = kind.bits % 8 == 0 and (tag_bits <= 8 or tag_bits % 8 == 0) and rng.chance(0.5)
     at = (end + rng.below(3)).round_up(if is_big { 8 } else { 1 })
     tag_at: Size? = if tag_bits > 0 { at + kind.bits } else { none }
@@ -179,4 +174,22 @@ pub fn unused_in(cells: [Cell], kind: Kind, count: Int) -> List<Int> {
   }
 
   unused
+}
+
+// Tries the representations in order of size, and returns the bits that the first to work adds.
+pub fn fewest_added_bits(cells: [Cell], kind: Kind) -> Int {
+  reason_count = reasons_in(cells).size
+  if unused_in(cells, kind, reason_count).size == reason_count { return 0 }
+
+  var bits = 1
+  while 1 << bits < reason_count + 1 { bits += 1 }
+  bits
+}
+
+pub fn added_bits(field: Field) -> Int {
+  match field.representation {
+    :reserved(_) => 0
+    :bitmap(_) => 1
+    :codes(codes) => codes.kind.bits
+  }
 }

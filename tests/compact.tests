@@ -1,0 +1,85 @@
+import blanks { Batch, Bitmap, Cell, Codes, Field, Kind, Layout, Marker, Placed, View, unsigned }
+import random
+import ./model { Format, added_bits, any_format, any_kinds, any_records, fewest_added_bits, write }
+import ./samples { cells_of }
+
+// Compacts records, and expects that it lost nothing and that nothing smaller would have done.
+fn compacted(format: Format, cells: [List<Cell>]) -> Batch {
+  layout = Layout.new(format.record_size, format.fields)
+  bytes = write(format, cells, filler: 0xff)
+  batch = Batch.compact(View.new(layout, bytes))
+  expect cells_of(batch.view()) == cells
+
+  var bits = 0
+  for i, placed in format.fields {
+    column = cells.map(row => row[i])
+    field = batch.layout.field(i)
+    expect added_bits(field) == fewest_added_bits(column, placed.field.kind)
+    if field.representation is :reserved(markers) {
+      expect markers.all(marker => not column.has(:number(marker.value)))
+    }
+
+    bits += placed.field.kind.bits + added_bits(field)
+  }
+
+  expect batch.bytes.size == cells.size * bits.ceil_div(8)
+  batch
+}
+
+// Compacts one field, which starts out with a code for every reason.
+fn compacted_field(kind: Kind, cells: [Cell]) -> Field {
+  markers = List.filled_by(256, i => Marker { value: i + 1, reason: u8(i) })
+  field = Field { name: "a", kind, representation: :codes(Codes { kind: unsigned(9), markers }) }
+  format = Format { record_size: 4, fields: [Placed { field, at: 0, tag_at: 16 }] }
+  compacted(format, cells.map(cell => [cell])).layout.field(0)
+}
+
+fn numbers(count: Size) -> List<Cell> { List.filled_by(count, i => :number(i)) }
+fn reasons(count: Size) -> List<Cell> { List.filled_by(count, i => :blank(u8(i))) }
+
+test "a byte's last unused value is reserved, and then it takes a bitmap or codes" {
+  byte = unsigned(8)
+  expect compacted_field(byte, numbers(256)).representation == :reserved([])
+  expect compacted_field(byte, numbers(255) + reasons(1)).representation
+    == :reserved([Marker { value: 255, reason: 0 }])
+  expect compacted_field(byte, numbers(256) + reasons(1)).representation
+    == :bitmap(Bitmap { reason: 0 })
+  expect compacted_field(byte, numbers(255) + reasons(2)).representation is :codes(_)
+}
+
+test "codes grow a bit at a time, up to every reason there is" {
+  (count, bits) = each((3, 2), (4, 3), (7, 3), (8, 4), (255, 8), (256, 9))
+  expect added_bits(compacted_field(unsigned(1), numbers(2) + reasons(count))) == bits
+  expect added_bits(compacted_field(unsigned(8), reasons(count))) == 0
+}
+
+test "every mix of a two-bit field's numbers and five reasons" {
+  kind = Kind { bits: 2, is_signed: each(false, true) }
+  all = List.filled_by(4, i => Cell.number(kind.lowest() + i)) + reasons(5)
+  layout_markers = List.filled_by(5, i => Marker { value: i + 1, reason: u8(i) })
+  field = Field {
+    name: "a",
+    kind,
+    representation: :codes(Codes { kind: unsigned(3), markers: layout_markers }),
+  }
+
+  format = Format { record_size: 1, fields: [Placed { field, at: 0, tag_at: 2 }] }
+  for mix in 0..512 {
+    var cells = List<List<Cell>>()
+    for i, cell in all {
+      if (mix >> i) & 1 == 1 { cells.push([cell]) }
+    }
+
+    _ = compacted(format, cells)
+  }
+}
+
+test "any records are compacted without loss, and convert back to the same bytes" (seed: u32) {
+  var rng = random.new(seed)
+  format = any_format(edit rng, any_kinds(edit rng))
+  cells = any_records(edit rng, [format])
+  batch = compacted(format, cells)
+  expect Batch.convert(batch.view(), Layout.new(format.record_size, format.fields)).bytes
+    == write(format, cells)
+  expect Batch.compact(batch.view()) == batch
+}
