@@ -32,6 +32,7 @@ pub type Survey = survey.Survey
 pub type FieldSurvey = survey.FieldSurvey
 pub type Tally = survey.Tally
 pub type Batch = batch.Batch
+pub type Write = batch.Write
 pub type Obstacle = convert.Obstacle
 pub type CantStore = convert.CantStore
 pub type UnmatchedField = convert.UnmatchedField

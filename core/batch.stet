@@ -1,9 +1,12 @@
-// Records that are owned, along with their layout.
+// Records that are owned, along with a layout that changes to suit whatever is written to them.
 
+import random
+import ./choice { smallest_representation }
 import ./convert { CantStore, UnmatchedField, converted_bytes }
-import ./field { Cell }
-import ./layout { Layout }
+import ./field { Cell, Marker, Representation, Stored }
+import ./layout { Layout, Slot }
 import ./survey { Survey }
+import ./usage { Usage }
 import ./view { View }
 
 // The bytes only have a meaning together with the layout. Their padding is always 0.
@@ -14,6 +17,12 @@ pub type Batch {
 }
 
 Batch is Equal
+
+// After `layout_changed`, the batch's bytes can't be read with an earlier copy of its layout.
+pub type Write = in_place | layout_changed
+
+// Starts a batch with no records. Its fields needn't have markers, since writes add them.
+pub fn Batch.new(take layout: Layout) -> Batch { Batch { layout, bytes: [], size: 0 } }
 
 // Copies records into another layout, whose fields have the same names in any order. It fails at
 // the first cell that the layout can't store exactly. Padding isn't copied.
@@ -35,4 +44,133 @@ pub inline fn Batch.get(self, record: Int, field: Int) -> Cell {
   require 0 <= record < @size, 0 <= field < @layout.field_count()
 
   @view().get(record, field)
+}
+
+// Writes one cell. If it's a number that collides with a marker, or a blank with a new reason, the
+// field's representation changes first. It only fails for a number that's out of the field's range.
+pub fn Batch.set(edit self, record: Int, field: Int, cell: Cell) -> ignorable Write
+    fails CantStore {
+  require 0 <= record < @size, 0 <= field < @layout.field_count()
+
+  if @try_set(record, field, cell) { return :in_place }
+
+  @check_range(record, field, cell)
+  @make_room(field, cell)
+  if not @try_set(record, field, cell) { panic("a cell doesn't fit the room that was made for it") }
+  :layout_changed
+}
+
+// Adds a record, with a cell for each field. It makes room and fails just as `set` does.
+pub fn Batch.push(edit self, cells: [Cell]) -> ignorable Write fails CantStore {
+  require cells.size == @layout.field_count()
+
+  if @try_push(cells) { return :in_place }
+
+  for field, cell in cells { @check_range(@size, field, cell) }
+  for field, cell in cells {
+    if @layout.field(field).encode(cell) is none { @make_room(field, cell) }
+  }
+
+  if not @try_push(cells) { panic("a record doesn't fit the room that was made for it") }
+  :layout_changed
+}
+
+inline fn Batch.try_set(edit self, record: Int, field: Int, cell: Cell) -> Bool {
+  slot = @layout.slots[field]
+  stored = slot.field.encode(cell) else return false
+  store(slot, edit @bytes, record * @layout.record_size, stored)
+  true
+}
+
+fn Batch.try_push(edit self, cells: [Cell]) -> Bool {
+  start = @bytes.size
+  @bytes.grow_by(@layout.record_size, 0)
+  for field, cell in cells {
+    if not @try_set(@size, field, cell) {
+      @bytes.truncate(start)
+      return false
+    }
+  }
+
+  @size += 1
+  true
+}
+
+inline fn store(slot: Slot, edit bytes: [u8], start: Int, stored: Stored) {
+  slot.value.store(edit bytes, start, stored.value)
+  if slot.tag is some(span) { span.store(edit bytes, start, stored.tag) }
+}
+
+fn Batch.check_range(self, record: Size, index: Int, cell: Cell) fails CantStore {
+  field = @layout.field(index)
+  if cell is :number(value) and not field.kind.has(value) { fail CantStore(record, field, cell) }
+}
+
+// Changes a field's representation so that it can store the cell too. It keeps every reason that it
+// had, even one that no cell has now, or writes that alternate could each rewrite the whole batch.
+fn Batch.make_room(edit self, field: Int, cell: Cell) {
+  if @layout.field(field).representation is :reserved(_) and @reserve_another_value(field, cell) {
+    return
+  }
+
+  var reasons = @layout.field(field).representation.reasons()
+  if cell is :blank(reason) { reasons.push(reason) }
+
+  var fields = @layout.slots.map(slot => slot.field)
+  fields[field].representation = smallest_representation(reasons, unused: [])
+  self = Batch.convert(@view(), Layout.packed(fields)) catch e {
+    panic("the records don't fit a layout with more room: {e}")
+  }
+}
+
+// Gives an unused value to a new reason, or to the marker that a number collides with. Everything
+// stays in its place. Returns false if the field has no unused value.
+fn Batch.reserve_another_value(edit self, field: Int, cell: Cell) -> Bool {
+  usage = @usage(field)
+  var markers = copy @layout.slots[field].markers
+  match cell {
+    :blank(reason) => {
+      value = usage.unused(1).first() else return false
+      markers.push(Marker { value, reason })
+    }
+    :number(collided) => {
+      // If the marker moved to the next value along, a counter would collide with it on every
+      // write.
+      var rng = random.stream(collided, @size)
+      value = usage.any_unused(edit rng) else return false
+      @replace_value(field, collided, value)
+      for edit marker in markers {
+        if marker.value == collided { marker.value = value }
+      }
+    }
+  }
+
+  var placed = @layout.placed_fields()
+  placed[field].field.representation = Representation.reserved(markers)
+  @layout = Layout.new(@layout.record_size, placed) catch e {
+    panic("an unused value made a bad layout: {e}")
+  }
+
+  true
+}
+
+// Notes a field's numbers and its reserved values. At least half of a wide field's window is
+// unused.
+fn Batch.usage(self, field: Int) -> Usage {
+  slot = @layout.slots[field]
+  var usage = Usage(slot.field.kind, 2 * (@size + slot.markers.size + 1))
+  for marker in slot.markers { usage.note(marker.value) }
+  for record in 0..@size {
+    usage.note(slot.value.load(@bytes, record * @layout.record_size))
+  }
+
+  usage
+}
+
+fn Batch.replace_value(edit self, field: Int, before: Int, after: Int) {
+  span = @layout.slots[field].value
+  for record in 0..@size {
+    start = record * @layout.record_size
+    if span.load(@bytes, start) == before { span.store(edit @bytes, start, after) }
+  }
 }

@@ -3,6 +3,7 @@
 // Among any n + k values, n numbers leave at least k unused. So however wide a field is, it's
 // enough to keep track of a window of that many at the top of its range.
 
+import random { Rng }
 import ./field { Kind }
 
 // seen[d] is about the value d below the top. One last entry takes all that's outside the window.
@@ -30,4 +31,19 @@ internal fn Usage.unused(self, count: Int) -> List<Int> {
   }
 
   values
+}
+
+// Returns one of the window's unused values, each with the same chance.
+internal fn Usage.any_unused(self, edit rng: Rng) -> Int? {
+  window = @seen[..@seen.size - 1]
+  count = window.count(is_seen => not is_seen)
+  if count == 0 { return none }
+
+  var left = rng.below(count)
+  for depth, is_seen in window {
+    left -= Int(not is_seen)
+    if left < 0 { return @top - depth }
+  }
+
+  panic("the window has fewer unused values than were counted")
 }

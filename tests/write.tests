@@ -1,0 +1,114 @@
+import blanks {
+  Batch, Bitmap, CantStore, Cell, Field, Kind, Layout, Marker, View, signed, unsigned,
+}
+import random
+import ./model { Format, any_cell, any_format, any_kinds, any_records, can_store, write }
+import ./samples { cells_of, not_counted, not_stocked, report_bytes, report_cells, report_layout }
+
+fn one_field(kind: Kind, cells: [Cell]) -> Batch {
+  var batch = Batch(Layout.packed([Field { name: "a", kind }]))
+  for cell in cells { batch.push([cell]) }
+  batch
+}
+
+test "a field moves its marker, then takes a bitmap, and then codes" {
+  var batch =
+    one_field(unsigned(2), [:number(0), :number(1), :blank(not_counted), :number(0), :number(0)])
+  expect batch.layout.field(0).representation
+    == :reserved([Marker { value: 3, reason: not_counted }])
+
+  expect batch.set(3, 0, :number(3)) == :layout_changed
+  expect batch.layout.field(0).representation
+    == :reserved([Marker { value: 2, reason: not_counted }])
+
+  expect batch.set(4, 0, :number(2)) == :layout_changed
+  expect batch.layout.field(0).representation == :bitmap(Bitmap { reason: not_counted })
+
+  expect batch.push([:blank(not_counted)]) == :in_place
+  expect batch.push([:blank(not_stocked)]) == :layout_changed
+  expect batch.layout.field(0).representation is :codes(_)
+  expect cells_of(batch.view()).flatten() == [
+    :number(0),
+    :number(1),
+    :blank(not_counted),
+    :number(3),
+    :number(2),
+    :blank(not_counted),
+    :blank(not_stocked),
+  ]
+}
+
+test "a marker moves without moving any field" {
+  layout = report_layout()
+  var batch = Batch.convert(View.new(layout, report_bytes), layout), cells = copy report_cells
+  batch.set(0, 0, :number(9999))
+  cells[0][0] = :number(9999)
+  expect cells_of(batch.view()) == cells
+  expect batch.layout.placed_fields()[1..] == layout.placed_fields()[1..]
+  expect batch.layout.placed_fields()[0].order == :big
+}
+
+test "a write that's refused changes nothing, even if its other cells needed room" {
+  layout = report_layout()
+  before = Batch.convert(View.new(layout, report_bytes), layout)
+  var batch = copy before
+  bad = Cell.number(each(-1, 256, Int.min_value(), Int.max_value()))
+  expect batch.set(1, 2, bad) fails CantStore { record: 1, obstacle: :out_of_range, .. }
+  expect batch.push([:number(9999), :blank(7), bad]) fails CantStore {
+    record: 4,
+    field: "soap",
+    ..,
+  }
+
+  expect batch == before
+}
+
+test "counting up or down through a field's values seldom collides" {
+  (kind, is_rising) = (each(unsigned(12), unsigned(32), signed(64)), each(true, false))
+  var batch = one_field(kind, [:blank(not_counted)]), changes = 0
+  for i in 0..4096 {
+    value = kind.highest() - if is_rising { 4095 - i } else { i }
+    if batch.push([:number(value)]) == :layout_changed { changes += 1 }
+  }
+
+  expect changes <= 40
+  expect batch.get(0, 0) == :blank(not_counted)
+}
+
+test "writes that alternate between reasons change the layout once for each" {
+  var batch = one_field(unsigned(8), [:number(0)]), changes = 0
+  for i in 0..100 {
+    if batch.set(0, 0, :blank(u8(i % 2))) == :layout_changed { changes += 1 }
+  }
+
+  expect changes == 2
+}
+
+test "any writes agree with a plain list of cells" (seed: u32) {
+  var rng = random.new(seed)
+  kinds = any_kinds(edit rng)
+  format = any_format(edit rng, kinds)
+  var cells = any_records(edit rng, [format]).first_items(12).list()
+  layout = Layout.new(format.record_size, format.fields)
+  bytes = write(format, cells, filler: 0xff)
+  var batch = Batch.convert(View.new(layout, bytes), layout)
+
+  for _ in 0..30 {
+    before = copy batch.layout
+    row = kinds.map(kind => any_cell(edit rng, kind))
+    (outcome, did_fit) = if cells.is_empty() or rng.chance(0.3) {
+      cells.push(row)
+      (batch.push(row), kinds.size.all_below(i => can_store(before.field(i), row[i])))
+    } else {
+      (record, i) = (rng.below(cells.size), rng.below(kinds.size))
+      cells[record][i] = row[i]
+      (batch.set(record, i, row[i]), can_store(before.field(i), row[i]))
+    }
+
+    expect cells_of(batch.view()) == cells
+    expect (outcome == :in_place) == did_fit and (batch.layout == before) == did_fit
+  }
+
+  now = Format { record_size: batch.layout.record_size, fields: batch.layout.placed_fields() }
+  expect batch.bytes == write(now, cells)
+}
