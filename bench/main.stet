@@ -1,0 +1,103 @@
+// Times each operation on a large batch of old-style records, and checks what it gives. The one
+// argument is the number of records.
+
+import blanks { Batch, Cell, Field, Layout, Marker, Survey, View, signed, unsigned }
+import random
+
+// Each record has eight counts. The narrow ones use all of their values, and so need tags.
+const widths = [16, 16, 32, 16, 12, 8, 4, 4]
+
+// The old layout gives every count 32 bits, and has a negative number for each reason.
+fn old_layout() -> Layout {
+  markers = [Marker { value: -1, reason: 1 }, Marker { value: -2, reason: 2 }]
+  Layout.packed(List.filled_by(widths.size, i => Field {
+    name: "f{i}",
+    kind: signed(32),
+    representation: :reserved(markers),
+  }))
+}
+
+fn old_bytes(count: Size) -> List<u8> {
+  var rng = random.new(1), bytes = List<u8>()
+  for _ in 0..count {
+    for i, bits in widths {
+      limit = if i < 4 { 10_000 } else { 1 << bits }
+      value = if rng.below(10) == 0 { -1 - rng.below(1 + i % 2) } else { rng.below(limit) }
+      bytes.put_le32(u32.wrap(value))
+    }
+  }
+
+  bytes
+}
+
+// A hash of every cell, in order.
+fn digest(records: View) -> Int {
+  var hash = 0
+  for record in 0..records.size {
+    for field in 0..records.layout.field_count() {
+      hash = hash *% 31 +% match records.get(record, field) {
+        :number(value) => value
+        :blank(reason) => -1 - Int(reason)
+      }
+    }
+  }
+
+  hash
+}
+
+fn timed<T, E>(what: Str, cells: Int, work: fn() -> T fails E) -> T fails E {
+  start = Clock.monotonic()
+  answer = work()
+  ns = 1000.0 * F64((Clock.monotonic() - start).micros())
+  Console.print(
+    "{what.pad_end(28)}{(ns / 1e6).to_fixed(1).pad_start(8)} ms{(ns / F64(cells)).to_fixed(2).pad_start(8)} ns a cell"
+  )
+  answer
+}
+
+fn check(what: Str, holds: Bool) {
+  if not holds { panic("wrong answer from {what}") }
+}
+
+fn main() -> u8 {
+  count = Size.of(Env.args().first()?.to_int() else 0) else 0
+  if count == 0 {
+    Log.line("give the number of records")
+    return 2
+  }
+
+  cells = count * widths.size
+  layout = old_layout()
+  bytes = old_bytes(count)
+  records = View.new(layout, bytes)
+  expected = timed("read every cell", cells, () => digest(records))
+  _ = timed("survey", cells, () => Survey(records))
+  wide = timed("compact", cells, () => Batch.compact(records))
+  check("compact", digest(wide.view()) == expected)
+
+  narrow_fields =
+    List.filled_by(widths.size, i => Field { name: "f{i}", kind: unsigned(widths[i]) })
+  var pushed = Batch(Layout.packed(narrow_fields)), row = records.record(0)
+  timed("read and push every record", cells, () => {
+    for record in 0..count {
+      for field in 0..row.size { row[field] = records.get(record, field) }
+      pushed.push(row)
+    }
+  })
+
+  _ = timed("check codes", cells, () => View.new(pushed.layout, pushed.bytes).size)
+  var narrow = timed("compact crowded fields", cells, () => Batch.compact(pushed.view()))
+  check("push", timed("read every packed cell", cells, () => digest(narrow.view())) == expected)
+  back = timed("convert back", cells, () => Batch.convert(narrow.view(), layout))
+  check("convert", back.bytes == bytes)
+
+  timed("set a cell in every record", count, () => {
+    for record in 0..count { narrow.set(record, 1, records.get(record, 1)) }
+  })
+
+  _ = timed("move a marker", count, () => narrow.set(0, 0, :number(65_535)))
+  narrow.set(0, 0, records.get(0, 0))
+  check("set", digest(narrow.view()) == expected)
+  Console.print("{layout.record_size} bytes a record became {narrow.layout.record_size}")
+  0
+}
