@@ -84,7 +84,9 @@ inline fn Batch.try_set(edit self, record: Int, field: Int, cell: Cell) -> Bool 
 
 fn Batch.try_push(edit self, cells: [Cell]) -> Bool {
   start = @bytes.size
-  @bytes.grow_by(@layout.record_size, 0)
+
+  // The spare bytes let the record's last word be written whole.
+  @bytes.grow_by(@layout.record_size + 7, 0)
   for field, cell in cells {
     if not @try_set(@size, field, cell) {
       @bytes.truncate(start)
@@ -92,6 +94,7 @@ fn Batch.try_push(edit self, cells: [Cell]) -> Bool {
     }
   }
 
+  @bytes.truncate(start + @layout.record_size)
   @size += 1
   true
 }

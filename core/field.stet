@@ -110,7 +110,7 @@ internal fn Field.markers_fit(self) -> Bool {
 }
 
 // Returns none if the field has no way to store this cell.
-internal fn Field.encode(self, cell: Cell) -> Stored? {
+internal inline fn Field.encode(self, cell: Cell) -> Stored? {
   // Whatever is stored reads back as the same number, or as a blank with the same reason.
   claim if result is some(stored) and @representation.is_unambiguous() { @decode(stored) == cell }
 

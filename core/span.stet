@@ -36,16 +36,20 @@ internal inline fn Span.load(self, bytes: [u8], start: Int) -> Int {
   @from_bits(word)
 }
 
-// Writes to the record that starts at the given byte, and leaves all other bits as they were.
+// Writes to the record that starts at the given byte, and leaves all other bits as they were. It
+// edits the record in whole words, since a load stalls if it partly overlaps a recent store.
 internal inline fn Span.store(self, edit bytes: [u8], start: Int, value: Int) {
-  first = start + @at / 8
-  shift = @at % 8
+  first = start + 8 * (@at / 64)
+  shift = @at % 64
   bits = @to_bits(value)
-  store_word(edit bytes, first, (load_word(bytes, first) & ~(@mask() <<% shift)) | (bits <<% shift))
+  replace_bits(edit bytes, first, @mask() <<% shift, bits <<% shift)
   if shift + @kind.bits > 64 {
-    kept = bytes[first + 8] & ~u8(@mask() >> (64 - shift))
-    bytes[first + 8] = kept | u8(bits >> (64 - shift))
+    replace_bits(edit bytes, first + 8, @mask() >> (64 - shift), bits >> (64 - shift))
   }
+}
+
+inline fn replace_bits(edit bytes: [u8], at: Int, mask: u64, bits: u64) {
+  store_word(edit bytes, at, (load_word(bytes, at) & ~mask) | bits)
 }
 
 // Reads eight bytes, with zeros for those past the end.
