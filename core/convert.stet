@@ -49,16 +49,19 @@ internal fn converted_bytes(records: View, target: Layout) -> List<u8>
     fails UnmatchedField | CantStore {
   transfers = match_fields(records.layout, target)
   var bytes = List.filled(records.size * target.record_size, u8(0))
-  var column = Column.new(), output = Block.new()
-  records.each_block((first, input) => {
-    output.clear(target.record_size, input.size)
-    for transfer in transfers {
-      column.decode(input, transfer.source)
-      if not column.fits(transfer) { fail first_misfit(records, transfers, first) }
-      column.encode(transfer, edit output)
-    }
+  part_bytes = records.part_size() * target.record_size
+  bytes.parallel_chunks(part_bytes, (start, edit chunk) => {
+    var column = Column.new(), output = Block.new()
+    records.each_block(start / part_bytes, (first, input) => {
+      output.clear(target.record_size, input.size)
+      for transfer in transfers {
+        column.decode(input, transfer.source)
+        if not column.fits(transfer) { fail first_misfit(records, transfers, first) }
+        column.encode(transfer, edit output)
+      }
 
-    output.store(edit bytes[first * target.record_size..], target.record_size)
+      output.store(edit chunk[first * target.record_size - start..], target.record_size)
+    })
   })
 
   bytes

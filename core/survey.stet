@@ -1,5 +1,6 @@
 // Finds what each field of a batch holds, and what it leaves unused.
 
+import parallel
 import ./choice { smallest_representation }
 import ./column { Column }
 import ./field { Field, Kind, Reason }
@@ -41,8 +42,7 @@ pub fn Survey.new(records: View, unused_wanted: Size = 0) -> Survey {
     fields.push(FieldSurvey { name, kind, number_count, blanks, unused })
   }
 
-  note_numbers(records, edit searches)
-  for search in searches {
+  for search in with_numbers(records, searches) {
     fields[search.index].unused = search.usage.unused(search.wanted)
   }
 
@@ -71,31 +71,56 @@ fn Census.new(slot: Slot) -> Census {
   Census { highest: slot.field.kind.lowest(), tallies }
 }
 
-fn take_census(records: View) -> List<Census> {
-  var censuses = records.layout.slots.map(slot => Census(slot)), column = Column.new()
-  records.each_block((_, block) => {
-    for index, slot in records.layout.slots {
-      column.decode(block, slot)
-      edit census = censuses[index]
-      census.highest = column.highest_number(census.highest)
-      for edit tally in census.tallies { tally.count += column.count(tally.reason) }
-    }
-  })
+fn Census.add(edit self, other: Census) {
+  @highest = max(@highest, other.highest)
+  for i, tally in other.tallies { @tallies[i].count += tally.count }
+}
 
-  censuses
+fn take_census(records: View) -> List<Census> {
+  slots = records.layout.slots
+  parallel.fold(
+    records.part_count(),
+    max(1, records.part_count()),
+    slots.map(slot => Census(slot)),
+    (edit censuses, part) => {
+      var column = Column.new()
+      records.each_block(part, (_, block) => {
+        for index, slot in slots {
+          column.decode(block, slot)
+          edit census = censuses[index]
+          census.highest = column.highest_number(census.highest)
+          for edit tally in census.tallies { tally.count += column.count(tally.reason) }
+        }
+      })
+    },
+    (edit censuses, take others) => {
+      for i, other in others { censuses[i].add(other) }
+    },
+  )
 }
 
 // A search for gaps among one field's numbers.
 type Search { index: Size, wanted: Size, usage: Usage }
 
-fn note_numbers(records: View, edit searches: [Search]) {
-  if searches.is_empty() { return }
+// Returns the searches, with each number of their fields noted.
+fn with_numbers(records: View, take empty: List<Search>) -> List<Search> {
+  if empty.is_empty() { return empty }
 
-  var column = Column.new()
-  records.each_block((_, block) => {
-    for edit search in searches {
-      column.decode(block, records.layout.slots[search.index])
-      column.note_numbers(edit search.usage)
-    }
-  })
+  parallel.fold(
+    records.part_count(),
+    max(1, records.part_count()),
+    empty,
+    (edit searches, part) => {
+      var column = Column.new()
+      records.each_block(part, (_, block) => {
+        for edit search in searches {
+          column.decode(block, records.layout.slots[search.index])
+          column.note_numbers(edit search.usage)
+        }
+      })
+    },
+    (edit searches, take others) => {
+      for i, other in others { searches[i].usage.add(other.usage) }
+    },
+  )
 }

@@ -22,6 +22,13 @@ internal inline fn Usage.note(edit self, value: Int, is_used: Bool = true) {
   @seen[Int(min(depth, outside))] = true
 }
 
+// Notes all that another has, which has to have the same window.
+internal fn Usage.add(edit self, other: Usage) {
+  require other.seen.size == @seen.size
+
+  for depth, is_seen in other.seen { @seen[depth] = @seen[depth] | is_seen }
+}
+
 // Returns up to `count` of the window's unused values, highest first.
 internal fn Usage.unused(self, count: Int) -> List<Int> {
   var values = List<Int>()

@@ -1,9 +1,16 @@
 // Reads records where they are, without copying or converting them.
 
+import parallel
 import ./block { Block, block_size }
 import ./column { Column }
 import ./field { Cell, Stored }
 import ./layout { Layout, Slot }
+
+// Fewer records than this aren't worth handing to another core.
+const min_part_size = 16_384
+
+// A survey may need a table for each part, so more parts would take more memory.
+const max_parts = 8
 
 // A code that its field doesn't list. Reading it as a number or as any one reason would be a guess.
 pub data UnknownCode { record: Size, field: Text, code: Int }
@@ -47,23 +54,32 @@ fn View.check_codes(self) fails BadRecords {
   coded = @layout.slots.filter(slot => slot.field.representation is :codes(_))
   if coded.is_empty() { return }
 
-  var column = Column.new()
-  @each_block((first, block) => {
-    for slot in coded {
-      column.decode(block, slot)
-      if column.has_unknown_code(slot) { @report_unknown_code(first, first + block.size) }
-    }
+  _ = parallel.filled_by(@part_count(), part => {
+    var column = Column.new()
+    @each_block(part, (first, block) => {
+      for slot in coded {
+        column.decode(block, slot)
+        if column.has_unknown_code(slot) { @report_unknown_code(first, first + block.size) }
+      }
+    })
   })
 }
 
-// Calls visit with each block of records, and the index of its first.
-internal fn View.each_block<E>(self, visit: fn(Int, Block) fails E) fails E {
+// How many records are in each part but the last. The parts can go to different cores.
+internal fn View.part_size(self) -> Int { max(min_part_size, @size.ceil_div(max_parts)) }
+
+internal fn View.part_count(self) -> Int { @size.ceil_div(@part_size()) }
+
+// Calls visit with each block of a part, and the index in the view of that block's first record.
+internal fn View.each_block<E>(self, part: Int, visit: fn(Int, Block) fails E) fails E {
+  start = part * @part_size()
+  end = min(start + @part_size(), @size)
   var block = Block.new()
-  for first in 0..@size by block_size {
+  for first in start..end by block_size {
     block.load(
       @bytes[first * @layout.record_size..],
       @layout.record_size,
-      min(block_size, @size - first),
+      min(block_size, end - first),
     )
     visit(first, block)
   }
