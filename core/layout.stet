@@ -1,5 +1,6 @@
 // Where each field is in a record. A Layout can only be made if its records have one meaning.
 
+import bytes { Bytes }
 import ./field { Field, Kind, Marker }
 import ./span { ByteOrder, Span }
 
@@ -49,6 +50,22 @@ pub type Layout { pub readonly record_size: Size, internal readonly slots: List<
   claim every slot in @slots { slot.field.representation.is_unambiguous() }
 
 Layout is Equal
+
+// A batch's markers depend on its data, so its layout has to be kept with its bytes. One that's
+// read back goes through Layout.new, like any other.
+pub data SavedLayout is Bytes { record_size: Size, fields: List<Placed> }
+
+pub Layout is StandIn {
+  rejection = "must be a valid layout"
+
+  fn stand_in(self) -> SavedLayout {
+    SavedLayout { record_size: @record_size, fields: @placed_fields() }
+  }
+
+  fn from_stand_in(take saved: SavedLayout) -> Layout? {
+    Layout.new(saved.record_size, saved.fields) catch _ { return none }
+  }
+}
 
 // Describes records whose fields are in given places, such as those of another program.
 pub fn Layout.new(record_size: Size, fields: [Placed]) -> Layout fails BadLayout {
