@@ -1,0 +1,6 @@
+#!/bin/sh
+# Runs five million records through each operation. The benchmark checks its own answers.
+set -e
+stet build bench/main.stet -o tmp/large
+tmp/large 5000000 > tmp/large.txt
+grep -qx '32 bytes a record became 15' tmp/large.txt
