@@ -52,6 +52,9 @@ pub fn Batch.set(edit self, record: Int, field: Int, cell: Cell) -> ignorable Wr
     fails CantStore {
   require 0 <= record < @size, 0 <= field < @layout.field_count()
 
+  claim fails == (cell is :number(value) and not (old self).layout.field(field).kind.has(value))
+  claim if fails { identical(self, old self) }
+
   if @try_set(record, field, cell) { return :in_place }
 
   @check_range(record, field, cell)
@@ -64,9 +67,15 @@ pub fn Batch.set(edit self, record: Int, field: Int, cell: Cell) -> ignorable Wr
 pub fn Batch.push(edit self, cells: [Cell]) -> ignorable Write fails CantStore {
   require cells.size == @layout.field_count()
 
-  if @try_push(cells) { return :in_place }
+  claim fails == any field, cell in cells {
+    cell is :number(value) and not (old self).layout.field(field).kind.has(value)
+  }
+
+  claim if fails { identical(self, old self) }
 
   for field, cell in cells { @check_range(@size, field, cell) }
+  if @try_push(cells) { return :in_place }
+
   for field, cell in cells {
     if @layout.field(field).encode(cell) is none { @make_room(field, cell) }
   }

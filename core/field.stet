@@ -18,7 +18,16 @@ pub fn Kind.lowest(self) -> Int {
   if @is_signed { -1 - @highest() } else { 0 }
 }
 
-pub fn Kind.has(self, value: Int) -> Bool { @lowest() <= value <= @highest() }
+pub fn Kind.has(self, value: Int) -> Bool {
+  claim result
+    == if @is_signed {
+      -(1 << (@bits - 1)) <= value < 1 << (@bits - 1)
+    } else {
+      0 <= value < 1 << @bits
+    }
+
+  @lowest() <= value <= @highest()
+}
 
 internal fn Kind.includes(self, other: Kind) -> Bool {
   @has(other.lowest()) and @has(other.highest())
@@ -77,6 +86,10 @@ internal fn Representation.present_tag(self) -> Int {
   }
 }
 
+spec fn Representation.reserves(self, value: Int) -> Bool {
+  self is :reserved(markers) and markers.any(marker => marker.value == value)
+}
+
 internal spec fn Representation.can_mark(self, reason: Reason) -> Bool {
   match self {
     :reserved(markers) => markers.any(marker => marker.reason == reason)
@@ -113,6 +126,12 @@ internal fn Field.markers_fit(self) -> Bool {
 internal inline fn Field.encode(self, cell: Cell) -> Stored? {
   // Whatever is stored reads back as the same number, or as a blank with the same reason.
   claim if result is some(stored) and @representation.is_unambiguous() { @decode(stored) == cell }
+
+  // A number is only refused if it's out of range or reserved, and a blank if it has no marker.
+  claim (result is not none) == match cell {
+    :number(value) => @kind.has(value) and not @representation.reserves(value)
+    :blank(reason) => @representation.can_mark(reason)
+  }
 
   match cell {
     :number(value) => {

@@ -102,6 +102,8 @@ fn View.report_unknown_code(self, first: Int, end: Int) fails BadRecords {
 pub inline fn View.get(self, record: Int, field: Int) -> Cell {
   require 0 <= record < @size, 0 <= field < @layout.field_count()
 
+  claim never allocates
+
   slot = @layout.slots[field]
   stored = load(slot, @bytes, record * @layout.record_size)
   slot.field.decode(stored) else panic("a view's codes were checked when it was made")
