@@ -3,7 +3,7 @@
 import random
 import ./choice { smallest_representation }
 import ./convert { CantStore, UnmatchedField, converted_bytes }
-import ./field { Cell, Marker, Representation, Stored }
+import ./field { Cell, Marker, Stored }
 import ./layout { Layout, Slot }
 import ./survey { Survey }
 import ./usage { Usage }
@@ -58,7 +58,7 @@ pub fn Batch.set(edit self, record: Int, field: Int, cell: Cell) -> ignorable Wr
   if @try_set(record, field, cell) { return :in_place }
 
   @check_range(record, field, cell)
-  @make_room(field, cell)
+  @make_room([(field, cell)])
   if not @try_set(record, field, cell) { panic("a cell doesn't fit the room that was made for it") }
   :layout_changed
 }
@@ -76,10 +76,12 @@ pub fn Batch.push(edit self, cells: [Cell]) -> ignorable Write fails CantStore {
   for field, cell in cells { @check_range(@size, field, cell) }
   if @try_push(cells) { return :in_place }
 
+  var misfits = List<(Int, Cell)>()
   for field, cell in cells {
-    if @layout.field(field).encode(cell) is none { @make_room(field, cell) }
+    if @layout.field(field).encode(cell) is none { misfits.push((field, cell)) }
   }
 
+  @make_room(misfits)
   if not @try_push(cells) { panic("a record doesn't fit the room that was made for it") }
   :layout_changed
 }
@@ -118,18 +120,28 @@ fn Batch.check_range(self, record: Size, index: Int, cell: Cell) fails CantStore
   if cell is :number(value) and not field.kind.has(value) { fail CantStore(record, field, cell) }
 }
 
-// Changes a field's representation so that it can store the cell too. It keeps every reason that it
-// had, even one that no cell has now, or writes that alternate could each rewrite the whole batch.
-fn Batch.make_room(edit self, field: Int, cell: Cell) {
-  if @layout.field(field).representation is :reserved(_) and @reserve_another_value(field, cell) {
-    return
+// Changes each of these fields so that it can store its cell too. A field keeps every reason that
+// it had, even one that no cell has now, or writes that alternate could each rewrite the whole
+// batch.
+fn Batch.make_room(edit self, misfits: [(Int, Cell)]) {
+  var crowded = List<(Int, Cell)>()
+  for (field, cell) in misfits {
+    is_reserved = @layout.field(field).representation is :reserved(_)
+    if not (is_reserved and @reserve_another_value(field, cell)) { crowded.push((field, cell)) }
   }
 
-  var reasons = @layout.field(field).representation.reasons()
-  if cell is :blank(reason) { reasons.push(reason) }
+  if not crowded.is_empty() { @add_tags(crowded) }
+}
 
+// Gives each of these fields a bitmap or codes, and rewrites the records once for all of them.
+fn Batch.add_tags(edit self, crowded: [(Int, Cell)]) {
   var fields = @layout.slots.map(slot => slot.field)
-  fields[field].representation = smallest_representation(reasons, unused: [])
+  for (field, cell) in crowded {
+    var reasons = fields[field].representation.reasons()
+    if cell is :blank(reason) { reasons.push(reason) }
+    fields[field].representation = smallest_representation(reasons, unused: [])
+  }
+
   self = Batch.convert(@view(), Layout.packed(fields)) catch e {
     panic("the records don't fit a layout with more room: {e}")
   }
@@ -157,12 +169,7 @@ fn Batch.reserve_another_value(edit self, field: Int, cell: Cell) -> Bool {
     }
   }
 
-  var placed = @layout.placed_fields()
-  placed[field].field.representation = Representation.reserved(markers)
-  @layout = Layout.new(@layout.record_size, placed) catch e {
-    panic("an unused value made a bad layout: {e}")
-  }
-
+  @layout.set_reserved(field, markers)
   true
 }
 

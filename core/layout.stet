@@ -120,6 +120,17 @@ pub fn Layout.placed_fields(self) -> List<Placed> {
   })
 }
 
+// Replaces the reserved values of a field that has no tag.
+internal fn Layout.set_reserved(edit self, index: Int, markers: List<Marker>) {
+  slot = @slots[index]
+  field = Field { ..slot.field, representation: :reserved(markers) }
+  if slot.tag is not none or not field.representation.is_unambiguous() or not field.markers_fit() {
+    panic("a field can't reserve these values")
+  }
+
+  @slots[index] = Slot { field, value: slot.value, tag: none, markers }
+}
+
 fn slot_for(placed: Placed, record_size: Size) -> Slot fails BadLayout {
   field = placed.field
   if not field.representation.is_unambiguous() { fail :bad_field(field.name, :ambiguous_marker) }

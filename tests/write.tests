@@ -112,3 +112,17 @@ test "any writes agree with a plain list of cells" (seed: u32) {
   now = Format { record_size: batch.layout.record_size, fields: batch.layout.placed_fields() }
   expect batch.bytes == write(now, cells)
 }
+
+// This is very slow if the layout is made again for each field that changes.
+test "a push can change thousands of fields at once" {
+  field_count = 3000
+  var batch = Batch(Layout.packed(List.filled_by(field_count, i => Field {
+    name: "f{i}",
+    kind: unsigned(1),
+  })))
+
+  cells =
+    [Cell.blank(1), :number(1), :number(0), :blank(2)].map(cell => List.filled(field_count, cell))
+  for row in cells { expect batch.push(row) == :layout_changed }
+  expect cells_of(batch.view()) == cells
+}
