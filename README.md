@@ -50,11 +50,11 @@ That prints `number(255)`, `number(0)`, `blank(1)` and `blank(2)`. demo/main.ste
 ## Speed
 bench/main.stet times 10 million records of eight fields. On four cores, in nanoseconds a cell, a survey took 0.8, a conversion 1.2 and compacting 2.0. On one core they take about four times as long. `get` took 11, and `set` and `push` about 20.
 
-A write that changes the layout visits every record. Moving a marker took 0.1 s in that batch. A cell's cost also grows with its field's number of markers.
+A write that changes the layout visits every record. Moving a marker took 0.1 s in that batch. A cell's cost also grows with its field's number of markers: with all 256 reasons, compacting took about 100 ns a cell.
 
 ## What's proved
 - A single cell that a field encodes is decoded as the same number, or as a blank with the same reason. A number is refused exactly when it's out of range or reserved, and a blank when its reason has no marker.
-- No layout gives a reserved value or a code two meanings.
+- A layout is checked, whenever one is made or changed, so that no reserved value or code has two meanings.
 - Given a field's reasons and its unused values, values are reserved exactly when there are enough, and only from among those. Every reason gets a marker, and a bitmap or a code has no bit to spare.
 - `set` and `push` fail only for a number that's out of range, and then they change nothing.
 
