@@ -12,6 +12,8 @@ internal fn Block.new() -> Block { Block { words: [], size: 0 } }
 
 // Reads `count` records from the start of the bytes.
 internal fn Block.load(edit self, bytes: [u8], record_size: Size, count: Size) {
+  require count * record_size <= bytes.size
+
   @resize(record_size, count)
   for w in 0..@words.size { gather(bytes[8 * w..], record_size, edit @words[w]) }
 }
