@@ -1,0 +1,83 @@
+// What happens when a field with codes is given a new reason.
+import blanks {
+  Batch, Bitmap, CantStore, Cell, Codes, Field, Layout, Marker, Placed, Reason, View, signed,
+  unsigned,
+}
+import ./samples { cells_of }
+
+fn markers(pairs: [(Int, Reason)]) -> List<Marker> {
+  pairs.map(((value, reason)) => Marker { value, reason })
+}
+
+fn coded(codes: Codes) -> Field {
+  Field { name: "count", kind: unsigned(16), representation: :codes(codes) }
+}
+
+// A big-endian count and then a byte-wide code, with 67 for reason 1, 83 for reason 2, and `more`.
+fn count_with(more: [(Int, Reason)]) -> Placed {
+  codes = Codes { kind: unsigned(8), markers: markers([(67, 1), (83, 2)]) + markers(more) }
+  Placed { field: coded(codes), at: 0, tag_at: 16, order: :big }
+}
+
+fn batch_of(layout: Layout, bytes: [u8]) -> Batch { Batch.convert(View.new(layout, bytes), layout) }
+
+fn three_reports() -> Batch {
+  batch_of(Layout.new(3, [count_with([])]), [0, 120, 0, 0, 0, 67, 0, 0, 83])
+}
+
+test "a new reason takes a free code, and nothing moves until the batch is compacted" {
+  var batch = three_reports()
+  expect batch.push([:blank(3)]) == :layout_changed
+  expect batch.bytes == [0, 120, 0, 0, 0, 67, 0, 0, 83, 0, 0, 1]
+  expect batch.layout == Layout.new(3, [count_with([(1, 3)])])
+
+  compact = Batch.compact(batch.view())
+  expect compact.layout.record_size == 2
+  expect compact.layout.field(0).representation
+    == :reserved(markers([(65_535, 1), (65_534, 2), (65_533, 3)]))
+}
+
+test "setting a cell takes a free code too, and a reason only takes one" {
+  var batch = three_reports()
+  expect batch.set(0, 0, :blank(0)) == :layout_changed
+  expect batch.bytes == [0, 0, 1, 0, 0, 67, 0, 0, 83]
+  expect batch.push([:blank(3)]) == :layout_changed
+  expect batch.push([:blank(3)]) == :in_place
+  expect batch.bytes == [0, 0, 1, 0, 0, 67, 0, 0, 83, 0, 0, 2, 0, 0, 2]
+}
+
+test "a field's first reason takes a code, and not a bitmap" {
+  var batch = Batch(Layout.packed([coded(Codes { kind: unsigned(8), markers: [] })]))
+  batch.push([:number(120)])
+  batch.push([:blank(1)])
+  expect batch.bytes == [120, 0, 0, 0, 0, 1]
+  expect batch.layout.field(0) == coded(Codes { kind: unsigned(8), markers: markers([(1, 1)]) })
+}
+
+test "negative codes are taken last, and then the code grows" {
+  var batch = Batch(Layout.packed([coded(Codes { kind: signed(2), markers: markers([(1, 1)]) })]))
+  cells = [Cell.number(5), :blank(1), :blank(2), :blank(3), :blank(4)]
+  for cell in cells[..4] { batch.push([cell]) }
+  full = Codes { kind: signed(2), markers: markers([(1, 1), (-1, 2), (-2, 3)]) }
+  expect batch.layout == Layout.packed([coded(full)])
+  expect batch.bytes == [5, 0, 0, 0, 0, 0b01, 0, 0, 0b11, 0, 0, 0b10]
+
+  batch.push([cells[4]])
+  expect batch.layout.field(0).representation is :codes(codes) and codes.kind.bits == 3
+  expect cells_of(batch.view()).flatten() == cells
+}
+
+test "a free code is still taken if another field forces a new layout, but not if it's refused" {
+  flag = Field { name: "flag", kind: unsigned(1) }
+  layout = Layout.new(4, [count_with([]), Placed { field: flag, at: 24 }])
+  before = batch_of(layout, [0, 120, 0, 0, 0, 0, 67, 1])
+  var batch = copy before
+  expect batch.push([:blank(3), :number(2)]) fails CantStore { obstacle: :out_of_range, .. }
+  expect batch == before
+
+  expect batch.push([:blank(3), :blank(1)]) == :layout_changed
+  with_bitmap = Field { ..flag, representation: :bitmap(Bitmap { reason: 1 }) }
+  expect batch.layout == Layout.packed([count_with([(1, 3)]).field, with_bitmap])
+  expect cells_of(batch.view())
+    == [[:number(120), :number(0)], [:blank(1), :number(1)], [:blank(3), :blank(1)]]
+}
