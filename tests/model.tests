@@ -193,3 +193,32 @@ pub fn added_bits(field: Field) -> Int {
     :codes(codes) => codes.kind.bits
   }
 }
+
+// Counts up from 0 and then down from -1, to the first code that has no meaning.
+fn first_free_code(codes: Codes) -> Int? {
+  taken = [codes.present] + codes.markers.map(marker => marker.value)
+  in_order = List.filled_by(taken.size + 1, i => i) + List.filled_by(taken.size + 1, i => -1 - i)
+  in_order.first_where(
+    code => lowest(codes.kind) <= code <= highest(codes.kind) and not taken.has(code)
+  )
+}
+
+// Whether a field that holds this column can only store the cell if the batch is laid out again.
+pub fn is_out_of_room(field: Field, column: [Cell], cell: Cell) -> Bool {
+  not can_store(field, cell) and match field.representation {
+    :reserved(markers) =>
+      unused_in(markers.map(marker => Cell.number(marker.value)) + column, field.kind, 1).is_empty()
+    :bitmap(_) => true
+    :codes(codes) => first_free_code(codes) is none
+  }
+}
+
+// Returns what a field that isn't out of room has to be once the cell is written. Returns none if
+// it has to reserve another value, which may be any unused one.
+pub fn field_after(field: Field, cell: Cell) -> Field? {
+  if can_store(field, cell) { return field }
+
+  (:codes(codes), :blank(reason)) = (field.representation, cell) else return none
+  marker = Marker { value: first_free_code(codes) else panic("no free code"), reason }
+  Field { ..field, representation: :codes(Codes { ..codes, markers: codes.markers + [marker] }) }
+}

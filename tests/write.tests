@@ -1,8 +1,11 @@
 import blanks {
-  Batch, Bitmap, CantStore, Cell, Field, Kind, Layout, Marker, View, signed, unsigned,
+  Batch, Bitmap, CantStore, Cell, Field, Kind, Layout, Marker, Placed, View, signed, unsigned,
 }
 import random
-import ./model { Format, any_cell, any_format, any_kinds, any_records, can_store, write }
+import ./model {
+  Format, any_cell, any_format, any_kinds, any_records, can_store, field_after, is_out_of_room,
+  write,
+}
 import ./samples { cells_of, not_counted, not_stocked, report_bytes, report_cells, report_layout }
 
 fn one_field(kind: Kind, cells: [Cell]) -> Batch {
@@ -111,6 +114,61 @@ test "any writes agree with a plain list of cells" (seed: u32) {
 
   now = Format { record_size: batch.layout.record_size, fields: batch.layout.placed_fields() }
   expect batch.bytes == write(now, cells)
+}
+
+// Takes a batch before and after a write that left these cells in this record. Other programs read
+// its bytes too, so it isn't enough that they read back through the new layout.
+fn expect_least_change(before: Batch, after: Batch, record: Int, row: [Cell]) {
+  (cells, placed) = (cells_of(before.view()), before.layout.placed_fields())
+  fields = after.layout.placed_fields().map(now => now.field)
+  var may_move = false, keeps_markers = true
+  for i, was in placed {
+    if is_out_of_room(was.field, cells.map(other => other[i]), row[i]) {
+      may_move = true
+    } else if field_after(was.field, row[i]) is some(expected) {
+      expect fields[i] == expected
+    } else {
+      expect fields[i].representation is :reserved(_)
+      if row[i] is :number(_) { keeps_markers = false }
+    }
+  }
+
+  if may_move {
+    expect after.layout == Layout.packed(fields)
+    return
+  }
+
+  size = before.layout.record_size
+  unmoved = List.filled_by(placed.size, i => Placed { ..placed[i], field: fields[i] })
+  expect after.layout == Layout.new(size, unmoved)
+  if keeps_markers {
+    (start, end) = (record * size, min((record + 1) * size, before.bytes.size))
+    expect after.bytes[..start] == before.bytes[..start]
+    expect after.bytes[(record + 1) * size..] == before.bytes[end..]
+  }
+}
+
+test "any write changes no more of a layout, or of other records, than it has to" (seed: u32) {
+  var rng = random.new(seed)
+  kinds = any_kinds(edit rng)
+  format = any_format(edit rng, kinds)
+  layout = Layout.new(format.record_size, format.fields)
+  bytes = write(format, any_records(edit rng, [format]).first_items(12))
+  var batch = Batch.convert(View.new(layout, bytes), layout)
+
+  for _ in 0..30 {
+    before = copy batch
+    row = kinds.map(kind => any_cell(edit rng, kind))
+    record = if batch.size == 0 or rng.chance(0.5) { batch.size } else { rng.below(batch.size) }
+    if record == batch.size {
+      batch.push(row)
+    } else {
+      i = rng.below(kinds.size)
+      batch.set(record, i, row[i])
+    }
+
+    expect_least_change(before, batch, record, batch.view().record(record))
+  }
 }
 
 // This is very slow if the layout is made again for each field that changes.
