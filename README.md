@@ -45,20 +45,22 @@ That prints `number(255)`, `number(0)`, `blank(1)` and `blank(2)`. demo/main.ste
 
 - A field is a whole number, signed in 1 to 64 bits or unsigned in 1 to 63. A reason is a number from 0 to 255.
 - **Keep a batch's layout with its bytes,** since its markers depend on its data. Save it with `bytes.encode(batch.layout)`, and read it with `bytes.try_decode<Layout>(saved)`. For a program that expects one fixed layout, convert to that layout last.
+- A new reason takes a free code if its field has one, and nothing moves. If a field has run out of codes or unused values, or its bitmap gets a second reason, the whole batch is laid out again.
 - Bits that no field describes are padding, and aren't copied. Describe every field that you want to keep.
 
 ## Speed
 bench/main.stet times 10 million records of eight fields. On four cores, in nanoseconds a cell, a survey took 0.8, a conversion 1.2 and compacting 2.0. On one core they take about four times as long. `get` took 11, and `set` and `push` about 20.
 
-A write that changes the layout visits every record. Moving a marker took 0.1 s in that batch. A cell's cost also grows with its field's number of markers: with all 256 reasons, compacting took about 100 ns a cell.
+A write that changes the layout visits every record, unless it only takes free codes. Moving a marker took 0.1 s in that batch. A cell's cost also grows with its field's number of markers: with all 256 reasons, compacting took about 100 ns a cell.
 
 ## What's proved
 - A single cell that a field encodes is decoded as the same number, or as a blank with the same reason. A number is refused exactly when it's out of range or reserved, and a blank when its reason has no marker.
-- A layout is checked, whenever one is made or changed, so that no reserved value or code has two meanings.
+- No reserved value or code in a layout has two meanings. That's checked whenever a layout is made or its reserved values change, and proved for taking a free code.
+- The search for a free code finds one if there is any: the lowest that's 0 or more, or else the negative one nearest 0.
 - Given a field's reasons and its unused values, values are reserved exactly when there are enough, and only from among those. Every reason gets a marker, and a bitmap or a code has no bit to spare.
 - `set` and `push` fail only for a number that's out of range, and then they change nothing.
 
 ## What's only tested or checked
-- Finding the reasons and unused values is only tested. So are putting bits in their places, the vector code that converts whole batches, checking a layout for overlaps, saving a layout, and that a write leaves other cells alone. Most of these are compared, on random layouts, with a plain version that works a bit at a time (tests/model.tests).
+- Finding the reasons and unused values is only tested. So are putting bits in their places, the vector code that converts whole batches, checking a layout for overlaps, saving a layout, that a write leaves other cells alone, and that one which can take a free code does, and moves nothing. Most of these are compared, on random layouts, with a plain version that works a bit at a time (tests/model.tests).
 - Every conversion, including compacting, checks each number against the target's range and reserved values, and each blank against its markers.
 - An index that's out of range panics, as does a `push` with the wrong number of cells.

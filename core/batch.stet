@@ -126,8 +126,13 @@ fn Batch.check_range(self, record: Size, index: Int, cell: Cell) fails CantStore
 fn Batch.make_room(edit self, misfits: [(Int, Cell)]) {
   var crowded = List<(Int, Cell)>()
   for (field, cell) in misfits {
-    is_reserved = @layout.field(field).representation is :reserved(_)
-    if not (is_reserved and @reserve_another_value(field, cell)) { crowded.push((field, cell)) }
+    has_room = match @layout.field(field).representation {
+      :reserved(_) => @reserve_another_value(field, cell)
+      :bitmap(_) => false
+      :codes(_) => cell is :blank(reason) and @layout.take_free_code(field, reason)
+    }
+
+    if not has_room { crowded.push((field, cell)) }
   }
 
   if not crowded.is_empty() { @add_tags(crowded) }

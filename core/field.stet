@@ -43,6 +43,35 @@ pub data Bitmap { reason: Reason, is_set_for_blank: Bool = true }
 // A code that's `present` if the field has a number, and otherwise one of the markers.
 pub data Codes { kind: Kind, markers: List<Marker>, present: Int = 0 }
 
+// Whether a code fits in the bits, and stands for neither a number nor a reason.
+internal spec fn Codes.is_free(self, code: Int) -> Bool {
+  @kind.has(code) and code != @present and @markers.all(marker => marker.value != code)
+}
+
+// Returns the code that a new reason should take.
+internal fn Codes.free_code(self) -> Int? {
+  claim if result is some(code) { @is_free(code) }
+
+  // If any is free, it's the lowest that's 0 or more, or else the negative one that's nearest 0.
+  claim every other: Int {
+    if @is_free(other) {
+      result is some(code) and if other >= 0 { 0 <= code <= other } else { code >= other }
+    }
+  }
+
+  var taken = Set.of(@markers.map(marker => marker.value))
+  taken.add(@present)
+  for code in 0..=@kind.highest() {
+    if not taken.has(code) { return code }
+  }
+
+  for code in reverse @kind.lowest()..0 {
+    if not taken.has(code) { return code }
+  }
+
+  none
+}
+
 // How a field marks its blanks. One that can't be blank reserves no values.
 pub type Representation = reserved(List<Marker>) | bitmap(Bitmap) | codes(Codes)
 
@@ -109,7 +138,9 @@ internal fn Representation.is_unambiguous(self) -> Bool {
 }
 
 fn have_different_values(markers: [Marker]) -> Bool {
-  markers.size.all_below(i => i.all_below(j => markers[i].value != markers[j].value))
+  every i in 0..markers.size {
+    every j in 0..i { markers[i].value != markers[j].value }
+  }
 }
 
 // Whether each reserved value or code fits in the bits that will hold it.

@@ -1,7 +1,7 @@
 // Where each field is in a record. A Layout can only be made if its records have one meaning.
 
 import bytes { Bytes }
-import ./field { Field, Kind, Marker }
+import ./field { Field, Kind, Marker, Reason }
 import ./span { ByteOrder, Span }
 
 // A field, and the bit positions of its value and of its bitmap bit or code. Bit 0 is the lowest
@@ -129,6 +129,17 @@ internal fn Layout.set_reserved(edit self, index: Int, markers: List<Marker>) {
   }
 
   @slots[index] = Slot { field, value: slot.value, tag: none, markers }
+}
+
+// Gives a free code to a reason, and leaves everything in its place. Returns false if the field has
+// no codes, or none that's free.
+internal fn Layout.take_free_code(edit self, index: Int, reason: Reason) -> Bool {
+  edit slot = @slots[index]
+  :codes(codes) = edit slot.field.representation else return false
+  marker = Marker { value: codes.free_code() else return false, reason }
+  codes.markers.push(marker)
+  slot.markers.push(marker)
+  true
 }
 
 fn slot_for(placed: Placed, record_size: Size) -> Slot fails BadLayout {
