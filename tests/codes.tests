@@ -81,3 +81,12 @@ test "a free code is still taken if another field forces a new layout, but not i
   expect cells_of(batch.view())
     == [[:number(120), :number(0)], [:blank(1), :number(1)], [:blank(3), :blank(1)]]
 }
+
+test "a field with no free code keeps its width, even if its reasons would fit in less" {
+  codes = Codes { kind: unsigned(3), markers: markers(List.filled_by(7, i => (i + 1, u8(1)))) }
+  var batch = Batch(Layout.packed([coded(codes)]))
+  cells = [Cell.number(5), :blank(1), :blank(2)]
+  for cell in cells { batch.push([cell]) }
+  expect batch.layout.field(0).representation is :codes(now) and now.kind.bits == 3
+  expect cells_of(batch.view()).flatten() == cells
+}
