@@ -15,6 +15,14 @@ pub type Batch {
   pub readonly bytes: List<u8>,
   pub readonly size: Size,
 }
+  // A write never leaves a field with fewer bits for marking blanks than it had.
+  claim every method { keeps_tag_bits(old @layout, @layout) }
+
+spec fn keeps_tag_bits(before: Layout, after: Layout) -> Bool {
+  after.slots.size == before.slots.size and every i, slot in before.slots {
+    after.slots[i].field.representation.tag_bits() >= slot.field.representation.tag_bits()
+  }
+}
 
 Batch is Equal
 
@@ -155,6 +163,8 @@ fn Batch.add_tags(edit self, crowded: [(Int, Cell)]) {
 // Gives an unused value to a new reason, or to the marker that a number collides with. Everything
 // stays in its place. Returns false if the field has no unused value.
 fn Batch.reserve_another_value(edit self, field: Int, cell: Cell) -> Bool {
+  require @layout.field(field).representation is :reserved(_)
+
   usage = @usage(field)
   var markers = copy @layout.slots[field].markers
   match cell {

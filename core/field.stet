@@ -90,6 +90,9 @@ internal fn Representation.tag_kind(self) -> Kind? {
   }
 }
 
+// Returns the number of bits that it adds to a record.
+internal fn Representation.tag_bits(self) -> Int { @tag_kind()?.bits else 0 }
+
 // Returns the reserved values or the tags that stand for blanks.
 internal fn Representation.markers(self) -> List<Marker> {
   match self {

@@ -69,6 +69,11 @@ pub Layout is StandIn {
 
 // Describes records whose fields are in given places, such as those of another program.
 pub fn Layout.new(record_size: Size, fields: [Placed]) -> Layout fails BadLayout {
+  claim if succeeds {
+    result.slots.size == fields.size
+      and every i, placed in fields { result.slots[i].field == placed.field }
+  }
+
   if fields.is_empty() { fail :no_fields }
 
   var slots = List<Slot>(), names = Set<Text>()
@@ -85,6 +90,10 @@ pub fn Layout.new(record_size: Size, fields: [Placed]) -> Layout fails BadLayout
 // Lays out the values in order with no gaps, and then the bitmap bits and codes. Only the last byte
 // can have padding.
 pub fn Layout.packed(fields: [Field]) -> Layout fails BadLayout {
+  claim if succeeds {
+    result.slots.size == fields.size and every i, field in fields { result.slots[i].field == field }
+  }
+
   var placed = List<Placed>(), at = 0, end = fields.sum(field => Int(field.kind.bits))
   for field in fields {
     tag = field.representation.tag_kind()

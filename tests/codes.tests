@@ -1,8 +1,9 @@
 // What happens when a field with codes is given a new reason.
 import blanks {
-  Batch, Bitmap, CantStore, Cell, Codes, Field, Layout, Marker, Placed, Reason, View, signed,
+  Batch, Bitmap, CantStore, Cell, Codes, Field, Kind, Layout, Marker, Placed, Reason, View, signed,
   unsigned,
 }
+import ./model { added_bits, lowest }
 import ./samples { cells_of }
 
 fn markers(pairs: [(Int, Reason)]) -> List<Marker> {
@@ -88,5 +89,20 @@ test "a field with no free code keeps its width, even if its reasons would fit i
   cells = [Cell.number(5), :blank(1), :blank(2)]
   for cell in cells { batch.push([cell]) }
   expect batch.layout.field(0).representation is :codes(now) and now.kind.bits == 3
+  expect cells_of(batch.view()).flatten() == cells
+}
+
+test "a full code of any width gets the fewest bits that hold its reasons, but no fewer than it had" {
+  kind = Kind { bits: each(1..=9), is_signed: each(false, true) }
+  code_count = (1 << kind.bits) - 1
+  reason_count = min(each(1, 2, 3, 4, 7, 8, 127, 254, 255), code_count)
+  full = markers(List.filled_by(code_count, i => (lowest(kind) + 1 + i, u8(i % reason_count))))
+  var batch = Batch(Layout.packed([coded(Codes { kind, markers: full, present: lowest(kind) })]))
+  cells = [Cell.number(5)] + List.filled_by(reason_count + 1, i => Cell.blank(u8(i)))
+  for cell in cells { batch.push([cell]) }
+
+  var bits = Int(kind.bits)
+  while 1 << bits < cells.size { bits += 1 }
+  expect added_bits(batch.layout.field(0)) == bits
   expect cells_of(batch.view()).flatten() == cells
 }
