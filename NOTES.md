@@ -14,14 +14,16 @@
 6. Writing one cell changes no other, even when the representation has to change, and a write that's refused changes nothing.
 7. Records that can't be read or converted exactly are refused, and never guessed at.
 8. Taking a free code changes no other record's bytes, unless another field forces a new layout.
+9. A write never leaves a field with fewer bits for marking blanks than it had.
 
 ## Other rules
 - Compacting reserves the highest unused values, and gives the highest to the lowest reason. It drops reasons that no cell has.
 - When a number collides with a marker, only that marker moves, to an unused value that's picked pseudo-randomly, so that a counter doesn't keep colliding. The same writes always give the same bytes.
 - If a field has no unused value left, it takes a bitmap or codes. The whole batch is then laid out as `Layout.packed` would, in little-endian order.
 - A new reason in a field with codes takes the lowest free code that's 0 or more, or else the free negative code nearest 0. The code that means a number is never free. Nothing moves, but the write still returns `:layout_changed`.
+- If no code is free, the batch is laid out again. That field's codes become unsigned, with 0 for a number and one code for each reason, from 1 up. They get the fewest bits that hold its reasons, but never fewer than they had.
 - If another field forces a new layout, a field with a free code still takes it, and keeps its width and its other codes.
-- A write never makes a field's representation smaller. It keeps all of the field's reasons, and counts the number that it overwrites as used. Compacting again finds the smallest.
+- A write keeps all of a field's reasons, and counts the number that it overwrites as used. Compacting again finds the smallest.
 - The value beside a blank's bitmap bit or code is ignored when it's read, and is written as 0. So is padding.
 - Several markers may stand for one reason. All of them are read, and the first is written.
 - A big-endian value or code has to lie within one byte, or fill whole bytes.

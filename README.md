@@ -57,8 +57,9 @@ A write that changes the layout visits every record, unless it only takes free c
 - A single cell that a field encodes is decoded as the same number, or as a blank with the same reason. A number is refused exactly when it's out of range or reserved, and a blank when its reason has no marker.
 - No reserved value or code in a layout has two meanings. That's checked whenever a layout is made or its reserved values change, and proved for taking a free code.
 - The search for a free code finds one if there is any: the lowest that's 0 or more, or else the negative one nearest 0.
-- Given a field's reasons and its unused values, values are reserved exactly when there are enough, and only from among those. Every reason gets a marker, and a bitmap or a code has no bit to spare.
+- When compacting, given a field's reasons and its unused values, values are reserved exactly when there are enough, and only from among those. Every reason gets a marker, and a bitmap or a code has no bit to spare.
 - `set` and `push` fail only for a number that's out of range, and then they change nothing.
+- A write never leaves a field with fewer bits for marking blanks than it had.
 
 ## What's only tested or checked
 - Finding the reasons and unused values is only tested. So are putting bits in their places, the vector code that converts whole batches, checking a layout for overlaps, saving a layout, that a write leaves other cells alone, and that one which can take a free code does, and moves nothing. Most of these are compared, on random layouts, with a plain version that works a bit at a time (tests/model.tests).

@@ -1,7 +1,7 @@
 // Records that are owned, along with a layout that changes to suit whatever is written to them.
 
 import random
-import ./choice { smallest_representation }
+import ./choice { smallest_tag }
 import ./convert { CantStore, UnmatchedField, converted_bytes }
 import ./field { Cell, Marker, Stored }
 import ./layout { Layout, Slot }
@@ -150,9 +150,10 @@ fn Batch.make_room(edit self, misfits: [(Int, Cell)]) {
 fn Batch.add_tags(edit self, crowded: [(Int, Cell)]) {
   var fields = @layout.slots.map(slot => slot.field)
   for (field, cell) in crowded {
-    var reasons = fields[field].representation.reasons()
+    before = fields[field].representation
+    var reasons = before.reasons()
     if cell is :blank(reason) { reasons.push(reason) }
-    fields[field].representation = smallest_representation(reasons, unused: [])
+    fields[field].representation = smallest_tag(reasons, min_bits: before.tag_bits())
   }
 
   self = Batch.convert(@view(), Layout.packed(fields)) catch e {

@@ -21,10 +21,24 @@ internal fn smallest_representation(reasons: [Reason], unused: [Int]) -> Represe
 
   if unused.size >= reasons.size {
     :reserved(List.filled_by(reasons.size, i => Marker { value: unused[i], reason: reasons[i] }))
-  } else if reasons.size == 1 {
-    :bitmap(Bitmap { reason: reasons[0] })
   } else {
-    markers = List.filled_by(reasons.size, i => Marker { value: i + 1, reason: reasons[i] })
-    :codes(Codes { kind: Kind { bits: reasons.size.bit_width(), is_signed: false }, markers })
+    smallest_tag(reasons, min_bits: 0)
   }
+}
+
+// Takes a field's different reasons, and returns a bitmap or codes with at least `min_bits` bits.
+internal fn smallest_tag(reasons: [Reason], min_bits: Int) -> Representation {
+  require 1 <= reasons.size <= 256, min_bits < 64
+
+  // It has enough bits to tell a number and each of the reasons apart, and only has one to spare if
+  // it was asked to.
+  claim result.tag_bits() >= min_bits and 1 << result.tag_bits() >= reasons.size + 1
+  claim result.tag_bits() == min_bits or 1 << (result.tag_bits() - 1) < reasons.size + 1
+  claim every reason in reasons { result.can_mark(reason) }
+
+  bits = max(reasons.size.bit_width(), min_bits)
+  if bits == 1 { return :bitmap(Bitmap { reason: reasons[0] }) }
+
+  markers = List.filled_by(reasons.size, i => Marker { value: i + 1, reason: reasons[i] })
+  :codes(Codes { kind: Kind { bits, is_signed: false }, markers })
 }
