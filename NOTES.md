@@ -2,8 +2,6 @@
 
 ## Open questions about the spec
 - **May a field be narrowed?** The spec chooses among three ways to mark a blank, so a field keeps the width that its caller gave it, and "smallest" counts only the bits that are added to mark blanks.
-- **Can a null bitmap hold several reasons?** Here it holds one, as it does in other formats, whose readers ignore the value under a null bit. Hiding the reason in that value would be smaller than reason codes, but would be a fourth representation.
-- **What can a field hold?** The spec speaks of counts, so a field holds whole numbers of up to 64 bits, and a reason is one of 256 numbers to which the caller gives meanings.
 
 ## Rules that must always hold
 1. A real number never turns into a blank, or into another number.
@@ -17,6 +15,7 @@
 9. A write never leaves a field with fewer bits for marking blanks than it had.
 
 ## Other rules
+- A bitmap holds one reason.
 - Compacting reserves the highest unused values, and gives the highest to the lowest reason. It drops reasons that no cell has.
 - When a number collides with a marker, only that marker moves, to an unused value that's picked pseudo-randomly, so that a counter doesn't keep colliding. The same writes always give the same bytes.
 - If a field has no unused value left, it takes a bitmap or codes. The whole batch is then laid out as `Layout.packed` would, in little-endian order.
