@@ -97,6 +97,11 @@ fn main() -> u8 {
 
   _ = timed("move a marker", count, () => narrow.set(0, 0, :number(65_535)))
   narrow.set(0, 0, records.get(0, 0))
+
+  // In a large batch, field 5 has 2-bit codes for two reasons, which leaves one free.
+  _ = timed("take a free code", count, () => narrow.set(0, 5, :blank(3)))
+  _ = timed("widen a full code", count, () => narrow.set(0, 5, :blank(4)))
+  narrow.set(0, 5, records.get(0, 5))
   check("set", digest(narrow.view()) == expected)
   Console.print("{layout.record_size} bytes a record became {narrow.layout.record_size}")
   0
