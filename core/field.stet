@@ -91,7 +91,15 @@ internal fn Representation.tag_kind(self) -> Kind? {
 }
 
 // Returns the number of bits that it adds to a record.
-internal fn Representation.tag_bits(self) -> Int { @tag_kind()?.bits else 0 }
+internal fn Representation.tag_bits(self) -> Int {
+  claim result == match self {
+    :reserved(_) => 0
+    :bitmap(_) => 1
+    :codes(codes) => codes.kind.bits
+  }
+
+  @tag_kind()?.bits else 0
+}
 
 // Returns the reserved values or the tags that stand for blanks.
 internal fn Representation.markers(self) -> List<Marker> {
