@@ -22,6 +22,7 @@
 - A new reason in a field with codes takes the lowest free code that's 0 or more, or else the free negative code nearest 0. The code that means a number is never free. Nothing moves, but the write still returns `:layout_changed`.
 - If no code is free, the batch is laid out again. That field's codes become unsigned, with 0 for a number and one code for each reason, from 1 up. They get the fewest bits that hold its reasons, but never fewer than they had.
 - If another field forces a new layout, a field with a free code still takes it, and keeps its width and its other codes.
+- A record may take a free code in one field and move a marker in another. The marker is then rewritten in other records, as it would be without the code.
 - A write keeps all of a field's reasons, and counts the number that it overwrites as used. Compacting again finds the smallest.
 - The value beside a blank's bitmap bit or code is ignored when it's read, and is written as 0. So is padding.
 - Several markers may stand for one reason. All of them are read, and the first is written.
