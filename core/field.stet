@@ -101,8 +101,20 @@ internal fn Representation.tag_bits(self) -> Int {
   @tag_kind()?.bits else 0
 }
 
+// Whether these are exactly its reserved values, or the tags that stand for its blanks.
+internal spec fn Representation.has_markers(self, markers: [Marker]) -> Bool {
+  match self {
+    :reserved(reserved) => markers == reserved
+    :bitmap(bitmap) => markers.size == 1
+      and markers[0] == Marker { value: Int(bitmap.is_set_for_blank), reason: bitmap.reason }
+    :codes(codes) => markers == codes.markers
+  }
+}
+
 // Returns the reserved values or the tags that stand for blanks.
 internal fn Representation.markers(self) -> List<Marker> {
+  claim @has_markers(result)
+
   match self {
     :reserved(markers) => markers
     :bitmap(bitmap) => [Marker { value: Int(bitmap.is_set_for_blank), reason: bitmap.reason }]
@@ -162,6 +174,10 @@ internal fn Field.markers_fit(self) -> Bool {
     :codes(codes) =>
       codes.kind.has(codes.present) and codes.markers.all(marker => codes.kind.has(marker.value))
   }
+}
+
+internal spec fn Field.is_valid(self) -> Bool {
+  @representation.is_unambiguous() and @markers_fit()
 }
 
 // Returns none if the field has no way to store this cell.

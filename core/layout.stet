@@ -44,10 +44,51 @@ table describe(flaw: Flaw) -> Str {
 // values of the tag if there is one, and otherwise of the value.
 internal data Slot { field: Field, value: Span, tag: Span?, markers: List<Marker> }
 
+// Whether the field's markers can be stored and told apart, and the rest was worked out from it.
+internal spec fn Slot.is_valid(self) -> Bool {
+  @field.is_valid()
+    and @field.representation.has_markers(@markers)
+    and @value.kind == @field.kind
+    and @tag?.kind == @field.representation.tag_kind()
+}
+
+internal spec fn Slot.is_within(self, record_size: Int) -> Bool {
+  @value.end() <= 8 * record_size and (if @tag is some(tag) { tag.end() <= 8 * record_size })
+}
+
+// Whether the span shares no bit with this slot's value or its tag.
+internal spec fn Slot.avoids(self, span: Span) -> Bool {
+  span.is_apart_from(@value) and (if @tag is some(tag) { span.is_apart_from(tag) })
+}
+
+internal spec fn Slot.is_apart_from(self, other: Slot) -> Bool {
+  @avoids(other.value) and (if other.tag is some(tag) { @avoids(tag) })
+}
+
 // The layout of records that all have the same size in bytes. Bits that no field uses are padding.
 pub type Layout { pub readonly record_size: Size, internal readonly slots: List<Slot> }
   where record_size > 0
-  claim every slot in @slots { slot.field.representation.is_unambiguous() }
+  // No marker has two meanings, and each fits in its bits.
+  claim every slot in @slots { slot.is_valid() }
+  // Each field has a name and bits of its own, inside the record.
+  claim every slot in @slots { slot.is_within(@record_size) }
+  claim have_different_names(@slots) and are_apart(@slots) and @slots.size > 0
+
+spec fn have_different_names(slots: [Slot]) -> Bool {
+  every j in 0..slots.size {
+    every i in 0..j { slots[i].field.name != slots[j].field.name }
+  }
+}
+
+// Whether no two values or tags share a bit.
+internal spec fn are_apart(slots: [Slot]) -> Bool {
+  (every slot in slots {
+    if slot.tag is some(tag) { tag.is_apart_from(slot.value) }
+  })
+    and every j in 0..slots.size {
+      every i in 0..j { slots[i].is_apart_from(slots[j]) }
+    }
+}
 
 Layout is Equal
 
@@ -77,7 +118,14 @@ pub fn Layout.new(record_size: Size, fields: [Placed]) -> Layout fails BadLayout
   if fields.is_empty() { fail :no_fields }
 
   var slots = List<Slot>(), names = Set<Text>()
-  for placed in fields {
+  for done, placed in fields {
+    invariant slots.size == done and every i in 0..done { slots[i].field == fields[i].field }
+    invariant every slot in slots {
+      slot.is_valid() and slot.is_within(record_size) and names.has(slot.field.name)
+    }
+
+    invariant have_different_names(slots)
+
     if names.has(placed.field.name) { fail :bad_field(placed.field.name, :repeated_name) }
     names.add(placed.field.name)
     slots.push(slot_for(placed, record_size))
@@ -152,6 +200,10 @@ internal fn Layout.take_free_code(edit self, index: Int, reason: Reason) -> Bool
 }
 
 fn slot_for(placed: Placed, record_size: Size) -> Slot fails BadLayout {
+  claim if succeeds {
+    result.field == placed.field and result.is_valid() and result.is_within(record_size)
+  }
+
   field = placed.field
   if not field.representation.is_unambiguous() { fail :bad_field(field.name, :ambiguous_marker) }
   if not field.markers_fit() { fail :bad_field(field.name, :marker_out_of_range) }
@@ -182,15 +234,50 @@ fn span_for(placed: Placed, at: Size, kind: Kind, record_size: Size) -> Span fai
 
 // If two spans shared a bit, writing one would change the other.
 fn refuse_overlaps(slots: [Slot]) fails BadLayout {
-  var spans = List<(Span, Str)>()
-  for slot in slots {
-    spans.push((slot.value, slot.field.name))
-    if slot.tag is some(tag) { spans.push((tag, slot.field.name)) }
+  claim succeeds == are_apart(slots)
+
+  var spans = spans_of(slots)
+  spans.sort_by(use => use.span.at)
+  for i in 1..spans.size {
+    invariant every b in 0..i {
+      every a in 0..b { spans[a].span.end() <= spans[b].span.at }
+    }
+
+    if spans[i].span.at < spans[i - 1].span.end() {
+      fail :bad_field(slots[spans[i].index].field.name, :overlap)
+    }
+  }
+}
+
+// The span of a slot's value or of its tag.
+data Use { span: Span, index: Size, is_tag: Bool }
+
+fn spans_of(slots: [Slot]) -> List<Use> {
+  claim every index, slot in slots {
+    result.has(Use { span: slot.value, index, is_tag: false })
+      and (if slot.tag is some(span) { result.has(Use { span, index, is_tag: true }) })
   }
 
-  spans.sort_by(((span, _)) => span.at)
-  for i in 1..spans.size {
-    (span, name) = spans[i]
-    if span.at < spans[i - 1].0.end() { fail :bad_field(name, :overlap) }
+  claim every use in result {
+    use.index < slots.size
+      and if use.is_tag {
+        slots[use.index].tag == use.span
+      } else {
+        slots[use.index].value == use.span
+      }
   }
+
+  claim every b in 0..result.size {
+    every a in 0..b {
+      result[a].index != result[b].index or result[a].is_tag != result[b].is_tag
+    }
+  }
+
+  var spans = List<Use>()
+  for index, slot in slots {
+    spans.push(Use { span: slot.value, index, is_tag: false })
+    if slot.tag is some(span) { spans.push(Use { span, index, is_tag: true }) }
+  }
+
+  spans
 }

@@ -10,6 +10,10 @@ internal data Span { at: Size, kind: Kind, is_swapped: Bool }
 
 internal fn Span.end(self) -> Int { @at + @kind.bits }
 
+internal spec fn Span.is_apart_from(self, other: Span) -> Bool {
+  @end() <= other.at or other.end() <= @at
+}
+
 // The span's own bits, once they're shifted down to bit 0.
 internal fn Span.mask(self) -> u64 { u64.max_value() >> (64 - @kind.bits) }
 
