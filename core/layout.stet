@@ -8,6 +8,40 @@ import ./span { ByteOrder, Span }
 // bit of a record's first byte. The byte order applies to both, where they're over 8 bits wide.
 pub data Placed { field: Field, at: Size, tag_at: Size? = none, order: ByteOrder = :little }
 
+// Whether a field's own description makes sense, for records of this size.
+spec fn Placed.is_valid(self, record_size: Int) -> Bool {
+  @field.is_valid()
+    and @can_hold(@at, @field.kind, record_size)
+    and match (@field.representation.tag_kind(), @tag_at) {
+      (some(kind), some(at)) => @can_hold(at, kind, record_size)
+      (none, none) => true
+      else => false
+    }
+}
+
+spec fn Placed.can_hold(self, at: Int, kind: Kind, record_size: Int) -> Bool {
+  at + kind.bits <= 8 * record_size
+    and (@order == :little or at % 8 + kind.bits <= 8 or (at % 8 == 0 and kind.bits % 8 == 0))
+}
+
+spec fn Placed.span(self, at: Size, kind: Kind) -> Span {
+  Span { at, kind, is_swapped: @order == :big and kind.bits > 8 and kind.bits % 8 == 0 }
+}
+
+// The slot that a valid description asks for.
+spec fn Placed.slot(self) -> Slot {
+  Slot {
+    field: @field,
+    value: @span(@at, @field.kind),
+    tag: if @field.representation.tag_kind() is some(kind) and @tag_at is some(at) {
+      @span(at, kind)
+    } else {
+      none
+    },
+    markers: @field.representation.markers(),
+  }
+}
+
 pub type Flaw =
   | repeated_name
   | ambiguous_marker
@@ -110,16 +144,26 @@ pub Layout is StandIn {
 
 // Describes records whose fields are in given places, such as those of another program.
 pub fn Layout.new(record_size: Size, fields: [Placed]) -> Layout fails BadLayout {
-  claim if succeeds {
-    result.slots.size == fields.size
-      and every i, placed in fields { result.slots[i].field == placed.field }
-  }
+  spec wanted = fields.map(placed => placed.slot())
+
+  // Each field is where it was asked to be, and only a description with a flaw is refused.
+  claim if succeeds { result.record_size == record_size and result.slots == wanted }
+  claim succeeds
+    == (fields.size > 0
+      and (every placed in fields { placed.is_valid(record_size) })
+      and have_different_names(wanted)
+      and are_apart(wanted))
 
   if fields.is_empty() { fail :no_fields }
 
   var slots = List<Slot>(), names = Set<Text>()
   for done, placed in fields {
-    invariant slots.size == done and every i in 0..done { slots[i].field == fields[i].field }
+    invariant slots.size == done
+      and every i in 0..done { slots[i] == wanted[i] and fields[i].is_valid(record_size) }
+    invariant every name in names {
+      any slot in slots { slot.field.name == name }
+    }
+
     invariant every slot in slots {
       slot.is_valid() and slot.is_within(record_size) and names.has(slot.field.name)
     }
@@ -131,6 +175,7 @@ pub fn Layout.new(record_size: Size, fields: [Placed]) -> Layout fails BadLayout
     slots.push(slot_for(placed, record_size))
   }
 
+  prove slots == wanted
   refuse_overlaps(slots)
   Layout { record_size, slots }
 }
@@ -142,8 +187,34 @@ pub fn Layout.packed(fields: [Field]) -> Layout fails BadLayout {
     result.slots.size == fields.size and every i, field in fields { result.slots[i].field == field }
   }
 
+  // Packing adds no flaw of its own.
+  claim succeeds
+    == (fields.size > 0 and every j, field in fields {
+      field.is_valid() and every i in 0..j { fields[i].name != field.name }
+    })
+
   var placed = List<Placed>(), at = 0, end = fields.sum(field => Int(field.kind.bits))
-  for field in fields {
+  spec values_end = end
+  for done, field in fields {
+    invariant placed.size == done and at == fields[..done].sum(each => Int(each.kind.bits))
+    invariant at <= values_end <= end
+    invariant every i, each in placed {
+      each.field == fields[i]
+        and each.order == :little
+        and each.at + each.field.kind.bits <= at
+        and if each.tag_at is some(tag_at) {
+          each.field.representation.tag_bits() > 0
+            and values_end <= tag_at
+            and tag_at + each.field.representation.tag_bits() <= end
+        } else {
+          each.field.representation.tag_bits() == 0
+        }
+    }
+
+    invariant every j in 0..done {
+      every i in 0..j { placed[i].slot().is_apart_from(placed[j].slot()) }
+    }
+
     tag = field.representation.tag_kind()
     placed.push(Placed { field, at, tag_at: if tag is none { none } else { end } })
     at += field.kind.bits
@@ -201,8 +272,10 @@ internal fn Layout.take_free_code(edit self, index: Int, reason: Reason) -> Bool
 
 fn slot_for(placed: Placed, record_size: Size) -> Slot fails BadLayout {
   claim if succeeds {
-    result.field == placed.field and result.is_valid() and result.is_within(record_size)
+    result == placed.slot() and result.is_valid() and result.is_within(record_size)
   }
+
+  claim succeeds == placed.is_valid(record_size)
 
   field = placed.field
   if not field.representation.is_unambiguous() { fail :bad_field(field.name, :ambiguous_marker) }
@@ -220,8 +293,7 @@ fn slot_for(placed: Placed, record_size: Size) -> Slot fails BadLayout {
 }
 
 fn span_for(placed: Placed, at: Size, kind: Kind, record_size: Size) -> Span fails BadLayout {
-  span = Span { at, kind, is_swapped: placed.order == :big and kind.bits > 8 }
-  if span.end() > 8 * record_size { fail :bad_field(placed.field.name, :outside_record) }
+  if at + kind.bits > 8 * record_size { fail :bad_field(placed.field.name, :outside_record) }
 
   // Formats disagree on the order of a big-endian number's bits unless they fill whole bytes.
   is_in_one_byte = at % 8 + kind.bits <= 8
@@ -229,7 +301,7 @@ fn span_for(placed: Placed, at: Size, kind: Kind, record_size: Size) -> Span fai
     fail :bad_field(placed.field.name, :partial_byte)
   }
 
-  span
+  Span { at, kind, is_swapped: placed.order == :big and kind.bits > 8 }
 }
 
 // If two spans shared a bit, writing one would change the other.

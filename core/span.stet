@@ -7,6 +7,7 @@ pub type ByteOrder = little | big
 // Where a number is in a record. Bit 0 is the lowest bit of the first byte. A span that's swapped
 // is big-endian, and so is made of whole bytes.
 internal data Span { at: Size, kind: Kind, is_swapped: Bool }
+  where not is_swapped or kind.bits % 8 == 0
 
 internal fn Span.end(self) -> Int { @at + @kind.bits }
 
