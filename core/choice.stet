@@ -19,6 +19,12 @@ internal fn smallest_representation(reasons: [Reason], unused: [Int]) -> Represe
   // No reason is left without a marker.
   claim every reason in reasons { result.can_mark(reason) }
 
+  // Its markers can be told apart, and fit in any field that has the unused values.
+  claim if unused.all_distinct(value => value) { result.is_unambiguous() }
+  claim every kind: Kind {
+    if unused.all(value => kind.has(value)) { result.fits(kind) }
+  }
+
   if unused.size >= reasons.size {
     :reserved(List.filled_by(reasons.size, i => Marker { value: unused[i], reason: reasons[i] }))
   } else {
@@ -35,6 +41,10 @@ internal fn smallest_tag(reasons: [Reason], min_bits: Int) -> Representation {
   claim result.tag_bits() >= min_bits and 1 << result.tag_bits() >= reasons.size + 1
   claim result.tag_bits() == min_bits or 1 << (result.tag_bits() - 1) < reasons.size + 1
   claim every reason in reasons { result.can_mark(reason) }
+
+  // Its markers can be told apart, and fit in their bits beside any value.
+  claim result is not :reserved(_) and result.is_unambiguous()
+  claim every kind: Kind { result.fits(kind) }
 
   bits = max(reasons.size.bit_width(), min_bits)
   if bits == 1 { return :bitmap(Bitmap { reason: reasons[0] }) }

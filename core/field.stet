@@ -166,10 +166,10 @@ fn have_different_values(markers: [Marker]) -> Bool {
   }
 }
 
-// Whether each reserved value or code fits in the bits that will hold it.
-internal fn Field.markers_fit(self) -> Bool {
-  match @representation {
-    :reserved(markers) => markers.all(marker => @kind.has(marker.value))
+// Whether each reserved value or code fits in the bits that will hold it, in a field of this kind.
+internal fn Representation.fits(self, kind: Kind) -> Bool {
+  match self {
+    :reserved(markers) => markers.all(marker => kind.has(marker.value))
     :bitmap(_) => true
     :codes(codes) =>
       codes.kind.has(codes.present) and codes.markers.all(marker => codes.kind.has(marker.value))
@@ -177,7 +177,7 @@ internal fn Field.markers_fit(self) -> Bool {
 }
 
 internal spec fn Field.is_valid(self) -> Bool {
-  @representation.is_unambiguous() and @markers_fit()
+  @representation.is_unambiguous() and @representation.fits(@kind)
 }
 
 // Returns none if the field has no way to store this cell.

@@ -252,7 +252,9 @@ pub fn Layout.placed_fields(self) -> List<Placed> {
 internal fn Layout.set_reserved(edit self, index: Int, markers: List<Marker>) {
   slot = @slots[index]
   field = Field { ..slot.field, representation: :reserved(markers) }
-  if slot.tag is not none or not field.representation.is_unambiguous() or not field.markers_fit() {
+  if slot.tag is not none
+      or not field.representation.is_unambiguous()
+      or not field.representation.fits(field.kind) {
     panic("a field can't reserve these values")
   }
 
@@ -279,7 +281,7 @@ fn slot_for(placed: Placed, record_size: Size) -> Slot fails BadLayout {
 
   field = placed.field
   if not field.representation.is_unambiguous() { fail :bad_field(field.name, :ambiguous_marker) }
-  if not field.markers_fit() { fail :bad_field(field.name, :marker_out_of_range) }
+  if not field.representation.fits(field.kind) { fail :bad_field(field.name, :marker_out_of_range) }
 
   tag: Span? = match (field.representation.tag_kind(), placed.tag_at) {
     (some(kind), some(at)) => span_for(placed, at, kind, record_size)
