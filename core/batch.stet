@@ -3,7 +3,7 @@
 import random
 import ./choice { smallest_tag }
 import ./convert { CantStore, UnmatchedField, converted_bytes }
-import ./field { Cell, Marker, Stored }
+import ./field { Cell, Marker }
 import ./layout { Layout, Slot }
 import ./survey { Survey }
 import ./usage { Usage }
@@ -15,6 +15,7 @@ pub type Batch {
   pub readonly bytes: List<u8>,
   pub readonly size: Size,
 }
+  claim @bytes.size == @size * @layout.record_size
   // A write never leaves a field with fewer bits for marking blanks than it had.
   claim every method { keeps_tag_bits(old @layout, @layout) }
 
@@ -95,10 +96,9 @@ pub fn Batch.push(edit self, cells: [Cell]) -> ignorable Write fails CantStore {
 }
 
 inline fn Batch.try_set(edit self, record: Int, field: Int, cell: Cell) -> Bool {
-  slot = @layout.slots[field]
-  stored = slot.field.encode(cell) else return false
-  store(slot, edit @bytes, record * @layout.record_size, stored)
-  true
+  proved require 0 <= record < @size
+
+  try_store(@layout.slots[field], edit @bytes, record * @layout.record_size, cell)
 }
 
 fn Batch.try_push(edit self, cells: [Cell]) -> Bool {
@@ -107,7 +107,7 @@ fn Batch.try_push(edit self, cells: [Cell]) -> Bool {
   // The spare bytes let the record's last word be written whole.
   @bytes.grow_by(@layout.record_size + 7, 0)
   for field, cell in cells {
-    if not @try_set(@size, field, cell) {
+    if not try_store(@layout.slots[field], edit @bytes, start, cell) {
       @bytes.truncate(start)
       return false
     }
@@ -118,9 +118,11 @@ fn Batch.try_push(edit self, cells: [Cell]) -> Bool {
   true
 }
 
-inline fn store(slot: Slot, edit bytes: [u8], start: Int, stored: Stored) {
+inline fn try_store(slot: Slot, edit bytes: [u8], start: Int, cell: Cell) -> Bool {
+  stored = slot.field.encode(cell) else return false
   slot.value.store(edit bytes, start, stored.value)
   if slot.tag is some(span) { span.store(edit bytes, start, stored.tag) }
+  true
 }
 
 fn Batch.check_range(self, record: Size, index: Int, cell: Cell) fails CantStore {

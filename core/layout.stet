@@ -1,7 +1,7 @@
 // Where each field is in a record. A Layout can only be made if its records have one meaning.
 
 import bytes { Bytes }
-import ./field { Field, Kind, Marker, Reason }
+import ./field { Cell, Field, Kind, Marker, Reason, Stored }
 import ./span { ByteOrder, Span }
 
 // A field, and the bit positions of its value and of its bitmap bit or code. Bit 0 is the lowest
@@ -97,6 +97,12 @@ internal spec fn Slot.avoids(self, span: Span) -> Bool {
 
 internal spec fn Slot.is_apart_from(self, other: Slot) -> Bool {
   @avoids(other.value) and (if other.tag is some(tag) { @avoids(tag) })
+}
+
+// The cell in the record that starts at the given byte, or none if its code has no meaning.
+internal spec fn Slot.cell_in(self, bytes: [u8], start: Int) -> Cell? {
+  tag = if @tag is some(span) { span.value_in(bytes, start) } else { 0 }
+  @field.decode(Stored { value: @value.value_in(bytes, start), tag })
 }
 
 // The layout of records that all have the same size in bytes. Bits that no field uses are padding.
@@ -222,6 +228,11 @@ pub fn Layout.packed(fields: [Field]) -> Layout fails BadLayout {
   }
 
   Layout.new(end.ceil_div(8), placed)
+}
+
+// What some bytes mean. The claims on reading, writing and converting all go by this.
+internal spec fn Layout.cell_in(self, bytes: [u8], record: Int, field: Int) -> Cell? {
+  if 0 <= field < @slots.size { @slots[field].cell_in(bytes, record * @record_size) } else { none }
 }
 
 pub fn Layout.field_count(self) -> Size { @slots.size }

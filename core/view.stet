@@ -33,6 +33,7 @@ pub type View {
   pub readonly bytes: [u8],
   pub readonly size: Size,
 }
+  claim @bytes.size == @size * @layout.record_size
 
 // Checks that the bytes are whole records, and that their codes are all known. It only looks at
 // the records if the layout has codes.
@@ -47,6 +48,8 @@ pub fn View.new(layout: Layout, bytes: [u8]) -> View fails BadRecords {
 
 // For records that this package wrote, whose codes need no check.
 internal inline fn View.trusted(layout: Layout, bytes: [u8], size: Size) -> View {
+  proved require bytes.size == size * layout.record_size
+
   View { layout, bytes, size }
 }
 
@@ -85,7 +88,9 @@ internal fn View.each_block<E>(self, part: Int, visit: fn(Int, Block) fails E) f
   }
 }
 
-fn View.report_unknown_code(self, first: Int, end: Int) fails BadRecords {
+fn View.report_unknown_code(self, first: Size, end: Int) fails BadRecords {
+  require end <= @size
+
   for record in first..end {
     for slot in @layout.slots {
       stored = load(slot, @bytes, record * @layout.record_size)
@@ -102,6 +107,7 @@ fn View.report_unknown_code(self, first: Int, end: Int) fails BadRecords {
 pub inline fn View.get(self, record: Int, field: Int) -> Cell {
   require 0 <= record < @size, 0 <= field < @layout.field_count()
 
+  claim result == @layout.cell_in(@bytes, record, field)
   claim never allocates
 
   slot = @layout.slots[field]
