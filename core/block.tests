@@ -6,7 +6,7 @@ test "a block reads what a span reads from each record" {
   for record_size in [1, 3, 8, 9, 17] {
     var block = Block.new()
     bytes = rng.bytes(11 * record_size)
-    block.load(bytes, record_size, 11)
+    block.load(bytes, 0, record_size, 11)
     for _ in 0..200 {
       bits = 1 + rng.below(min(64, 8 * record_size))
       span = Span {

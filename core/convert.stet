@@ -60,7 +60,7 @@ internal fn converted_bytes(records: View, target: Layout) -> List<u8>
         column.encode(transfer, edit output)
       }
 
-      output.store(edit chunk[first * target.record_size - start..], target.record_size)
+      output.store(edit chunk, first * target.record_size - start, target.record_size)
     })
   })
 

@@ -1,5 +1,7 @@
 // Reads and writes one number at any bit position in a record.
 
+part proofs/span
+
 import cursor/low_bits { bit_at, word_at, word_matches }
 import ./field { Kind }
 
@@ -185,60 +187,4 @@ internal inline fn store_word(edit bytes: [u8], at: Int, word: u64) {
   } by {
     bit_of_byte(word, p / 8 - at, p % 8)
   }
-}
-
-proof fn bit_of_byte(word: u64, byte: Int, n: Int) {
-  require 0 <= byte < 8, 0 <= n < 8
-  claim Int(u8.wrap(word >> (8 * byte)) >> n) % 2 == Int(has_bit(word, 8 * byte + n)) by bits
-}
-
-proof fn byte_bits(bytes: [u8], at: Int) {
-  require 0 <= at < bytes.size
-  claim word_matches(u64(bytes[at]), bytes, 8 * at, 0, 8)
-}
-
-internal proof fn word_shifts(word: u64, count: Int) {
-  require 0 <= count < 64
-  claim every n in 0..64 { has_bit(word >> count, n) == has_bit(word, n + count) }
-  claim every n in 0..64 { has_bit(word <<% count, n) == has_bit(word, n - count) }
-}
-
-internal proof fn words_join(a: u64, b: u64) {
-  claim every n in 0..64 { has_bit(a | b, n) == (has_bit(a, n) or has_bit(b, n)) }
-}
-
-proof fn words_blend(word: u64, mask: u64, bits: u64) {
-  claim every n in 0..64 {
-    has_bit((word & ~mask) | bits, n)
-      == (has_bit(bits, n) or (has_bit(word, n) and not has_bit(mask, n)))
-  }
-}
-
-// Only a word's low bits decide its number.
-internal proof fn same_low_bits(span: Span, a: u64, b: u64) {
-  require every n in 0..64 {
-    if n < span.kind.bits { has_bit(a, n) == has_bit(b, n) }
-  }
-
-  claim span.from_bits(a) == span.from_bits(b) by bits
-}
-
-// A span holds the number of any word that has its bits.
-internal proof fn holds_word(span: Span, bytes: [u8], start: Int, word: u64) {
-  require word_matches(word, bytes, 8 * start + span.at, 0, span.kind.bits)
-  claim span.value_in(bytes, start) == span.from_bits(word)
-
-  low_bits.word_at_matches(bytes, 8 * start + span.at)
-  same_low_bits(span, word, word_at(bytes, 8 * start + span.at))
-  unfold span.value_in(bytes, start)
-}
-
-// A number is settled by its kind and its bits.
-proof fn same_number(kind: Kind, a: Int, b: Int) {
-  require kind.has(a), kind.has(b)
-  require every n in 0..64 {
-    if n < kind.bits { has_bit(u64.wrap(a), n) == has_bit(u64.wrap(b), n) }
-  }
-
-  claim a == b by bits
 }

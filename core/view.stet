@@ -80,7 +80,8 @@ internal fn View.each_block<E>(self, part: Int, visit: fn(Int, Block) fails E) f
   var block = Block.new()
   for first in start..end by block_size {
     block.load(
-      @bytes[first * @layout.record_size..],
+      @bytes,
+      first * @layout.record_size,
       @layout.record_size,
       min(block_size, end - first),
     )
