@@ -124,6 +124,11 @@ internal fn Representation.markers(self) -> List<Marker> {
 
 // Returns the reasons that it can store, from lowest to highest.
 pub fn Representation.reasons(self) -> List<Reason> {
+  claim every reason: Reason { result.has(reason) == @can_mark(reason) }
+  claim every j in 0..result.size {
+    every i in 0..j { result[i] < result[j] }
+  }
+
   var reasons = @markers().map(marker => marker.reason).sorted()
   reasons.dedup()
   reasons
@@ -138,7 +143,7 @@ internal fn Representation.present_tag(self) -> Int {
   }
 }
 
-spec fn Representation.reserves(self, value: Int) -> Bool {
+internal spec fn Representation.reserves(self, value: Int) -> Bool {
   self is :reserved(markers) and markers.any(marker => marker.value == value)
 }
 
@@ -180,15 +185,29 @@ internal spec fn Field.is_valid(self) -> Bool {
   @representation.is_unambiguous() and @representation.fits(@kind)
 }
 
+internal spec fn Field.can_store(self, cell: Cell) -> Bool {
+  match cell {
+    :number(value) => @kind.has(value) and not @representation.reserves(value)
+    :blank(reason) => @representation.can_mark(reason)
+  }
+}
+
 // Returns none if the field has no way to store this cell.
 internal inline fn Field.encode(self, cell: Cell) -> Stored? {
   // Whatever is stored reads back as the same number, or as a blank with the same reason.
   claim if result is some(stored) and @representation.is_unambiguous() { @decode(stored) == cell }
 
   // A number is only refused if it's out of range or reserved, and a blank if it has no marker.
-  claim (result is not none) == match cell {
-    :number(value) => @kind.has(value) and not @representation.reserves(value)
-    :blank(reason) => @representation.can_mark(reason)
+  claim (result is not none) == @can_store(cell)
+
+  // Nothing is cut off when it's written.
+  claim if result is some(stored) and @is_valid() {
+    @kind.has(stored.value)
+      and if @representation.tag_kind() is some(kind) {
+        kind.has(stored.tag)
+      } else {
+        stored.tag == 0
+      }
   }
 
   match cell {
@@ -219,6 +238,8 @@ internal inline fn Field.encode(self, cell: Cell) -> Stored? {
 // Returns none for a code that has no meaning. The value beside a blank's tag is ignored, since
 // other writers leave anything there.
 internal fn Field.decode(self, stored: Stored) -> Cell? {
+  claim if result is some(cell) and @kind.has(stored.value) { @can_store(cell) }
+
   match @representation {
     :reserved(markers) => {
       reason = reason_for(markers, stored.value) else return :number(stored.value)
