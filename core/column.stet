@@ -3,7 +3,7 @@
 
 import ./block { Block }
 import ./field { Cell, Marker, Reason, Stored, value_for }
-import ./layout { Slot }
+import ./layout { Layout, Slot }
 import ./span { Span }
 import ./usage { Usage }
 
@@ -34,6 +34,21 @@ internal spec fn Column.is_unknown(self, slot: Slot, i: Int) -> Bool {
 internal spec fn stored_in(block: Block, slot: Slot, record: Int) -> Stored {
   tag = if slot.tag is some(span) { block.value(span, record) } else { 0 }
   Stored { value: block.value(slot.value, record), tag }
+}
+
+// Whether a block has the cells of the records that start at `first`.
+internal spec fn has_cells(block: Block, layout: Layout, bytes: [u8], first: Int) -> Bool {
+  every record in first..first + block.size {
+    every field, slot in layout.slots {
+      layout.cell_in(bytes, record, field)
+        == slot.field.decode(stored_in(block, slot, record - first))
+    }
+  }
+}
+
+internal proof fn matching_block_has_cells(block: Block, layout: Layout, bytes: [u8], first: Int) {
+  require block.matches(bytes, first * layout.record_size, layout.record_size)
+  claim has_cells(block, layout, bytes, first)
 }
 
 internal fn Column.new() -> Column { Column { values: [], tags: [], reasons: [] } }

@@ -49,10 +49,11 @@ internal fn converted_bytes(records: View, target: Layout) -> List<u8>
     fails UnmatchedField | CantStore {
   transfers = match_fields(records.layout, target)
   var bytes = List.filled(records.size * target.record_size, u8(0))
-  part_bytes = records.part_size() * target.record_size
+  parts = records.parts()
+  part_bytes = parts.part_size * target.record_size
   bytes.parallel_chunks(part_bytes, (start, edit chunk) => {
     var column = Column.new(), output = Block.new()
-    records.each_block(start / part_bytes, (first, input) => {
+    parts.each_block(start / part_bytes, (first, input) => {
       output.clear(target.record_size, input.size)
       for transfer in transfers {
         column.decode(input, transfer.source)

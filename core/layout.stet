@@ -235,6 +235,13 @@ internal spec fn Layout.cell_in(self, bytes: [u8], record: Int, field: Int) -> C
   if 0 <= field < @slots.size { @slots[field].cell_in(bytes, record * @record_size) } else { none }
 }
 
+// Whether every cell has a meaning, in the records `from..to`.
+internal spec fn Layout.can_read(self, bytes: [u8], from: Int, to: Int) -> Bool {
+  every record in from..to {
+    every field in 0..@slots.size { @cell_in(bytes, record, field) is not none }
+  }
+}
+
 pub fn Layout.field_count(self) -> Size { @slots.size }
 
 pub fn Layout.field(self, index: Int) -> read Field {

@@ -78,13 +78,14 @@ fn Census.add(edit self, other: Census) {
 
 fn take_census(records: View) -> List<Census> {
   slots = records.layout.slots
+  parts = records.parts()
   parallel.fold(
-    records.part_count(),
-    max(1, records.part_count()),
+    parts.count,
+    max(1, parts.count),
     slots.map(slot => Census(slot)),
     (edit censuses, part) => {
       var column = Column.new()
-      records.each_block(part, (_, block) => {
+      parts.each_block(part, (_, block) => {
         for index, slot in slots {
           column.decode(block, slot)
           edit census = censuses[index]
@@ -106,13 +107,14 @@ type Search { index: Size, wanted: Size, usage: Usage }
 fn with_numbers(records: View, take empty: List<Search>) -> List<Search> {
   if empty.is_empty() { return empty }
 
+  parts = records.parts()
   parallel.fold(
-    records.part_count(),
-    max(1, records.part_count()),
+    parts.count,
+    max(1, parts.count),
     empty,
     (edit searches, part) => {
       var column = Column.new()
-      records.each_block(part, (_, block) => {
+      parts.each_block(part, (_, block) => {
         for edit search in searches {
           column.decode(block, records.layout.slots[search.index])
           column.note_numbers(edit search.usage)

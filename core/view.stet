@@ -1,16 +1,11 @@
 // Reads records where they are, without copying or converting them.
 
 import parallel
-import ./block { Block, block_size }
-import ./column { Column }
+import ./block { Block }
+import ./column { Column, matching_block_has_cells, stored_in }
 import ./field { Cell, Stored }
 import ./layout { Layout, Slot }
-
-// Fewer records than this aren't worth handing to another core.
-const min_part_size = 16_384
-
-// A survey may need a table for each part, so more parts would take more memory.
-const max_parts = 8
+import ./parts { Parts }
 
 // A code that its field doesn't list. Reading it as a number or as any one reason would be a guess.
 pub data UnknownCode { record: Size, field: Text, code: Int }
@@ -38,12 +33,16 @@ pub type View {
 // Checks that the bytes are whole records, and that their codes are all known. It only looks at
 // the records if the layout has codes.
 pub fn View.new(layout: Layout, bytes: [u8]) -> View fails BadRecords {
+  claim succeeds
+    == (bytes.size % layout.record_size == 0
+      and layout.can_read(bytes, 0, bytes.size / layout.record_size))
+  claim if succeeds { result.layout == layout and result.bytes == bytes }
+
   size = bytes.size / layout.record_size
   if bytes.size % layout.record_size != 0 { fail :partial_record(size) }
 
-  view = View { layout, bytes, size }
-  view.check_codes()
-  view
+  check_codes(layout, Parts(bytes, layout.record_size, size))
+  View { layout, bytes, size }
 }
 
 // For records that this package wrote, whose codes need no check.
@@ -53,50 +52,69 @@ internal inline fn View.trusted(layout: Layout, bytes: [u8], size: Size) -> View
   View { layout, bytes, size }
 }
 
-fn View.check_codes(self) fails BadRecords {
-  coded = @layout.slots.filter(slot => slot.field.representation is :codes(_))
-  if coded.is_empty() { return }
+internal fn View.parts(self) -> Parts { Parts(@bytes, @layout.record_size, @size) }
 
-  _ = parallel.filled_by(@part_count(), part => {
-    var column = Column.new()
-    @each_block(part, (first, block) => {
-      for slot in coded {
-        column.decode(block, slot)
-        if column.has_unknown_code(slot) { @report_unknown_code(first, first + block.size) }
-      }
-    })
-  })
-}
+fn check_codes(layout: Layout, parts: Parts) fails BadRecords {
+  proved require parts.record_size == layout.record_size
+  claim succeeds == layout.can_read(parts.bytes, 0, parts.record_count)
 
-// How many records are in each part but the last. The parts can go to different cores.
-internal fn View.part_size(self) -> Int { max(min_part_size, @size.ceil_div(max_parts)) }
+  if not layout.slots.any(slot => slot.field.representation is :codes(_)) { return }
 
-internal fn View.part_count(self) -> Int { @size.ceil_div(@part_size()) }
+  faults = parallel.filled_by(parts.count, part => first_unknown_code(layout, parts, part))
+  if faults.first_where(fault => fault is not none) is some(some(found)) {
+    fail :unknown_code(found)
+  }
 
-// Calls visit with each block of a part, and the index in the view of that block's first record.
-internal fn View.each_block<E>(self, part: Int, visit: fn(Int, Block) fails E) fails E {
-  start = part * @part_size()
-  end = min(start + @part_size(), @size)
-  var block = Block.new()
-  for first in start..end by block_size {
-    block.load(
-      @bytes,
-      first * @layout.record_size,
-      @layout.record_size,
-      min(block_size, end - first),
-    )
-    visit(first, block)
+  prove every record in 0..parts.record_count {
+    layout.can_read(parts.bytes, record, record + 1)
+  } by {
+    prove faults[record / parts.part_size] is none
   }
 }
 
-fn View.report_unknown_code(self, first: Size, end: Int) fails BadRecords {
-  require end <= @size
+fn first_unknown_code(layout: Layout, parts: Parts, part: Int) -> UnknownCode? {
+  proved require parts.record_size == layout.record_size and 0 <= part < parts.count
+  claim (result is none) == layout.can_read(parts.bytes, parts.start(part), parts.start(part + 1))
+
+  var column = Column.new()
+  parts.each_block(part, (first, block) => {
+    invariant layout.can_read(parts.bytes, parts.start(part), first)
+
+    proof matching_block_has_cells(block, layout, parts.bytes, first)
+    if has_unknown_code(layout, block, edit column) {
+      fail find_unknown_code(layout, parts.bytes, first, first + block.size)
+    }
+  }) catch found {
+    return found
+  }
+
+  none
+}
+
+fn has_unknown_code(layout: Layout, block: Block, edit column: Column) -> Bool {
+  claim result == any slot in layout.slots {
+    any i in 0..block.size { slot.field.decode(stored_in(block, slot, i)) is none }
+  }
+
+  for slot in layout.slots {
+    if slot.field.representation is not :codes(_) { continue }
+    column.decode(block, slot)
+    if column.has_unknown_code(slot) { return true }
+  }
+
+  false
+}
+
+// The vector code only says that a block has an unknown code, so this finds it.
+fn find_unknown_code(layout: Layout, bytes: [u8], first: Size, end: Int) -> UnknownCode {
+  proved require end * layout.record_size <= bytes.size
+  claim not layout.can_read(bytes, first, end)
 
   for record in first..end {
-    for slot in @layout.slots {
-      stored = load(slot, @bytes, record * @layout.record_size)
+    for slot in layout.slots {
+      stored = load(slot, bytes, record * layout.record_size)
       if slot.field.decode(stored) is none {
-        fail :unknown_code(UnknownCode { record, field: slot.field.name, code: stored.tag })
+        return UnknownCode { record, field: slot.field.name, code: stored.tag }
       }
     }
   }
