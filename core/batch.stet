@@ -2,7 +2,7 @@
 
 import random
 import ./choice { smallest_tag }
-import ./convert { CantStore, UnmatchedField, converted_bytes }
+import ./convert { CantStore, UnmatchedField, can_convert, converted_bytes, is_converted }
 import ./field { Cell, Marker }
 import ./layout { Layout, Slot }
 import ./survey { Survey }
@@ -16,6 +16,7 @@ pub type Batch {
   pub readonly size: Size,
 }
   claim @bytes.size == @size * @layout.record_size
+  claim @layout.can_read(@bytes, 0, @size)
   // A write never leaves a field with fewer bits for marking blanks than it had.
   claim every method { keeps_tag_bits(old @layout, @layout) }
 
@@ -36,6 +37,14 @@ pub fn Batch.new(take layout: Layout) -> Batch { Batch { layout, bytes: [], size
 // Copies records into another layout, whose fields have the same names in any order. It fails at
 // the first cell that the layout can't store exactly. Padding isn't copied.
 pub fn Batch.convert(records: View, target: Layout) -> Batch fails UnmatchedField | CantStore {
+  // Every cell is kept, and records are only refused if one couldn't be.
+  claim succeeds == can_convert(records, target)
+  claim if succeeds {
+    result.layout == target
+      and result.size == records.size
+      and is_converted(records, target, result.bytes)
+  }
+
   Batch { layout: target, bytes: converted_bytes(records, target), size: records.size }
 }
 

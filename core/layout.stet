@@ -1,8 +1,9 @@
 // Where each field is in a record. A Layout can only be made if its records have one meaning.
 
 import bytes { Bytes }
+import cursor/low_bits { bit_at }
 import ./field { Cell, Field, Kind, Marker, Reason, Stored }
-import ./span { ByteOrder, Span }
+import ./span { ByteOrder, Span, same_bits_same_value }
 
 // A field, and the bit positions of its value and of its bitmap bit or code. Bit 0 is the lowest
 // bit of a record's first byte. The byte order applies to both, where they're over 8 bits wide.
@@ -103,6 +104,20 @@ internal spec fn Slot.is_apart_from(self, other: Slot) -> Bool {
 internal spec fn Slot.cell_in(self, bytes: [u8], start: Int) -> Cell? {
   tag = if @tag is some(span) { span.value_in(bytes, start) } else { 0 }
   @field.decode(Stored { value: @value.value_in(bytes, start), tag })
+}
+
+// A record's cells only depend on its own bits.
+internal proof fn same_record(a: [u8], a_start: Int, b: [u8], b_start: Int, record_size: Int) {
+  require every at in 0..8 * record_size {
+    bit_at(a, 8 * a_start + at) == bit_at(b, 8 * b_start + at)
+  }
+
+  claim every slot: Slot {
+    if slot.is_within(record_size) { slot.cell_in(a, a_start) == slot.cell_in(b, b_start) }
+  } by {
+    same_bits_same_value(slot.value, a, a_start, b, b_start)
+    if slot.tag is some(tag) { same_bits_same_value(tag, a, a_start, b, b_start) }
+  }
 }
 
 // The layout of records that all have the same size in bytes. Bits that no field uses are padding.

@@ -1,6 +1,7 @@
 // Splits records into parts, which can go to different cores, and each part into blocks.
 
 import ./block { Block, block_size }
+import ./layout { Layout }
 
 // Fewer records than this aren't worth handing to another core.
 const min_part_size = 16_384
@@ -25,6 +26,10 @@ internal fn Parts.new(bytes: [u8], record_size: Size, record_count: Size) -> Par
 
   part_size = max(min_part_size, record_count.ceil_div(max_parts))
   Parts { bytes, record_size, record_count, part_size, count: record_count.ceil_div(part_size) }
+}
+
+internal spec fn Parts.are_of(self, layout: Layout, bytes: [u8]) -> Bool {
+  @bytes == bytes and @record_size == layout.record_size
 }
 
 // Returns the index of a part's first record. The last part ends where the next would start.

@@ -29,6 +29,11 @@ pub type View {
   pub readonly size: Size,
 }
   claim @bytes.size == @size * @layout.record_size
+  claim @layout.can_read(@bytes, 0, @size)
+
+internal spec fn View.cell(self, record: Int, field: Int) -> Cell? {
+  @layout.cell_in(@bytes, record, field)
+}
 
 // Checks that the bytes are whole records, and that their codes are all known. It only looks at
 // the records if the layout has codes.
@@ -47,7 +52,7 @@ pub fn View.new(layout: Layout, bytes: [u8]) -> View fails BadRecords {
 
 // For records that this package wrote, whose codes need no check.
 internal inline fn View.trusted(layout: Layout, bytes: [u8], size: Size) -> View {
-  proved require bytes.size == size * layout.record_size
+  proved require bytes.size == size * layout.record_size and layout.can_read(bytes, 0, size)
 
   View { layout, bytes, size }
 }

@@ -57,3 +57,16 @@ internal proof fn holds_word(span: Span, bytes: [u8], start: Int, word: u64) {
   same_low_bits(span, word, word_at(bytes, 8 * start + span.at))
   unfold span.value_in(bytes, start)
 }
+
+// A span's number only depends on its own bits.
+internal proof fn same_bits_same_value(span: Span, a: [u8], a_start: Int, b: [u8], b_start: Int) {
+  require every at in span.at..span.end() {
+    bit_at(a, 8 * a_start + at) == bit_at(b, 8 * b_start + at)
+  }
+
+  claim span.value_in(a, a_start) == span.value_in(b, b_start)
+
+  low_bits.word_at_matches(a, 8 * a_start + span.at)
+  holds_word(span, b, b_start, word_at(a, 8 * a_start + span.at))
+  unfold span.value_in(a, a_start)
+}
