@@ -8,17 +8,38 @@ import ./field { Kind }
 
 // seen[d] is about the value d below the top. One last entry takes all that's outside the window.
 internal type Usage { top: Int, seen: List<Bool> } where seen.size >= 1
+  claim @top >= 0
+
+// Whether a value is in the window, and hasn't been noted.
+internal spec fn Usage.is_unused(self, value: Int) -> Bool {
+  0 <= @top - value < @seen.size - 1 and not @seen[@top - value]
+}
+
+internal spec fn Usage.has_window_of(self, other: Usage) -> Bool {
+  @top == other.top and @seen.size == other.seen.size
+}
 
 // Tracks the kind's highest values, or all of its values if it has no more than that.
 internal fn Usage.new(kind: Kind, window: Int) -> Usage {
+  claim every value: Int {
+    result.is_unused(value) == (kind.has(value) and kind.highest() - value < window)
+  }
+
   size = if kind.bits < 63 { min(window, 1 << kind.bits) } else { window }
   Usage { top: kind.highest(), seen: List.filled(size + 1, false) }
 }
 
 // Takes a value of the kind, and notes it if it's used. This has no branch to mispredict.
 internal inline fn Usage.note(edit self, value: Int, is_used: Bool = true) {
+  claim @has_window_of(old self)
+  claim every other: Int {
+    @is_unused(other) == ((old self).is_unused(other) and not (is_used and other == value))
+  }
+
   outside = u64(@seen.size - 1)
   depth = u64.wrap(@top -% value) | u64.wrap(Int(is_used) - 1)
+  prove (depth < outside) == (is_used and 0 <= @top - value < outside)
+  prove if depth < outside { depth == @top - value }
   @seen[Int(min(depth, outside))] = true
 }
 
@@ -26,13 +47,42 @@ internal inline fn Usage.note(edit self, value: Int, is_used: Bool = true) {
 internal fn Usage.add(edit self, other: Usage) {
   require other.seen.size == @seen.size
 
+  claim @has_window_of(old self)
+  claim every value: Int {
+    if other.has_window_of(self) {
+      @is_unused(value) == ((old self).is_unused(value) and other.is_unused(value))
+    }
+  }
+
   for depth, is_seen in other.seen { @seen[depth] = @seen[depth] | is_seen }
 }
 
 // Returns up to `count` of the window's unused values, highest first.
 internal fn Usage.unused(self, count: Int) -> List<Int> {
+  claim result.size <= max(count, 0) and every value in result { @is_unused(value) }
+  claim every j in 0..result.size {
+    every i in 0..j { result[i] > result[j] }
+  }
+
+  // It only leaves out values that are lower than a full list's.
+  claim every value: Int {
+    if @is_unused(value) and not result.has(value) {
+      result.size >= count and result.all(each => each > value)
+    }
+  }
+
   var values = List<Int>()
   for depth, is_seen in @seen[..@seen.size - 1] {
+    invariant values.size <= max(count, 0)
+      and every value in values { @is_unused(value) and value > @top - depth }
+    invariant every j in 0..values.size {
+      every i in 0..j { values[i] > values[j] }
+    }
+
+    invariant every value: Int {
+      if @is_unused(value) and value > @top - depth { values.has(value) }
+    }
+
     if values.size >= count { break }
     if not is_seen { values.push(@top - depth) }
   }
@@ -42,12 +92,19 @@ internal fn Usage.unused(self, count: Int) -> List<Int> {
 
 // Returns one of the window's unused values, each with the same chance.
 internal fn Usage.any_unused(self, edit rng: Rng) -> Int? {
+  claim match result {
+    some(value) => @is_unused(value)
+    none => every value: Int { not @is_unused(value) }
+  }
+
   window = @seen[..@seen.size - 1]
   count = window.count(is_seen => not is_seen)
   if count == 0 { return none }
 
   var left = rng.below(count)
   for depth, is_seen in window {
+    invariant 0 <= left < window[depth..].count(each => not each)
+
     left -= Int(not is_seen)
     if left < 0 { return @top - depth }
   }
