@@ -4,7 +4,7 @@ import random
 import ./choice { smallest_tag }
 import ./convert { CantStore, UnmatchedField, can_convert, converted_bytes, is_converted }
 import ./field { Cell, Marker }
-import ./layout { Layout, Slot }
+import ./layout { Layout, same_first_records }
 import ./survey { Survey }
 import ./usage { Usage }
 import ./view { View }
@@ -23,6 +23,32 @@ pub type Batch {
 spec fn keeps_tag_bits(before: Layout, after: Layout) -> Bool {
   after.slots.size == before.slots.size and every i, slot in before.slots {
     after.slots[i].field.representation.tag_bits() >= slot.field.representation.tag_bits()
+  }
+}
+
+internal spec fn Batch.cell(self, record: Int, field: Int) -> Cell? {
+  @layout.cell_in(@bytes, record, field)
+}
+
+// Whether one cell is now the given one, and all the others are as they were.
+spec fn is_set(was: Batch, now: Batch, record: Int, field: Int, cell: Cell) -> Bool {
+  now.size == was.size and every r in 0..was.size {
+    every f in 0..was.layout.slots.size {
+      now.cell(r, f) == if r == record and f == field { some(cell) } else { was.cell(r, f) }
+    }
+  }
+}
+
+// Whether there's one more record, which has these cells, and the others are as they were.
+spec fn is_pushed(was: Batch, now: Batch, cells: [Cell]) -> Bool {
+  now.size == was.size + 1
+    and keeps_cells(was, now)
+    and every field, cell in cells { now.cell(was.size, field) == cell }
+}
+
+spec fn keeps_cells(was: Batch, now: Batch) -> Bool {
+  every record in 0..was.size {
+    every field in 0..was.layout.slots.size { now.cell(record, field) == was.cell(record, field) }
   }
 }
 
@@ -60,6 +86,8 @@ pub inline fn Batch.view(self) -> View { View.trusted(@layout, @bytes, @size) }
 
 pub inline fn Batch.get(self, record: Int, field: Int) -> Cell {
   require 0 <= record < @size, 0 <= field < @layout.field_count()
+
+  claim result == @cell(record, field)
 
   @view().get(record, field)
 }
@@ -105,32 +133,49 @@ pub fn Batch.push(edit self, cells: [Cell]) -> ignorable Write fails CantStore {
 }
 
 inline fn Batch.try_set(edit self, record: Int, field: Int, cell: Cell) -> Bool {
-  proved require 0 <= record < @size
+  proved require 0 <= record < @size and 0 <= field < @layout.slots.size
 
-  try_store(@layout.slots[field], edit @bytes, record * @layout.record_size, cell)
+  claim result == @layout.slots[field].field.can_store(cell) and @layout == old @layout
+  claim if result { is_set(old self, self, record, field, cell) } else { identical(self, old self) }
+  claim @layout.keeps_other_records(old @bytes, @bytes, record)
+
+  @layout.try_store(edit @bytes, record, field, cell)
 }
 
 fn Batch.try_push(edit self, cells: [Cell]) -> Bool {
+  proved require cells.size == @layout.slots.size
+
+  claim result == every field, cell in cells { @layout.slots[field].field.can_store(cell) }
+  claim if result { is_pushed(old self, self, cells) } else { identical(self, old self) }
+  claim @layout == old @layout and (old @bytes).is_prefix_of(@bytes)
+
   start = @bytes.size
 
   // The spare bytes let the record's last word be written whole.
   @bytes.grow_by(@layout.record_size + 7, 0)
   for field, cell in cells {
-    if not try_store(@layout.slots[field], edit @bytes, start, cell) {
+    invariant @bytes.size == start + @layout.record_size + 7
+      and every at in 0..start { @bytes[at] == (old @bytes)[at] }
+    invariant every done in 0..field {
+      @layout.slots[done].field.can_store(cells[done])
+        and @layout.cell_in(@bytes, @size, done) == cells[done]
+    }
+
+    if not @layout.try_store(edit @bytes, @size, field, cell) {
       @bytes.truncate(start)
+      prove @bytes == old @bytes
       return false
     }
   }
 
+  spec written = @bytes
   @bytes.truncate(start + @layout.record_size)
-  @size += 1
-  true
-}
+  proof {
+    same_first_records(@layout, written, @bytes, @size + 1)
+    same_first_records(@layout, old @bytes, @bytes, @size)
+  }
 
-inline fn try_store(slot: Slot, edit bytes: [u8], start: Int, cell: Cell) -> Bool {
-  stored = slot.field.encode(cell) else return false
-  slot.value.store(edit bytes, start, stored.value)
-  if slot.tag is some(span) { span.store(edit bytes, start, stored.tag) }
+  @size += 1
   true
 }
 

@@ -1,9 +1,11 @@
 // Where each field is in a record. A Layout can only be made if its records have one meaning.
 
+part proofs/layout
+
 import bytes { Bytes }
 import cursor/low_bits { bit_at }
 import ./field { Cell, Field, Kind, Marker, Reason, Stored }
-import ./span { ByteOrder, Span, same_bits_same_value }
+import ./span { ByteOrder, Span, differ_only_in, same_bits_same_byte, same_bits_same_value }
 
 // A field, and the bit positions of its value and of its bitmap bit or code. Bit 0 is the lowest
 // bit of a record's first byte. The byte order applies to both, where they're over 8 bits wide.
@@ -104,20 +106,6 @@ internal spec fn Slot.is_apart_from(self, other: Slot) -> Bool {
 internal spec fn Slot.cell_in(self, bytes: [u8], start: Int) -> Cell? {
   tag = if @tag is some(span) { span.value_in(bytes, start) } else { 0 }
   @field.decode(Stored { value: @value.value_in(bytes, start), tag })
-}
-
-// A record's cells only depend on its own bits.
-internal proof fn same_record(a: [u8], a_start: Int, b: [u8], b_start: Int, record_size: Int) {
-  require every at in 0..8 * record_size {
-    bit_at(a, 8 * a_start + at) == bit_at(b, 8 * b_start + at)
-  }
-
-  claim every slot: Slot {
-    if slot.is_within(record_size) { slot.cell_in(a, a_start) == slot.cell_in(b, b_start) }
-  } by {
-    same_bits_same_value(slot.value, a, a_start, b, b_start)
-    if slot.tag is some(tag) { same_bits_same_value(tag, a, a_start, b, b_start) }
-  }
 }
 
 // The layout of records that all have the same size in bytes. Bits that no field uses are padding.
@@ -254,6 +242,63 @@ internal spec fn Layout.cell_in(self, bytes: [u8], record: Int, field: Int) -> C
 internal spec fn Layout.can_read(self, bytes: [u8], from: Int, to: Int) -> Bool {
   every record in from..to {
     every field in 0..@slots.size { @cell_in(bytes, record, field) is not none }
+  }
+}
+
+// Whether two lists of bytes only differ in one record.
+internal spec fn Layout.keeps_other_records(self, was: [u8], now: [u8], record: Int) -> Bool {
+  now.size == was.size and every at in 0..was.size {
+    record * @record_size <= at < (record + 1) * @record_size or now[at] == was[at]
+  }
+}
+
+// Writes one cell. Returns false if its field can't store it as it is.
+internal inline fn Layout.try_store(
+  self,
+  edit bytes: [u8],
+  record: Int,
+  field: Int,
+  cell: Cell,
+) -> Bool {
+  proved require 0 <= record
+    and (record + 1) * @record_size <= bytes.size
+    and 0 <= field < @slots.size
+
+  claim result == @slots[field].field.can_store(cell)
+  claim if result { @cell_in(bytes, record, field) == cell } else { bytes == old bytes }
+  claim @keeps_other_cells(old bytes, bytes, record, field)
+  claim @keeps_other_records(old bytes, bytes, record)
+
+  slot = @slots[field]
+  start = record * @record_size
+  stored = slot.field.encode(cell) else return false
+  slot.value.store(edit bytes, start, stored.value)
+  proof span_is_its_own(self, old bytes, bytes, record, field, slot.value)
+  if slot.tag is some(span) {
+    spec was = bytes
+    span.store(edit bytes, start, stored.tag)
+    proof {
+      span_is_its_own(self, was, bytes, record, field, span)
+      same_bits_same_value(slot.value, was, start, bytes, start)
+    }
+  }
+
+  true
+}
+
+// Whether two lists of bytes have the same cells, apart from one.
+internal spec fn Layout.keeps_other_cells(
+  self,
+  was: [u8],
+  now: [u8],
+  record: Int,
+  field: Int,
+) -> Bool {
+  every other_record: Size {
+    every other in 0..@slots.size {
+      (other_record == record and other == field)
+        or @cell_in(now, other_record, other) == @cell_in(was, other_record, other)
+    }
   }
 }
 

@@ -70,3 +70,14 @@ internal proof fn same_bits_same_value(span: Span, a: [u8], a_start: Int, b: [u8
   holds_word(span, b, b_start, word_at(a, 8 * a_start + span.at))
   unfold span.value_in(a, a_start)
 }
+
+internal proof fn same_bits_same_byte(a: [u8], b: [u8], at: Int) {
+  require 0 <= at < a.size, at < b.size
+  require every n in 0..8 { bit_at(a, 8 * at + n) == bit_at(b, 8 * at + n) }
+  claim a[at] == b[at]
+
+  byte_bits(a, at)
+  byte_bits(b, at)
+  prove every n in 0..8 { has_bit(a[at], n) == has_bit(b[at], n) }
+  prove a[at] == b[at] by bits
+}
