@@ -3,8 +3,9 @@
 import random
 import ./choice { smallest_tag }
 import ./convert { CantStore, UnmatchedField, can_convert, converted_bytes, is_converted }
-import ./field { Cell, Marker }
-import ./layout { Layout, same_first_records }
+import ./field { Cell, Field, Marker, Reason, Stored }
+import ./layout { Layout, same_first_records, span_is_its_own }
+import ./span { same_bits_same_value }
 import ./survey { Survey }
 import ./usage { Usage }
 import ./view { View }
@@ -19,6 +20,8 @@ pub type Batch {
   claim @layout.can_read(@bytes, 0, @size)
   // A write never leaves a field with fewer bits for marking blanks than it had.
   claim every method { keeps_tag_bits(old @layout, @layout) }
+  // Nor does it rename, reorder or resize one.
+  claim every method { @layout.has_fields_of(old @layout) }
 
 spec fn keeps_tag_bits(before: Layout, after: Layout) -> Bool {
   after.slots.size == before.slots.size and every i, slot in before.slots {
@@ -28,6 +31,17 @@ spec fn keeps_tag_bits(before: Layout, after: Layout) -> Bool {
 
 internal spec fn Batch.cell(self, record: Int, field: Int) -> Cell? {
   @layout.cell_in(@bytes, record, field)
+}
+
+spec fn Batch.can_store(self, field: Int, cell: Cell) -> Bool {
+  0 <= field < @layout.slots.size and @layout.slots[field].field.can_store(cell)
+}
+
+// Whether a field can store a cell as it is, or by taking a free code.
+spec fn Batch.has_room(self, field: Int, cell: Cell) -> Bool {
+  @can_store(field, cell)
+    or (0 <= field < @layout.slots.size
+      and @layout.slots[field].field.representation.has_free_code())
 }
 
 // Whether one cell is now the given one, and all the others are as they were.
@@ -101,6 +115,16 @@ pub fn Batch.set(edit self, record: Int, field: Int, cell: Cell) -> ignorable Wr
   claim fails == (cell is :number(value) and not (old self).layout.field(field).kind.has(value))
   claim if fails { identical(self, old self) }
 
+  // The cell reads back and no other changes, whatever becomes of the layout.
+  claim if succeeds { is_set(old self, self, record, field, cell) }
+
+  // The layout only changes if it has to, and a free code moves nothing.
+  claim if succeeds { (result == :in_place) == (old self).can_store(field, cell) }
+  claim if succeeds and result == :in_place { @layout == old @layout }
+  claim if succeeds and (old self).has_room(field, cell) {
+    @layout.has_places_of(old @layout) and @layout.keeps_other_records(old @bytes, @bytes, record)
+  }
+
   if @try_set(record, field, cell) { return :in_place }
 
   @check_range(record, field, cell)
@@ -119,11 +143,30 @@ pub fn Batch.push(edit self, cells: [Cell]) -> ignorable Write fails CantStore {
 
   claim if fails { identical(self, old self) }
 
+  // The record reads back and no other changes, whatever becomes of the layout.
+  claim if succeeds { is_pushed(old self, self, cells) }
+
+  // The layout only changes if it has to, and free codes move nothing.
+  claim if succeeds {
+    (result == :in_place) == every field, cell in cells { (old self).can_store(field, cell) }
+  }
+
+  claim if succeeds and result == :in_place { @layout == old @layout }
+  claim if succeeds and every field, cell in cells { (old self).has_room(field, cell) } {
+    @layout.has_places_of(old @layout) and (old @bytes).is_prefix_of(@bytes)
+  }
+
   for field, cell in cells { @check_range(@size, field, cell) }
   if @try_push(cells) { return :in_place }
 
   var misfits = List<(Int, Cell)>()
   for field, cell in cells {
+    invariant are_misfits(@layout, misfits)
+    invariant every (index, misfit) in misfits { index < field and misfit == cells[index] }
+    invariant every done in 0..field {
+      @can_store(done, cells[done]) or misfits.has((done, cells[done]))
+    }
+
     if @layout.field(field).encode(cell) is none { misfits.push((field, cell)) }
   }
 
@@ -188,12 +231,40 @@ fn Batch.check_range(self, record: Size, index: Int, cell: Cell) fails CantStore
 // it had, even one that no cell has now, or writes that alternate could each rewrite the whole
 // batch.
 fn Batch.make_room(edit self, misfits: [(Int, Cell)]) {
+  proved require are_misfits(@layout, misfits)
+
+  claim has_made_room(old self, self, misfits)
+  claim if every (field, cell) in misfits { (old self).has_room(field, cell) } {
+    @layout.has_places_of(old @layout) and @bytes == old @bytes
+  }
+
   var crowded = List<(Int, Cell)>()
-  for (field, cell) in misfits {
+  for done, (field, cell) in misfits {
+    invariant @size == old @size
+      and keeps_cells(old self, self)
+      and @layout.has_places_of(old @layout)
+    invariant every index, slot in old @layout.slots {
+      @layout.slots[index] == slot or any i in 0..done { misfits[i].0 == index }
+    }
+
+    invariant are_misfits(@layout, crowded)
+    invariant every each in crowded {
+      any i in 0..done { misfits[i] == each }
+    }
+
+    invariant every i in 0..done {
+      @can_store(misfits[i].0, misfits[i].1) or crowded.has(misfits[i])
+    }
+
+    invariant if every (index, misfit) in misfits { (old self).has_room(index, misfit) } {
+      crowded.is_empty() and @bytes == old @bytes
+    }
+
+    prove @layout.slots[field] == (old @layout.slots)[field]
     has_room = match @layout.field(field).representation {
       :reserved(_) => @reserve_another_value(field, cell)
       :bitmap(_) => false
-      :codes(_) => cell is :blank(reason) and @layout.take_free_code(field, reason)
+      :codes(_) => cell is :blank(reason) and @take_free_code(field, reason)
     }
 
     if not has_room { crowded.push((field, cell)) }
@@ -202,14 +273,67 @@ fn Batch.make_room(edit self, misfits: [(Int, Cell)]) {
   if not crowded.is_empty() { @add_tags(crowded) }
 }
 
+// Whether a cell is in a field's range, but needs another marker or collides with one.
+spec fn is_misfit(layout: Layout, field: Int, cell: Cell) -> Bool {
+  0 <= field < layout.slots.size
+    and not layout.slots[field].field.can_store(cell)
+    and (if cell is :number(value) { layout.slots[field].field.kind.has(value) })
+}
+
+spec fn are_misfits(layout: Layout, misfits: [(Int, Cell)]) -> Bool {
+  every j, (field, cell) in misfits {
+    is_misfit(layout, field, cell) and every i in 0..j { misfits[i].0 < field }
+  }
+}
+
+// Whether these cells can now be stored, while the other fields and all the cells are as they were.
+spec fn has_made_room(was: Batch, now: Batch, misfits: [(Int, Cell)]) -> Bool {
+  now.size == was.size
+    and now.layout.has_fields_of(was.layout)
+    and keeps_cells(was, now)
+    and (every (field, cell) in misfits { now.can_store(field, cell) })
+    and every index, slot in was.layout.slots {
+      now.layout.slots[index].field == slot.field or misfits.any(misfit => misfit.0 == index)
+    }
+}
+
+// Whether one field has changed its markers to store a cell, while everything stayed in its place.
+spec fn has_changed_markers(was: Batch, now: Batch, field: Int, cell: Cell) -> Bool {
+  now.size == was.size
+    and keeps_cells(was, now)
+    and now.can_store(field, cell)
+    and now.layout.only_differs_in_markers(was.layout, field)
+}
+
+fn Batch.take_free_code(edit self, field: Int, reason: Reason) -> Bool {
+  proved require 0 <= field < @layout.slots.size
+
+  claim result == (old @layout.slots)[field].field.representation.has_free_code()
+    and @bytes == old @bytes
+  claim if result {
+    has_changed_markers(old self, self, field, :blank(reason))
+  } else {
+    identical(self, old self)
+  }
+
+  @layout.take_free_code(field, reason)
+}
+
 // Gives each of these fields a bitmap or codes, and rewrites the records once for all of them.
 fn Batch.add_tags(edit self, crowded: [(Int, Cell)]) {
+  proved require are_misfits(@layout, crowded)
+  claim has_made_room(old self, self, crowded)
+
   var fields = @layout.slots.map(slot => slot.field)
-  for (field, cell) in crowded {
-    before = fields[field].representation
-    var reasons = before.reasons()
-    if cell is :blank(reason) { reasons.push(reason) }
-    fields[field].representation = smallest_tag(reasons, min_bits: before.tag_bits())
+  for done, (field, cell) in crowded {
+    invariant fields.size == @layout.slots.size and every i, slot in @layout.slots {
+      has_room_of(fields[i], slot.field)
+        and (fields[i] == slot.field or any j in 0..done { crowded[j].0 == i })
+    }
+
+    invariant every j in 0..done { fields[crowded[j].0].can_store(crowded[j].1) }
+
+    fields[field] = with_tag(fields[field], cell)
   }
 
   self = Batch.convert(@view(), Layout.packed(fields)) catch e {
@@ -217,51 +341,180 @@ fn Batch.add_tags(edit self, crowded: [(Int, Cell)]) {
   }
 }
 
+// Returns the field with a bitmap or codes, for its reasons and this cell's.
+fn with_tag(field: Field, cell: Cell) -> Field {
+  claim if field.is_valid() { has_room_of(result, field) }
+  claim result.can_store(cell)
+    == (cell is not :number(_) or (cell is :number(value) and field.kind.has(value)))
+
+  var reasons = field.representation.reasons()
+  if cell is :blank(reason) { reasons.push(reason) }
+  Field {
+    ..field,
+    representation: smallest_tag(reasons, min_bits: field.representation.tag_bits()),
+  }
+}
+
+// Whether a field can take another's place, and store all that it can.
+spec fn has_room_of(field: Field, other: Field) -> Bool {
+  field.name == other.name
+    and field.kind == other.kind
+    and field.is_valid()
+    and field.representation.tag_bits() >= other.representation.tag_bits()
+    and every cell: Cell {
+      if other.can_store(cell) { field.can_store(cell) }
+    }
+}
+
 // Gives an unused value to a new reason, or to the marker that a number collides with. Everything
 // stays in its place. Returns false if the field has no unused value.
 fn Batch.reserve_another_value(edit self, field: Int, cell: Cell) -> Bool {
   require @layout.field(field).representation is :reserved(_)
+  proved require is_misfit(@layout, field, cell)
+
+  claim if result {
+    has_changed_markers(old self, self, field, cell)
+  } else {
+    identical(self, old self)
+  }
 
   usage = @usage(field)
-  var markers = copy @layout.slots[field].markers
   match cell {
     :blank(reason) => {
       value = usage.unused(1).first() else return false
-      markers.push(Marker { value, reason })
+      @add_marker(field, Marker { value, reason })
     }
     :number(collided) => {
       // If the marker moved to the next value along, a counter would collide with it on every
       // write.
       var rng = random.stream(collided, @size)
       value = usage.any_unused(edit rng) else return false
-      @replace_value(field, collided, value)
-      for edit marker in markers {
-        if marker.value == collided { marker.value = value }
-      }
+      @move_marker(field, collided, value)
     }
   }
 
-  @layout.set_reserved(field, markers)
   true
+}
+
+// Whether a field reserves values, and could reserve this one, which no marker or record has.
+spec fn Batch.is_spare(self, field: Int, value: Int) -> Bool {
+  0 <= field < @layout.slots.size
+    and @layout.slots[field].field.representation is :reserved(_)
+    and @layout.slots[field].field.can_store(:number(value))
+    and every record in 0..@size { @layout.value_in(@bytes, record, field) != value }
+}
+
+fn Batch.add_marker(edit self, field: Int, marker: Marker) {
+  proved require @is_spare(field, marker.value)
+  claim has_changed_markers(old self, self, field, :blank(marker.reason))
+
+  spec was = @layout.slots[field].field
+  @layout.set_reserved(field, @layout.slots[field].markers + [marker])
+  prove every stored: Stored {
+    stored.value == marker.value or @layout.slots[field].field.decode(stored) == was.decode(stored)
+  }
+}
+
+// Has the marker at one value stand at another, in the layout and in every record.
+fn Batch.move_marker(edit self, field: Int, from: Int, to: Int) {
+  proved require @is_spare(field, to) and is_misfit(@layout, field, :number(from))
+  claim has_changed_markers(old self, self, field, :number(from))
+
+  spec was = @layout.slots[field].field
+  replace_value(@layout, edit @bytes, @size, field, from, to)
+  @layout.set_reserved(field, @layout.slots[field].markers.map(marker => {
+    if marker.value == from { Marker { value: to, reason: marker.reason } } else { marker }
+  }))
+
+  prove every value: Int {
+    value == to
+      or @layout.slots[field].field.decode(Stored {
+        value: if value == from { to } else { value },
+        tag: 0,
+      }) == was.decode(Stored { value, tag: 0 })
+  }
 }
 
 // Notes a field's numbers and its reserved values. At least half of a wide field's window is
 // unused.
 fn Batch.usage(self, field: Int) -> Usage {
+  proved require 0 <= field < @layout.slots.size
+    and @layout.slots[field].field.representation is :reserved(_)
+  claim every value: Int {
+    if result.is_unused(value) { @is_spare(field, value) }
+  }
+
   slot = @layout.slots[field]
   var usage = Usage(slot.field.kind, 2 * (@size + slot.markers.size + 1))
-  for marker in slot.markers { usage.note(marker.value) }
+  for done, marker in slot.markers {
+    invariant every value: Int {
+      if usage.is_unused(value) {
+        slot.field.kind.has(value) and every i in 0..done { slot.markers[i].value != value }
+      }
+    }
+
+    usage.note(marker.value)
+  }
+
   for record in 0..@size {
+    invariant every value: Int {
+      if usage.is_unused(value) {
+        slot.field.can_store(:number(value))
+          and every done in 0..record { @layout.value_in(@bytes, done, field) != value }
+      }
+    }
+
     usage.note(slot.value.load(@bytes, record * @layout.record_size))
   }
 
   usage
 }
 
-fn Batch.replace_value(edit self, field: Int, before: Int, after: Int) {
-  span = @layout.slots[field].value
-  for record in 0..@size {
-    start = record * @layout.record_size
-    if span.load(@bytes, start) == before { span.store(edit @bytes, start, after) }
+fn replace_value(layout: Layout, edit bytes: [u8], count: Size, field: Int, from: Int, to: Int) {
+  proved require bytes.size == count * layout.record_size
+    and 0 <= field < layout.slots.size
+    and layout.slots[field].field.kind.has(to)
+  claim is_replaced(layout, old bytes, bytes, count, count, field, from, to)
+
+  span = layout.slots[field].value
+  for record in 0..count {
+    invariant is_replaced(layout, old bytes, bytes, count, record, field, from, to)
+
+    start = record * layout.record_size
+    if span.load(bytes, start) == from {
+      spec was = bytes
+      span.store(edit bytes, start, to)
+      proof span_is_its_own(layout, was, bytes, record, field, span)
+      prove every other in 0..count {
+        other == record
+          or layout.value_in(bytes, other, field) == layout.value_in(was, other, field)
+      } by {
+        other_start = other * layout.record_size
+        prove other_start + layout.record_size <= start or start + layout.record_size <= other_start
+        same_bits_same_value(span, was, other_start, bytes, other_start)
+      }
+    }
+  }
+}
+
+// Whether the first `done` records have had one field's value replaced, and no other cell has
+// changed.
+spec fn is_replaced(
+  layout: Layout,
+  was: [u8],
+  now: [u8],
+  count: Int,
+  done: Int,
+  field: Int,
+  from: Int,
+  to: Int,
+) -> Bool {
+  every record in 0..count {
+    value = layout.value_in(was, record, field)
+    layout.value_in(now, record, field)
+        == (if record < done and value == from { to } else { value })
+      and every other in 0..layout.slots.size {
+        other == field or layout.cell_in(now, record, other) == layout.cell_in(was, record, other)
+      }
   }
 }

@@ -75,6 +75,10 @@ internal fn Codes.free_code(self) -> Int? {
 // How a field marks its blanks. One that can't be blank reserves no values.
 pub type Representation = reserved(List<Marker>) | bitmap(Bitmap) | codes(Codes)
 
+internal spec fn Representation.has_free_code(self) -> Bool {
+  self is :codes(codes) and any code: Int { codes.is_free(code) }
+}
+
 pub data Field { name: Text, kind: Kind, representation: Representation = :reserved([]) }
 
 // What a record holds for a cell. The tag is its bitmap bit or its code, and is 0 if it has

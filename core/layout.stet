@@ -238,6 +238,15 @@ internal spec fn Layout.cell_in(self, bytes: [u8], record: Int, field: Int) -> C
   if 0 <= field < @slots.size { @slots[field].cell_in(bytes, record * @record_size) } else { none }
 }
 
+// The number in a field's value, whatever it stands for.
+internal spec fn Layout.value_in(self, bytes: [u8], record: Int, field: Int) -> Int {
+  if 0 <= field < @slots.size {
+    @slots[field].value.value_in(bytes, record * @record_size)
+  } else {
+    0
+  }
+}
+
 // Whether every cell has a meaning, in the records `from..to`.
 internal spec fn Layout.can_read(self, bytes: [u8], from: Int, to: Int) -> Bool {
   every record in from..to {
@@ -326,8 +335,29 @@ pub fn Layout.placed_fields(self) -> List<Placed> {
   })
 }
 
+// Whether two layouts have their fields and tags in the same places.
+internal spec fn Layout.has_places_of(self, other: Layout) -> Bool {
+  @record_size == other.record_size
+    and @has_fields_of(other)
+    and every i, slot in other.slots { @slots[i].value == slot.value and @slots[i].tag == slot.tag }
+}
+
+// Whether two layouts' fields have the same names and kinds, in the same order.
+internal spec fn Layout.has_fields_of(self, other: Layout) -> Bool {
+  @slots.size == other.slots.size and every i, slot in other.slots {
+    @slots[i].field.name == slot.field.name and @slots[i].field.kind == slot.field.kind
+  }
+}
+
+internal spec fn Layout.only_differs_in_markers(self, other: Layout, index: Int) -> Bool {
+  @has_places_of(other) and every i, slot in other.slots { i == index or @slots[i] == slot }
+}
+
 // Replaces the reserved values of a field that has no tag.
 internal fn Layout.set_reserved(edit self, index: Int, markers: List<Marker>) {
+  claim @only_differs_in_markers(old self, index)
+  claim @slots[index].field.representation == :reserved(markers)
+
   slot = @slots[index]
   field = Field { ..slot.field, representation: :reserved(markers) }
   if slot.tag is not none
@@ -342,6 +372,21 @@ internal fn Layout.set_reserved(edit self, index: Int, markers: List<Marker>) {
 // Gives a free code to a reason, and leaves everything in its place. Returns false if the field has
 // no codes, or none that's free.
 internal fn Layout.take_free_code(edit self, index: Int, reason: Reason) -> Bool {
+  spec was = (old @slots)[index].field
+
+  claim result == was.representation.has_free_code()
+  claim @only_differs_in_markers(old self, index)
+  claim if result {
+    @slots[index].field.can_store(:blank(reason))
+  } else {
+    identical(self, old self)
+  }
+
+  // No code that had a meaning gets another.
+  claim every stored: Stored {
+    if was.decode(stored) is some(cell) { @slots[index].field.decode(stored) == cell }
+  }
+
   edit slot = @slots[index]
   :codes(codes) = edit slot.field.representation else return false
   marker = Marker { value: codes.free_code() else return false, reason }
