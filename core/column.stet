@@ -23,6 +23,14 @@ internal spec fn Column.cell(self, i: Int) -> Cell {
   if @reasons[i] == no_reason { :number(@values[i]) } else { :blank(u8(@reasons[i])) }
 }
 
+internal spec fn Column.cells(self) -> [Cell] {
+  opaque
+
+  claim result.size == @size() and every i, cell in result { cell == @cell(i) }
+
+  range_list(0, @size()).map(i => if 0 <= i < @size() { @cell(i) } else { :number(0) })
+}
+
 // Whether a cell's tag is neither a marker nor the one for a number.
 internal spec fn Column.is_unknown(self, slot: Slot, i: Int) -> Bool {
   require 0 <= i < @size()
@@ -210,12 +218,12 @@ spec fn is_marked(item: Int, was: Int, reason: Int, markers: [Marker]) -> Bool {
 
 // Counts the blanks that have this reason.
 internal simd fn Column.count(self, reason: Reason) -> Int {
-  claim 0 <= result <= @size()
+  claim result == @cells().count_of(:blank(reason))
   claim (result > 0) == any i in 0..@size() { @cell(i) == :blank(reason) }
 
   var count = 0
   for done, each in @reasons {
-    invariant 0 <= count <= done and (count > 0) == @reasons[..done].has(reason)
+    invariant count == @cells()[..done].count_of(:blank(reason))
 
     count +%= Int(each == reason)
   }
@@ -225,6 +233,10 @@ internal simd fn Column.count(self, reason: Reason) -> Int {
 
 // Returns the highest number, or `floor` if none is higher.
 internal simd fn Column.highest_number(self, floor: Int) -> Int {
+  claim result >= floor and every cell in @cells() {
+    if cell is :number(value) { value <= result }
+  }
+
   reasons = @reasons[..@values.size]
   var highest = floor
   for i, value in @values {
@@ -235,8 +247,14 @@ internal simd fn Column.highest_number(self, floor: Int) -> Int {
 }
 
 internal fn Column.note_numbers(self, edit usage: Usage) {
+  claim usage.has_noted(old usage, @cells())
+
   reasons = @reasons[..@values.size]
-  for i, value in @values { usage.note(value, is_used: reasons[i] == no_reason) }
+  for i, value in @values {
+    invariant usage.has_noted(old usage, @cells()[..i])
+
+    usage.note(value, is_used: reasons[i] == no_reason)
+  }
 }
 
 inline fn any_without_reason(items: [Int], reasons: [Int], matches: fn(Int) -> Bool) -> Bool {

@@ -1,10 +1,14 @@
 // Finds what each field of a batch holds, and what it leaves unused.
 
+part proofs/survey
+
 import parallel
+import ./block { Block }
 import ./choice { smallest_representation }
-import ./column { Column }
-import ./field { Field, Kind, Reason }
+import ./column { Column, matching_block_has_cells }
+import ./field { Cell, Field, Kind, Reason }
 import ./layout { Layout, Slot }
+import ./parts { Parts }
 import ./usage { Usage }
 import ./view { View }
 
@@ -18,35 +22,159 @@ pub data FieldSurvey {
   unused: List<Int>,    // The highest values that no number equals, highest first.
 }
 
+// Whether its counts are exactly those of these cells.
+spec fn has_counts(survey: FieldSurvey, cells: [Cell]) -> Bool {
+  survey.number_count == cells.count(cell => cell is :number(_))
+    and are_tallies_of(survey.blanks, cells)
+    and survey.blanks.all(tally => tally.count > 0)
+    and lists_every_reason(survey.blanks, cells)
+}
+
+// Whether each count is right, and the reasons go from lowest to highest.
+spec fn are_tallies_of(tallies: [Tally], cells: [Cell]) -> Bool {
+  every j, tally in tallies {
+    tally.count == cells.count_of(:blank(tally.reason))
+      and every i in 0..j { tallies[i].reason < tally.reason }
+  }
+}
+
+spec fn lists_every_reason(tallies: [Tally], cells: [Cell]) -> Bool {
+  every cell in cells {
+    if cell is :blank(reason) { tallies.any(tally => tally.reason == reason) }
+  }
+}
+
+spec fn is_unused(value: Int, kind: Kind, cells: [Cell]) -> Bool {
+  kind.lowest() <= value <= kind.highest()
+    and not cells.any(cell => cell is :number(number) and number == value)
+}
+
+// Whether these are the `wanted` highest values that no number equals, or all of them if there are
+// fewer.
+spec fn are_highest_unused(values: [Int], wanted: Int, kind: Kind, cells: [Cell]) -> Bool {
+  values.size <= wanted
+    and (every j, value in values {
+      is_unused(value, kind, cells) and every i in 0..j { values[i] > value }
+    })
+    and every value: Int {
+      if is_unused(value, kind, cells) and not values.has(value) {
+        values.size == wanted and values.all(each => each > value)
+      }
+    }
+}
+
+// Whether it tells the truth about one of the records' fields.
+spec fn describes(survey: FieldSurvey, records: View, index: Int, unused_wanted: Int) -> Bool {
+  records.layout.slots.get(index) is some(slot)
+    and survey.name == slot.field.name
+    and survey.kind == slot.field.kind
+    and has_counts(survey, records.column(index))
+    and are_highest_unused(
+      survey.unused,
+      max(survey.blanks.size, unused_wanted),
+      survey.kind,
+      records.column(index),
+    )
+}
+
 pub type Survey { pub readonly fields: List<FieldSurvey> }
 
 // Lists an unused value for each of a field's reasons, or `unused_wanted` values if that's more. A
 // list is only shorter than that if it has all of the field's unused values.
 pub fn Survey.new(records: View, unused_wanted: Size = 0) -> Survey {
-  slots = records.layout.slots
+  claim result.fields.size == records.layout.slots.size
+  claim every index, field in result.fields { describes(field, records, index, unused_wanted) }
+
   var fields = List<FieldSurvey>(), searches = List<Search>()
   for index, census in take_census(records) {
-    Field { name, kind, .. } = slots[index].field
-    blanks = census.tallies.filter(tally => tally.count > 0)
-    number_count = records.size - blanks.sum(tally => Int(tally.count))
-    wanted = max(blanks.size, unused_wanted)
-
-    // Most fields have room above their highest number, and need no second pass.
-    var unused = List<Int>()
-    if i128(kind.highest()) - census.highest >= wanted {
-      unused = List.filled_by(wanted, depth => kind.highest() - depth)
-    } else {
-      searches.push(Search { index, wanted, usage: Usage(kind, number_count + wanted) })
+    invariant fields.size == index
+    invariant every j, search in searches {
+      search.index < index
+        and is_ready(search, fields[search.index], records, unused_wanted)
+        and every i in 0..j { searches[i].index < search.index }
     }
 
-    fields.push(FieldSurvey { name, kind, number_count, blanks, unused })
+    invariant every i, field in fields {
+      describes(field, records, i, unused_wanted) or searches.any(search => search.index == i)
+    }
+
+    var field = counted(records, index, census)
+    (kind, wanted) = (field.kind, max(field.blanks.size, unused_wanted))
+
+    // Most fields have room above their highest number, and need no second pass.
+    if i128(kind.highest()) - census.highest >= wanted {
+      field.unused = highest_values(kind, wanted)
+      proof top_is_unused(field.unused, kind, census.highest, records.column(index))
+    } else {
+      searches.push(Search { index, wanted, usage: Usage(kind, field.number_count + wanted) })
+    }
+
+    fields.push(field)
   }
 
-  for search in with_numbers(records, searches) {
-    fields[search.index].unused = search.usage.unused(search.wanted)
+  spec planned = fields
+  usages = with_numbers(records, searches)
+  for done, search in searches {
+    invariant fields.size == planned.size
+    invariant every i, field in fields {
+      describes(field, records, i, unused_wanted)
+        or any j in done..searches.size { searches[j].index == i }
+    }
+
+    invariant every j in done..searches.size {
+      fields[searches[j].index] == planned[searches[j].index]
+    }
+
+    fields[search.index].unused = found(
+      search,
+      usages[done],
+      proof_only(fields[search.index].kind),
+      proof_only(records.column(search.index)),
+    )
   }
 
   Survey { fields }
+}
+
+// Returns a field's survey, but for its unused values.
+fn counted(records: View, index: Int, census: Census) -> FieldSurvey {
+  proved require 0 <= index < records.layout.slots.size
+    and census.is_of(records.layout.slots[index], records.column(index))
+  claim result.name == records.layout.slots[index].field.name
+    and result.kind == records.layout.slots[index].field.kind
+  claim has_counts(result, records.column(index))
+
+  Field { name, kind, .. } = records.layout.slots[index].field
+  blanks = census.tallies.filter(tally => tally.count > 0)
+  prove are_tallies_of(blanks, records.column(index))
+  prove every cell in records.column(index) { records.layout.slots[index].field.can_store(cell) }
+  prove lists_every_reason(census.tallies, records.column(index))
+  proof keeps_reasons_that_occur(census.tallies, records.column(index))
+  prove lists_every_reason(blanks, records.column(index))
+  proof blanks_add_up(blanks, records.column(index))
+  number_count = records.size - blanks.sum(tally => Int(tally.count))
+  FieldSurvey { name, kind, number_count, blanks, unused: [] }
+}
+
+fn highest_values(kind: Kind, count: Size) -> List<Int> {
+  claim result.size == count and every depth, value in result { value == kind.highest() - depth }
+
+  List.filled_by(count, depth => kind.highest() - depth)
+}
+
+fn found(
+  search: Search,
+  usage: Usage,
+  kind: ProofOnly<Kind>,
+  cells: ProofOnly<List<Cell>>,
+) -> List<Int> {
+  proved require search.has_window(kind, cells.count(cell => cell is :number(_)) + search.wanted)
+    and usage.has_noted(search.usage, cells)
+  claim are_highest_unused(result, search.wanted, kind, cells)
+
+  values = usage.unused(search.wanted)
+  proof if values.size < search.wanted { window_is_enough(values, search.wanted, kind, cells) }
+  values
 }
 
 // Returns the smallest layout that can store the records that were surveyed.
@@ -67,62 +195,181 @@ pub fn Survey.smallest_layout(self) -> Layout {
 type Census { highest: Int, tallies: List<Tally> }
 
 fn Census.new(slot: Slot) -> Census {
+  claim result.is_of(slot, [])
+
   tallies = slot.field.representation.reasons().map(reason => Tally { reason, count: 0 })
   Census { highest: slot.field.kind.lowest(), tallies }
 }
 
+fn Census.note(edit self, column: Column) {
+  claim @highest >= old @highest and every cell in column.cells() {
+    if cell is :number(value) { value <= @highest }
+  }
+
+  claim @tallies.size == old @tallies.size and every i, was in old @tallies {
+    @tallies[i].reason == was.reason
+      and @tallies[i].count == was.count + column.cells().count_of(:blank(was.reason))
+  }
+
+  @highest = column.highest_number(@highest)
+  for edit tally in @tallies { tally.count += column.count(tally.reason) }
+}
+
 fn Census.add(edit self, other: Census) {
+  require other.tallies.size == @tallies.size
+  claim @highest == max(old @highest, other.highest)
+  claim @tallies.size == old @tallies.size and every i, was in old @tallies {
+    @tallies[i].reason == was.reason and @tallies[i].count == was.count + other.tallies[i].count
+  }
+
   @highest = max(@highest, other.highest)
   for i, tally in other.tallies { @tallies[i].count += tally.count }
 }
 
 fn take_census(records: View) -> List<Census> {
-  slots = records.layout.slots
+  claim result.size == records.layout.slots.size
+  claim every i, census in result { census.is_of(records.layout.slots[i], records.column(i)) }
+
   parts = records.parts()
-  parallel.fold(
+  var censuses = records.layout.slots.map(slot => Census(slot))
+  for part, others in parallel.filled_by(
     parts.count,
-    max(1, parts.count),
-    slots.map(slot => Census(slot)),
-    (edit censuses, part) => {
-      var column = Column.new()
-      parts.each_block(part, (_, block) => {
-        for index, slot in slots {
-          column.decode(block, slot)
-          edit census = censuses[index]
-          census.highest = column.highest_number(census.highest)
-          for edit tally in census.tallies { tally.count += column.count(tally.reason) }
-        }
-      })
-    },
-    (edit censuses, take others) => {
-      for i, other in others { censuses[i].add(other) }
-    },
-  )
+    part => census_of_part(records, parts, part),
+  ) {
+    invariant are_censuses_of(censuses, records, 0, parts.start(part))
+
+    spec (from, to) = (parts.start(part), parts.start(part + 1))
+    prove are_censuses_of(others, records, from, to)
+    spec was = censuses
+    for i, other in others {
+      invariant censuses.size == was.size
+      invariant every j, census in censuses {
+        census.is_of(records.layout.slots[j], records.column(j)[..if j < i { to } else { from }])
+      }
+
+      censuses[i].add(other)
+      prove records.column(i)[..to] == records.column(i)[..from] + records.column(i)[from..to]
+    }
+  }
+
+  censuses
 }
 
-// A search for gaps among one field's numbers.
+fn census_of_part(records: View, parts: Parts, part: Int) -> List<Census> {
+  proved require parts.are_of(records.layout, records.bytes)
+    and parts.record_count == records.size
+    and 0 <= part < parts.count
+  claim are_censuses_of(result, records, parts.start(part), parts.start(part + 1))
+
+  spec from = parts.start(part)
+  var censuses = records.layout.slots.map(slot => Census(slot)), column = Column.new()
+  parts.each_block(part, (first, block) => {
+    invariant are_censuses_of(censuses, records, from, first)
+
+    spec to = first + block.size
+    for index in 0..censuses.size {
+      invariant censuses.size == records.layout.slots.size
+      invariant every j, census in censuses {
+        census.is_of(
+          records.layout.slots[j],
+          records.column(j)[from..if j < index { to } else { first }],
+        )
+      }
+
+      read_column(records, index, first, block, edit column)
+      censuses[index].note(column)
+      prove records.column(index)[from..to] == records.column(index)[from..first] + column.cells()
+    }
+  })
+
+  censuses
+}
+
+// Decodes one field of the block that starts at the record `first`.
+fn read_column(records: View, index: Int, first: Int, block: Block, edit column: Column) {
+  proved require 0 <= index < records.layout.slots.size
+    and 0 <= first
+    and first + block.size <= records.size
+  proved require block.matches(
+    records.bytes,
+    first * records.layout.record_size,
+    records.layout.record_size,
+  )
+  claim column.cells() == records.column(index)[first..first + block.size]
+
+  proof matching_block_has_cells(block, records.layout, records.bytes, first)
+  column.decode(block, records.layout.slots[index])
+  prove every i in 0..block.size { records.cell(first + i, index) == column.cell(i) }
+}
+
+// A search for gaps among one field's numbers. Its usage has noted none of them.
 type Search { index: Size, wanted: Size, usage: Usage }
 
-// Returns the searches, with each number of their fields noted.
-fn with_numbers(records: View, take empty: List<Search>) -> List<Search> {
-  if empty.is_empty() { return empty }
+// Returns each search's usage, with each number of its field noted.
+fn with_numbers(records: View, searches: [Search]) -> List<Usage> {
+  proved require every search in searches { search.index < records.layout.slots.size }
+  claim result.size == searches.size and every i, search in searches {
+    result[i].has_noted(search.usage, records.column(search.index))
+  }
+
+  var usages = searches.map(search => search.usage)
+  if searches.is_empty() { return usages }
 
   parts = records.parts()
-  parallel.fold(
+  for part, others in parallel.filled_by(
     parts.count,
-    max(1, parts.count),
-    empty,
-    (edit searches, part) => {
-      var column = Column.new()
-      parts.each_block(part, (_, block) => {
-        for edit search in searches {
-          column.decode(block, records.layout.slots[search.index])
-          column.note_numbers(edit search.usage)
-        }
-      })
-    },
-    (edit searches, take others) => {
-      for i, other in others { searches[i].usage.add(other.usage) }
-    },
-  )
+    part => usages_of_part(records, parts, part, searches),
+  ) {
+    invariant are_usages_of(usages, searches, records, 0, parts.start(part))
+
+    spec (from, to) = (parts.start(part), parts.start(part + 1))
+    prove are_usages_of(others, searches, records, from, to)
+    for i, other in others {
+      invariant usages.size == searches.size
+      invariant every j, search in searches {
+        usages[j].has_noted(
+          search.usage,
+          records.column(search.index)[..if j < i { to } else { from }],
+        )
+      }
+
+      usages[i].add(other)
+      spec cells = records.column(searches[i].index)
+      prove cells[..to] == cells[..from] + cells[from..to]
+    }
+  }
+
+  usages
+}
+
+fn usages_of_part(records: View, parts: Parts, part: Int, searches: [Search]) -> List<Usage> {
+  proved require parts.are_of(records.layout, records.bytes)
+    and parts.record_count == records.size
+    and 0 <= part < parts.count
+  proved require every search in searches { search.index < records.layout.slots.size }
+  claim are_usages_of(result, searches, records, parts.start(part), parts.start(part + 1))
+
+  spec from = parts.start(part)
+  var usages = searches.map(search => search.usage), column = Column.new()
+  parts.each_block(part, (first, block) => {
+    invariant are_usages_of(usages, searches, records, from, first)
+
+    spec to = first + block.size
+    for i, search in searches {
+      invariant usages.size == searches.size
+      invariant every j, each in searches {
+        usages[j].has_noted(
+          each.usage,
+          records.column(each.index)[from..if j < i { to } else { first }],
+        )
+      }
+
+      read_column(records, search.index, first, block, edit column)
+      column.note_numbers(edit usages[i])
+      spec cells = records.column(search.index)
+      prove cells[from..to] == cells[from..first] + column.cells()
+    }
+  })
+
+  usages
 }

@@ -4,7 +4,7 @@
 // enough to keep track of a window of that many at the top of its range.
 
 import random { Rng }
-import ./field { Kind }
+import ./field { Cell, Kind }
 
 // seen[d] is about the value d below the top. One last entry takes all that's outside the window.
 internal type Usage { top: Int, seen: List<Bool> } where seen.size >= 1
@@ -17,6 +17,13 @@ internal spec fn Usage.is_unused(self, value: Int) -> Bool {
 
 internal spec fn Usage.has_window_of(self, other: Usage) -> Bool {
   @top == other.top and @seen.size == other.seen.size
+}
+
+// Whether it's as another was, with these cells' numbers noted.
+internal spec fn Usage.has_noted(self, was: Usage, cells: [Cell]) -> Bool {
+  @has_window_of(was) and every value: Int {
+    @is_unused(value) == (was.is_unused(value) and not cells.has(:number(value)))
+  }
 }
 
 // Tracks the kind's highest values, or all of its values if it has no more than that.

@@ -35,6 +35,18 @@ internal spec fn View.cell(self, record: Int, field: Int) -> Cell? {
   @layout.cell_in(@bytes, record, field)
 }
 
+// One field's cells, in order.
+internal spec fn View.column(self, field: Int) -> [Cell] {
+  opaque
+
+  claim result.size == @size
+  claim if 0 <= field < @layout.slots.size {
+    every record, cell in result { @cell(record, field) == cell }
+  }
+
+  range_list(0, @size).map(record => @cell(record, field) else :number(0))
+}
+
 // Checks that the bytes are whole records, and that their codes are all known. It only looks at
 // the records if the layout has codes.
 pub fn View.new(layout: Layout, bytes: [u8]) -> View fails BadRecords {

@@ -1,0 +1,131 @@
+// Says how far a survey has got, and why its counts and its window are enough.
+
+part of survey
+
+// Whether it has counted just these cells, for each of the slot's reasons.
+spec fn Census.is_of(self, slot: Slot, cells: [Cell]) -> Bool {
+  @tallies.map(tally => tally.reason) == slot.field.representation.reasons()
+    and are_tallies_of(@tallies, cells)
+    and slot.field.kind.lowest() <= @highest
+    and every cell in cells {
+      if cell is :number(value) { value <= @highest }
+    }
+}
+
+// Whether there's a census for each field, of the records `from..to`.
+spec fn are_censuses_of(censuses: [Census], records: View, from: Int, to: Int) -> Bool {
+  0 <= from <= to <= records.size
+    and censuses.size == records.layout.slots.size
+    and every i, census in censuses {
+      census.is_of(records.layout.slots[i], records.column(i)[from..to])
+    }
+}
+
+spec fn Search.has_window(self, kind: Kind, window: Int) -> Bool {
+  every value: Int {
+    @usage.is_unused(value) == (kind.has(value) and kind.highest() - value < window)
+  }
+}
+
+// Whether a field's survey only lacks the unused values, and this search will find them.
+spec fn is_ready(search: Search, field: FieldSurvey, records: View, unused_wanted: Int) -> Bool {
+  records.layout.slots.get(search.index) is some(slot)
+    and field.name == slot.field.name
+    and field.kind == slot.field.kind
+    and has_counts(field, records.column(search.index))
+    and search.wanted == max(field.blanks.size, unused_wanted)
+    and search.has_window(field.kind, field.number_count + search.wanted)
+}
+
+// Whether there's a usage for each search, with the numbers of the records `from..to` noted.
+spec fn are_usages_of(
+  usages: [Usage],
+  searches: [Search],
+  records: View,
+  from: Int,
+  to: Int,
+) -> Bool {
+  0 <= from <= to <= records.size and usages.size == searches.size and every i, search in searches {
+    usages[i].has_noted(search.usage, records.column(search.index)[from..to])
+  }
+}
+
+proof fn keeps_reasons_that_occur(tallies: [Tally], cells: [Cell]) {
+  require are_tallies_of(tallies, cells), lists_every_reason(tallies, cells)
+  claim lists_every_reason(tallies.filter(tally => tally.count > 0), cells)
+
+  prove every tally in tallies {
+    if cells.has(:blank(tally.reason)) { tally.count > 0 }
+  } by {
+    count_of_positive(cells, :blank(tally.reason))
+  }
+}
+
+// Each blank is in one tally, so the cells that are left are the numbers.
+proof fn blanks_add_up(tallies: [Tally], cells: [Cell]) {
+  require are_tallies_of(tallies, cells), lists_every_reason(tallies, cells)
+  claim tallies.sum(tally => Int(tally.count)) + cells.count(cell => cell is :number(_))
+    == cells.size
+
+  tallies_add_up(tallies, cells)
+}
+
+proof fn tallies_add_up(tallies: [Tally], cells: [Cell]) {
+  require are_tallies_of(tallies, cells)
+  claim tallies.sum(tally => Int(tally.count)) == cells.count(cell => is_tallied(cell, tallies))
+
+  if tallies.last() is some(last) {
+    rest = tallies[..tallies.size - 1]
+    tallies_add_up(rest, cells)
+    prove every cell in cells {
+      Int(is_tallied(cell, tallies))
+        == Int(is_tallied(cell, rest)) + Int(cell == :blank(last.reason))
+    }
+
+    prove cells.count(cell => is_tallied(cell, tallies))
+      == cells.count(cell => is_tallied(cell, rest)) + cells.count_of(:blank(last.reason))
+  }
+}
+
+spec fn is_tallied(cell: Cell, tallies: [Tally]) -> Bool {
+  cell is :blank(reason) and tallies.any(tally => tally.reason == reason)
+}
+
+proof fn top_is_unused(values: [Int], kind: Kind, highest: Int, cells: [Cell]) {
+  require every depth, value in values { value == kind.highest() - depth }
+  require kind.lowest() <= highest <= kind.highest() - values.size
+  require every cell in cells {
+    if cell is :number(value) { value <= highest }
+  }
+
+  claim are_highest_unused(values, values.size, kind, cells)
+
+  prove every value: Int {
+    if kind.highest() - values.size < value <= kind.highest() {
+      values[kind.highest() - value] == value
+    }
+  }
+}
+
+// Among any n + k values, n numbers leave at least k unused.
+proof fn window_is_enough(values: [Int], wanted: Int, kind: Kind, cells: [Cell]) {
+  spec window = cells.count(cell => cell is :number(_)) + wanted
+
+  require values.size < wanted
+  require every value in kind.highest() - window + 1..kind.highest() + 1 {
+    value < kind.lowest() or values.has(value) or not is_unused(value, kind, cells)
+  }
+
+  claim kind.highest() - window < kind.lowest()
+
+  if kind.highest() - window >= kind.lowest() {
+    numbers = cells
+      .filter(cell => cell is :number(_))
+      .map(cell => if cell is :number(value) { value } else { 0 })
+    pigeonhole(
+      range_list(kind.highest() - window + 1, kind.highest() + 1),
+      value => value,
+      values + numbers,
+    )
+  }
+}
