@@ -6,7 +6,7 @@ import ./convert { CantStore, UnmatchedField, can_convert, converted_bytes, is_c
 import ./field { Cell, Field, Marker, Reason, Stored }
 import ./layout { Layout, same_first_records, span_is_its_own }
 import ./span { same_bits_same_value }
-import ./survey { Survey }
+import ./survey { Survey, is_smallest_layout }
 import ./usage { Usage }
 import ./view { View }
 
@@ -91,6 +91,13 @@ pub fn Batch.convert(records: View, target: Layout) -> Batch fails UnmatchedFiel
 // Copies records into the smallest layout that loses nothing. Converting tests every number against
 // the reserved values, so a mistake in the survey couldn't turn one into a blank.
 pub fn Batch.compact(records: View) -> Batch {
+  claim result.size == records.size and is_smallest_layout(result.layout, records)
+  claim every record in 0..records.size {
+    every field in 0..records.layout.slots.size {
+      result.cell(record, field) == records.cell(record, field)
+    }
+  }
+
   Batch.convert(records, Survey(records).smallest_layout()) catch e {
     panic("the records don't fit the layout that was chosen for them: {e}")
   }

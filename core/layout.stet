@@ -189,12 +189,22 @@ pub fn Layout.new(record_size: Size, fields: [Placed]) -> Layout fails BadLayout
   Layout { record_size, slots }
 }
 
+// Whether a record has no more bytes than its fields' bits need.
+internal spec fn Layout.is_packed(self) -> Bool {
+  fields = @slots.map(slot => slot.field)
+  8 * @record_size - 8
+    < fields.sum(field => Int(field.kind.bits))
+      + fields.sum(field => field.representation.tag_bits())
+}
+
 // Lays out the values in order with no gaps, and then the bitmap bits and codes. Only the last byte
 // can have padding.
 pub fn Layout.packed(fields: [Field]) -> Layout fails BadLayout {
   claim if succeeds {
     result.slots.size == fields.size and every i, field in fields { result.slots[i].field == field }
   }
+
+  claim if succeeds { result.is_packed() }
 
   // Packing adds no flaw of its own.
   claim succeeds
@@ -207,6 +217,7 @@ pub fn Layout.packed(fields: [Field]) -> Layout fails BadLayout {
   for done, field in fields {
     invariant placed.size == done and at == fields[..done].sum(each => Int(each.kind.bits))
     invariant at <= values_end <= end
+    invariant end == values_end + fields[..done].sum(each => each.representation.tag_bits())
     invariant every i, each in placed {
       each.field == fields[i]
         and each.order == :little
@@ -230,7 +241,9 @@ pub fn Layout.packed(fields: [Field]) -> Layout fails BadLayout {
     if tag is some(kind) { end += kind.bits }
   }
 
-  Layout.new(end.ceil_div(8), placed)
+  layout = Layout.new(end.ceil_div(8), placed)
+  prove layout.slots.map(slot => slot.field) == fields
+  layout
 }
 
 // What some bytes mean. The claims on reading, writing and converting all go by this.

@@ -6,7 +6,7 @@ import parallel
 import ./block { Block }
 import ./choice { smallest_representation }
 import ./column { Column, matching_block_has_cells }
-import ./field { Cell, Field, Kind, Reason }
+import ./field { Cell, Field, Kind, Marker, Reason }
 import ./layout { Layout, Slot }
 import ./parts { Parts }
 import ./usage { Usage }
@@ -63,27 +63,38 @@ spec fn are_highest_unused(values: [Int], wanted: Int, kind: Kind, cells: [Cell]
     }
 }
 
+spec fn describes_cells(survey: FieldSurvey, cells: [Cell], unused_wanted: Int) -> Bool {
+  has_counts(survey, cells)
+    and are_highest_unused(
+      survey.unused,
+      max(survey.blanks.size, unused_wanted),
+      survey.kind,
+      cells,
+    )
+    and every cell in cells {
+      if cell is :number(value) { survey.kind.has(value) }
+    }
+}
+
 // Whether it tells the truth about one of the records' fields.
 spec fn describes(survey: FieldSurvey, records: View, index: Int, unused_wanted: Int) -> Bool {
   records.layout.slots.get(index) is some(slot)
     and survey.name == slot.field.name
     and survey.kind == slot.field.kind
-    and has_counts(survey, records.column(index))
-    and are_highest_unused(
-      survey.unused,
-      max(survey.blanks.size, unused_wanted),
-      survey.kind,
-      records.column(index),
-    )
+    and describes_cells(survey, records.column(index), unused_wanted)
 }
 
 pub type Survey { pub readonly fields: List<FieldSurvey> }
 
+internal spec fn Survey.is_of(self, records: View, unused_wanted: Int) -> Bool {
+  @fields.size == records.layout.slots.size
+    and every index, field in @fields { describes(field, records, index, unused_wanted) }
+}
+
 // Lists an unused value for each of a field's reasons, or `unused_wanted` values if that's more. A
 // list is only shorter than that if it has all of the field's unused values.
 pub fn Survey.new(records: View, unused_wanted: Size = 0) -> Survey {
-  claim result.fields.size == records.layout.slots.size
-  claim every index, field in result.fields { describes(field, records, index, unused_wanted) }
+  claim result.is_of(records, unused_wanted)
 
   var fields = List<FieldSurvey>(), searches = List<Search>()
   for index, census in take_census(records) {
@@ -179,16 +190,71 @@ fn found(
 
 // Returns the smallest layout that can store the records that were surveyed.
 pub fn Survey.smallest_layout(self) -> Layout {
-  fields = @fields.map(field => {
-    reasons = field.blanks.map(tally => tally.reason)
-    Field {
-      name: field.name,
-      kind: field.kind,
-      representation: smallest_representation(reasons, field.unused),
+  claim every records: View {
+    every unused_wanted: Size {
+      if @is_of(records, unused_wanted) { is_smallest_layout(result, records) }
     }
-  })
+  }
 
-  Layout.packed(fields) catch e { panic("a survey chose a bad layout: {e}") }
+  Layout.packed(@fields.map(field => smallest_field(field))) catch e {
+    panic("a survey chose a bad layout: {e}")
+  }
+}
+
+// Whether it has the records' fields with no gaps, and each is the smallest that loses nothing.
+internal spec fn is_smallest_layout(layout: Layout, records: View) -> Bool {
+  layout.is_packed()
+    and layout.has_fields_of(records.layout)
+    and every i, slot in layout.slots { is_smallest_field(slot.field, records.column(i)) }
+}
+
+// Whether a field can store these cells, and no field of its kind could with fewer bits.
+spec fn is_smallest_field(field: Field, cells: [Cell]) -> Bool {
+  can_store_all(field, cells) and every other: Field {
+    if other.kind == field.kind and other.is_valid() and can_store_all(other, cells) {
+      other.representation.tag_bits() >= field.representation.tag_bits()
+    }
+  }
+}
+
+spec fn can_store_all(field: Field, cells: [Cell]) -> Bool {
+  every cell in cells { field.can_store(cell) }
+}
+
+fn smallest_field(survey: FieldSurvey) -> Field {
+  claim result.name == survey.name and result.kind == survey.kind
+  claim every cells: List<Cell> {
+    every unused_wanted: Size {
+      if describes_cells(survey, cells, unused_wanted) { is_smallest_field(result, cells) }
+    }
+  }
+
+  reasons = survey.blanks.map(tally => tally.reason)
+  field = Field {
+    name: survey.name,
+    kind: survey.kind,
+    representation: smallest_representation(reasons, survey.unused),
+  }
+
+  prove every cells: List<Cell> {
+    every unused_wanted: Size {
+      if describes_cells(survey, cells, unused_wanted) { is_smallest_field(field, cells) }
+    }
+  } by {
+    prove every reason in reasons { cells.has(:blank(reason)) }
+    prove can_store_all(field, cells)
+    prove every other: Field {
+      if other.kind == field.kind and other.is_valid() and can_store_all(other, cells) {
+        other.representation.tag_bits() >= field.representation.tag_bits()
+      }
+    } by {
+      if field.representation is not :reserved(_) {
+        needs_room(other, reasons, survey.unused, cells)
+      }
+    }
+  }
+
+  field
 }
 
 // No number in the field is above `highest`.

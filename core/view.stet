@@ -44,6 +44,10 @@ internal spec fn View.column(self, field: Int) -> [Cell] {
     every record, cell in result { @cell(record, field) == cell }
   }
 
+  claim if @layout.slots.get(field) is some(slot) {
+    every cell in result { slot.field.can_store(cell) }
+  }
+
   range_list(0, @size).map(record => @cell(record, field) else :number(0))
 }
 

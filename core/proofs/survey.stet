@@ -129,3 +129,54 @@ proof fn window_is_enough(values: [Int], wanted: Int, kind: Kind, cells: [Cell])
     )
   }
 }
+
+// To store these reasons, a field needs an unused value for each, or a tag for each and for a
+// number.
+proof fn needs_room(field: Field, reasons: [Reason], unused: [Int], cells: [Cell]) {
+  require field.is_valid(), can_store_all(field, cells), reasons.all_distinct(reason => reason)
+  require every reason in reasons { cells.has(:blank(reason)) }
+  require every value: Int {
+    if is_unused(value, field.kind, cells) { unused.has(value) }
+  }
+
+  claim if field.representation is :reserved(_) {
+    reasons.size <= unused.size
+  } else {
+    reasons.size + 1 <= 1 << field.representation.tag_bits()
+  }
+
+  prove every reason in reasons { field.representation.can_mark(reason) }
+
+  if field.representation is :reserved(markers) {
+    values = marker_values(markers, reasons)
+    prove every value in values { is_unused(value, field.kind, cells) }
+    pigeonhole(values, value => value, unused)
+  }
+
+  if field.representation is :bitmap(bitmap) {
+    pigeonhole(reasons, reason => reason, [bitmap.reason])
+  }
+
+  if field.representation is :codes(codes) {
+    values = marker_values(codes.markers, reasons) + [codes.present]
+    pigeonhole_in_range(values, value => value, codes.kind.lowest(), codes.kind.highest() + 1)
+    prove codes.kind.highest() + 1 - codes.kind.lowest() == 1 << codes.kind.bits by {
+      cases codes.kind.bits
+    }
+  }
+}
+
+spec fn marker_values(markers: [Marker], reasons: [Reason]) -> [Int] {
+  claim result.size == reasons.size
+  claim every i, reason in reasons {
+    if markers.any(marker => marker.reason == reason) {
+      markers.any(marker => marker.reason == reason and marker.value == result[i])
+    }
+  }
+
+  reasons.map(reason => if markers.find_where(marker => marker.reason == reason) is some(at) {
+    markers[at].value
+  } else {
+    0
+  })
+}
