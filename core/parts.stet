@@ -20,11 +20,13 @@ internal type Parts {
   claim @bytes.size == @record_count * @record_size and @record_size > 0
   // Every record is in a part, and no part is empty.
   claim @part_size > 0 and (@count - 1) * @part_size < @record_count <= @count * @part_size
+  claim @part_size <= max(@record_count, 1)
 
 internal fn Parts.new(bytes: [u8], record_size: Size, record_count: Size) -> Parts {
   proved require bytes.size == record_count * record_size and record_size > 0
 
-  part_size = max(min_part_size, record_count.ceil_div(max_parts))
+  // A part is no larger than the whole, or its size in bytes could overflow.
+  part_size = min(max(min_part_size, record_count.ceil_div(max_parts)), max(record_count, 1))
   Parts { bytes, record_size, record_count, part_size, count: record_count.ceil_div(part_size) }
 }
 

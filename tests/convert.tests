@@ -1,6 +1,6 @@
 import blanks {
-  Batch, Bitmap, CantStore, Field, Layout, Marker, Representation, UnmatchedField, View, signed,
-  unsigned,
+  Batch, Bitmap, CantStore, Field, Layout, Marker, Placed, Representation, UnmatchedField, View,
+  signed, unsigned,
 }
 import random
 import ./model { any_format, any_kind, any_kinds, any_records, can_store, write }
@@ -102,4 +102,11 @@ test "the first cell that doesn't fit is refused, wherever it is" (seed: u32) {
   }
 
   expect Batch.convert(records, target_layout).bytes == write(target, cells)
+}
+
+// A saved layout may have any record size, and this one's used to overflow the size of a part.
+test "no records convert to a layout of any size" {
+  field = Field { name: "a", kind: unsigned(8) }
+  (small, huge) = (Layout.packed([field]), Layout.new(1 << 56, [Placed { field, at: 0 }]))
+  expect Batch.convert(View.new(small, []), huge) == Batch(huge)
 }
