@@ -2,7 +2,9 @@
 
 import random
 import ./choice { smallest_tag }
-import ./convert { CantStore, UnmatchedField, can_convert, converted_bytes, is_converted }
+import ./convert {
+  CantStore, UnmatchedField, can_convert, converted_bytes, is_converted, too_large,
+}
 import ./field { Cell, Field, Marker, Reason, Stored }
 import ./layout { Layout, same_first_records, span_is_its_own }
 import ./span { same_bits_same_value }
@@ -85,6 +87,8 @@ pub fn Batch.convert(records: View, target: Layout) -> Batch fails UnmatchedFiel
       and is_converted(records, target, result.bytes)
   }
 
+  claim never panics except [too_large]
+
   Batch { layout: target, bytes: converted_bytes(records, target), size: records.size }
 }
 
@@ -109,6 +113,7 @@ pub inline fn Batch.get(self, record: Int, field: Int) -> Cell {
   require 0 <= record < @size, 0 <= field < @layout.field_count()
 
   claim result == @cell(record, field)
+  claim never panics
 
   @view().get(record, field)
 }

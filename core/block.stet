@@ -17,6 +17,10 @@ internal spec fn Block.is_for(self, record_size: Int) -> Bool {
     and every words in @words { words.size == @size }
 }
 
+internal spec fn Block.has_room_for(self, span: Span) -> Bool {
+  span.end() <= 64 * @words.size and every words in @words { words.size == @size }
+}
+
 spec fn Block.word(self, w: Int, record: Int) -> u64 {
   if 0 <= w < @words.size and 0 <= record < @words[w].size { @words[w][record] } else { 0 }
 }
@@ -54,6 +58,7 @@ internal fn Block.load(edit self, bytes: [u8], start: Size, record_size: Size, c
   require start + count * record_size <= bytes.size
 
   claim @size == count and @is_for(record_size) and @matches(bytes, start, record_size)
+  claim never panics
 
   @resize(record_size, count)
   for w in 0..@words.size {
@@ -73,6 +78,8 @@ internal fn Block.clear(edit self, record_size: Size, count: Size) {
     every record in 0..count { @value(span, record) == 0 }
   }
 
+  claim never panics
+
   @resize(record_size, count)
   for edit words in @words { words.fill(0) }
   prove every span: Span {
@@ -90,6 +97,7 @@ internal fn Block.store(self, edit bytes: [u8], start: Size, record_size: Size) 
 
   claim @matches(bytes, start, record_size)
   claim every at in 0..8 * start { bit_at(bytes, at) == bit_at(old bytes, at) }
+  claim never panics
 
   // A record's last word can spill into the next record, so it's written before that one's first.
   for w, words in reverse @words {
@@ -120,9 +128,12 @@ fn Block.resize(edit self, record_size: Size, count: Size) {
 }
 
 fn gather(bytes: [u8], start: Size, stride: Size, edit words: [u64]) {
+  proved require start + words.size * stride <= bytes.size + stride
   claim every i in 0..words.size {
     word_matches(words[i], bytes, 8 * (start + i * stride), 0, 64)
   }
+
+  claim never panics
 
   var at = Int(start)
   for done, edit word in words {
@@ -137,10 +148,13 @@ fn gather(bytes: [u8], start: Size, stride: Size, edit words: [u64]) {
 }
 
 fn scatter(words: [u64], edit bytes: [u8], start: Size, stride: Size) {
+  proved require start + words.size * stride <= bytes.size + stride
+
   // A word's first `stride` bytes stay, unless they're past the end.
   claim every i in 0..words.size { is_stored(words[i], bytes, start + i * stride, stride) }
   claim every at in 0..8 * start { bit_at(bytes, at) == bit_at(old bytes, at) }
   claim keeps_gaps(old bytes, bytes, start, stride, words.size)
+  claim never panics
 
   var at = Int(start)
   for done, word in words {
@@ -157,8 +171,10 @@ fn scatter(words: [u64], edit bytes: [u8], start: Size, stride: Size) {
 // Reads one span of every record.
 internal simd fn Block.extract(self, span: Span, edit values: [Int]) {
   require values.size == @size
+  proved require @has_room_for(span)
 
   claim every i in 0..@size { values[i] == @value(span, i) }
+  claim never panics
 
   shift = span.at % 64
   low = @words[span.at / 64][..values.size]
@@ -179,11 +195,14 @@ internal simd fn Block.extract(self, span: Span, edit values: [Int]) {
 // Writes one span of every record. Its bits have to be 0 so far.
 internal simd fn Block.deposit(edit self, span: Span, values: [Int]) {
   require values.size == @size
+  proved require @has_room_for(span)
 
   claim @size == old @size
   claim every record_size: Size {
     if (old self).is_for(record_size) { @is_for(record_size) }
   }
+
+  claim every other: Span { @has_room_for(other) == (old self).has_room_for(other) }
 
   claim every i in 0..@size {
     if (old self).value(span, i) == 0 and span.kind.has(values[i]) { @value(span, i) == values[i] }
@@ -194,6 +213,8 @@ internal simd fn Block.deposit(edit self, span: Span, values: [Int]) {
       if other.is_apart_from(span) { @value(other, i) == (old self).value(other, i) }
     }
   }
+
+  claim never panics
 
   shift = span.at % 64
   set_low_bits(edit @words[span.at / 64][..values.size], span, values, shift)

@@ -38,6 +38,10 @@ internal spec fn Column.is_unknown(self, slot: Slot, i: Int) -> Bool {
   @reasons[i] == no_reason and @tags[i] != slot.field.representation.present_tag()
 }
 
+internal spec fn has_room_for(block: Block, slot: Slot) -> Bool {
+  block.has_room_for(slot.value) and (if slot.tag is some(tag) { block.has_room_for(tag) })
+}
+
 // What one of a block's records holds for a field.
 internal spec fn stored_in(block: Block, slot: Slot, record: Int) -> Stored {
   tag = if slot.tag is some(span) { block.value(span, record) } else { 0 }
@@ -62,6 +66,8 @@ internal proof fn matching_block_has_cells(block: Block, layout: Layout, bytes: 
 internal fn Column.new() -> Column { Column { values: [], tags: [], reasons: [] } }
 
 internal fn Column.decode(edit self, block: Block, slot: Slot) {
+  proved require has_room_for(block, slot)
+
   // Each cell is the one that Field.decode gives.
   claim @size() == block.size
   claim every i in 0..block.size {
@@ -72,6 +78,8 @@ internal fn Column.decode(edit self, block: Block, slot: Slot) {
       }
     }
   }
+
+  claim never panics
 
   if @values.size != block.size {
     zeros = List.filled(block.size, 0)
@@ -159,6 +167,7 @@ internal simd fn Column.fits(self, transfer: Transfer) -> Bool {
 
 // Writes cells that fit to a block, and uses them up.
 internal fn Column.encode(edit self, transfer: Transfer, edit block: Block) {
+  proved require has_room_for(block, transfer.target) and block.size == @size()
   spec target = transfer.target
 
   // A record whose spans were clear gets what Field.encode gives.
@@ -183,6 +192,8 @@ internal fn Column.encode(edit self, transfer: Transfer, edit block: Block) {
       if target.avoids(span) { block.value(span, i) == (old block).value(span, i) }
     }
   }
+
+  claim never panics
 
   if transfer.target.tag is some(tag) {
     fill(edit @tags, transfer.target.field.representation.present_tag())

@@ -4,7 +4,7 @@ part proofs/convert
 
 import parallel
 import ./block { Block }
-import ./column { Column, Transfer, matching_block_has_cells, stored_in }
+import ./column { Column, Transfer, has_room_for, matching_block_has_cells, stored_in }
 import ./field { Cell, Field, Stored }
 import ./layout { Layout, Slot, same_record }
 import ./parts { Parts }
@@ -89,10 +89,32 @@ internal fn converted_bytes(records: View, target: Layout) -> List<u8>
       and target.can_read(result, 0, records.size)
   }
 
+  claim never panics except [too_large]
+
   transfers = match_fields(records.layout, target)
+  var bytes = List.filled(records.size.checked_mul(target.record_size) else too_large(), u8(0))
+  if convert_parts(records, transfers, target.record_size, edit bytes) is some(first) {
+    fail first_misfit(records, transfers, first)
+  }
+
+  bytes
+}
+
+// Writes all the records. If a cell doesn't fit, it returns where the first such block starts.
+fn convert_parts(
+  records: View,
+  transfers: [Transfer],
+  record_size: Size,
+  edit bytes: [u8],
+) -> Size? {
+  proved require is_plan(transfers, records.layout, record_size)
+    and bytes.size == records.size * record_size
+    and record_size > 0
+  claim has_ended(records, 0, records.size, transfers, record_size, bytes, result)
+  claim never panics
+
   parts = records.parts()
-  part_bytes = parts.part_size * target.record_size
-  var bytes = List.filled(records.size * target.record_size, u8(0))
+  part_bytes = parts.part_size * record_size
   var misfits = List<Size?>.filled(parts.count, none)
   parallel.each_index(parts.count, part => {
     invariant every done in 0..part {
@@ -101,42 +123,37 @@ internal fn converted_bytes(records: View, target: Layout) -> List<u8>
         parts,
         done,
         transfers,
-        target.record_size,
+        record_size,
         chunk_of(bytes, done, part_bytes),
         misfits[done],
       )
     }
 
+    prove parts.start(part) * record_size == part * part_bytes <= bytes.size
     misfits[part] = convert_part(
       records,
       parts,
       part,
       transfers,
-      target.record_size,
+      record_size,
       edit bytes.chunk_up_to(part, part_bytes),
     )
   })
 
-  if misfits.first_where(first => first is not none) is some(some(first)) {
-    fail first_misfit(records, transfers, first)
-  }
+  if misfits.first_where(first => first is not none) is some(first) { return first }
 
   prove every record in 0..records.size {
     all_fit(records, transfers, record, record + 1)
-      and has_record(bytes, record * target.record_size, records, record, transfers)
+      and has_record(bytes, record * record_size, records, record, transfers)
   } by {
-    record_in_part(
-      records,
-      parts,
-      record / parts.part_size,
-      record,
-      transfers,
-      target.record_size,
-      bytes,
-    )
+    record_in_part(records, parts, record / parts.part_size, record, transfers, record_size, bytes)
   }
 
-  bytes
+  none
+}
+
+internal fn too_large() -> never {
+  panic("the records would have more bytes than an Int can count")
 }
 
 // Writes a part's records to its chunk. If a cell doesn't fit, it returns where that block starts.
@@ -154,6 +171,7 @@ fn convert_part(
   proved require is_plan(transfers, records.layout, record_size)
   proved require chunk.size == (parts.start(part + 1) - parts.start(part)) * record_size
   claim is_done(records, parts, part, transfers, record_size, chunk, result)
+  claim never panics
 
   start = parts.start(part)
   var column = Column.new(), output = Block.new()
@@ -207,12 +225,16 @@ fn convert_block(
     every record in 0..input.size { cell_of(input, transfer.source, record) is not none }
   }
 
+  proved require transfers.all(transfer => has_room_for(input, transfer.source))
+
   claim result == every transfer in transfers { fits(input, transfer) }
   claim if result {
     output.size == input.size
       and output.is_for(record_size)
       and every transfer in transfers { is_moved(input, output, transfer) }
   }
+
+  claim never panics
 
   output.clear(record_size, input.size)
   for done, transfer in transfers {
@@ -257,6 +279,8 @@ fn match_fields(source: Layout, target: Layout) -> List<Transfer> fails Unmatche
     }
   }
 
+  claim never panics
+
   var unmatched = Map.of(target.slots, slot => (slot.field.name, slot))
   var transfers = List<Transfer>()
   for done, slot in source.slots {
@@ -285,8 +309,19 @@ fn match_fields(source: Layout, target: Layout) -> List<Transfer> fails Unmatche
 
 // The vector code only says that a block has a cell that doesn't fit, so this finds which.
 fn first_misfit(records: View, transfers: [Transfer], first: Int) -> CantStore {
+  proved require transfers.size == records.layout.slots.size
+    and 0 <= first
+    and not all_fit(records, transfers, first, records.size)
+  claim never panics
+
   for record in first..records.size {
+    invariant all_fit(records, transfers, first, record)
+
     for index, transfer in transfers {
+      invariant every i in 0..index {
+        records.cell(record, i) is some(cell) and transfers[i].target.field.can_store(cell)
+      }
+
       cell = records.get(record, index)
       field = transfer.target.field
       if field.encode(cell) is none { return CantStore(record, field, cell) }

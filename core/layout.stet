@@ -162,6 +162,7 @@ pub fn Layout.new(record_size: Size, fields: [Placed]) -> Layout fails BadLayout
       and (every placed in fields { placed.is_valid(record_size) })
       and have_different_names(wanted)
       and are_apart(wanted))
+  claim never panics
 
   if fields.is_empty() { fail :no_fields }
 

@@ -74,6 +74,7 @@ internal inline fn Span.to_bits(self, value: Int) -> u64 {
 internal inline fn Span.load(self, bytes: [u8], start: Int) -> Int {
   proved require 0 <= start, 8 * start + @end() <= 8 * bytes.size
   claim result == @value_in(bytes, start)
+  claim never panics
 
   first = start + @at / 8
   shift = @at % 8
@@ -99,6 +100,7 @@ internal inline fn Span.store(self, edit bytes: [u8], start: Int, value: Int) {
   proved require 0 <= start, 8 * start + @end() <= 8 * bytes.size
   claim if @kind.has(value) { @value_in(bytes, start) == value }
   claim differ_only_in(old bytes, bytes, 8 * start + @at, 8 * start + @end())
+  claim never panics
 
   first = start + 8 * (@at / 64)
   shift = @at % 64
@@ -133,6 +135,8 @@ inline fn replace_bits(edit bytes: [u8], at: Int, mask: u64, bits: u64) {
     if has_bit(bits, n) { has_bit(mask, n) }
   }
 
+  proved require 0 <= at <= bytes.size
+
   claim every p in 0..8 * bytes.size {
     bit_at(bytes, p)
       == if has_bit(mask, p - 8 * at) {
@@ -142,13 +146,17 @@ inline fn replace_bits(edit bytes: [u8], at: Int, mask: u64, bits: u64) {
       }
   }
 
+  claim never panics
+
   proof words_blend(load_word(bytes, at), mask, bits)
   store_word(edit bytes, at, (load_word(bytes, at) & ~mask) | bits)
 }
 
 // Reads eight bytes, with zeros for those past the end.
 internal inline fn load_word(bytes: [u8], at: Int) -> u64 {
+  proved require 0 <= at <= bytes.size
   claim word_matches(result, bytes, 8 * at, 0, 64)
+  claim never panics
 
   word = if at <= bytes.size - 8 { bytes.load_le64(at) } else { bytes[at..].load_le64_padded() }
   proof if at <= bytes.size - 8 {
@@ -162,6 +170,7 @@ internal inline fn load_word(bytes: [u8], at: Int) -> u64 {
 
 // Writes eight bytes, apart from those past the end.
 internal inline fn store_word(edit bytes: [u8], at: Int, word: u64) {
+  proved require 0 <= at <= bytes.size
   claim every p in 0..8 * bytes.size {
     bit_at(bytes, p)
       == if 8 * at <= p < 8 * at + 64 {
@@ -170,6 +179,8 @@ internal inline fn store_word(edit bytes: [u8], at: Int, word: u64) {
         bit_at(old bytes, p)
       }
   }
+
+  claim never panics
 
   if at <= bytes.size - 8 {
     bytes.store_le64(at, word)

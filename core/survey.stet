@@ -95,6 +95,7 @@ internal spec fn Survey.is_of(self, records: View, unused_wanted: Int) -> Bool {
 // list is only shorter than that if it has all of the field's unused values.
 pub fn Survey.new(records: View, unused_wanted: Size = 0) -> Survey {
   claim result.is_of(records, unused_wanted)
+  claim never panics
 
   var fields = List<FieldSurvey>(), searches = List<Search>()
   for index, census in take_census(records) {
@@ -154,6 +155,7 @@ fn counted(records: View, index: Int, census: Census) -> FieldSurvey {
   claim result.name == records.layout.slots[index].field.name
     and result.kind == records.layout.slots[index].field.kind
   claim has_counts(result, records.column(index))
+  claim never panics
 
   Field { name, kind, .. } = records.layout.slots[index].field
   blanks = census.tallies.filter(tally => tally.count > 0)
@@ -295,6 +297,7 @@ fn Census.add(edit self, other: Census) {
 fn take_census(records: View) -> List<Census> {
   claim result.size == records.layout.slots.size
   claim every i, census in result { census.is_of(records.layout.slots[i], records.column(i)) }
+  claim never panics
 
   parts = records.parts()
   var censuses = records.layout.slots.map(slot => Census(slot))
@@ -326,6 +329,7 @@ fn census_of_part(records: View, parts: Parts, part: Int) -> List<Census> {
     and parts.record_count == records.size
     and 0 <= part < parts.count
   claim are_censuses_of(result, records, parts.start(part), parts.start(part + 1))
+  claim never panics
 
   spec from = parts.start(part)
   var censuses = records.layout.slots.map(slot => Census(slot)), column = Column.new()
@@ -361,7 +365,9 @@ fn read_column(records: View, index: Int, first: Int, block: Block, edit column:
     first * records.layout.record_size,
     records.layout.record_size,
   )
+  proved require block.is_for(records.layout.record_size)
   claim column.cells() == records.column(index)[first..first + block.size]
+  claim never panics
 
   proof matching_block_has_cells(block, records.layout, records.bytes, first)
   column.decode(block, records.layout.slots[index])
@@ -377,6 +383,8 @@ fn with_numbers(records: View, searches: [Search]) -> List<Usage> {
   claim result.size == searches.size and every i, search in searches {
     result[i].has_noted(search.usage, records.column(search.index))
   }
+
+  claim never panics
 
   var usages = searches.map(search => search.usage)
   if searches.is_empty() { return usages }
@@ -414,6 +422,7 @@ fn usages_of_part(records: View, parts: Parts, part: Int, searches: [Search]) ->
     and 0 <= part < parts.count
   proved require every search in searches { search.index < records.layout.slots.size }
   claim are_usages_of(result, searches, records, parts.start(part), parts.start(part + 1))
+  claim never panics
 
   spec from = parts.start(part)
   var usages = searches.map(search => search.usage), column = Column.new()

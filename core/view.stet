@@ -58,6 +58,7 @@ pub fn View.new(layout: Layout, bytes: [u8]) -> View fails BadRecords {
     == (bytes.size % layout.record_size == 0
       and layout.can_read(bytes, 0, bytes.size / layout.record_size))
   claim if succeeds { result.layout == layout and result.bytes == bytes }
+  claim never panics
 
   size = bytes.size / layout.record_size
   if bytes.size % layout.record_size != 0 { fail :partial_record(size) }
@@ -96,6 +97,7 @@ fn check_codes(layout: Layout, parts: Parts) fails BadRecords {
 fn first_unknown_code(layout: Layout, parts: Parts, part: Int) -> UnknownCode? {
   proved require parts.record_size == layout.record_size and 0 <= part < parts.count
   claim (result is none) == layout.can_read(parts.bytes, parts.start(part), parts.start(part + 1))
+  claim never panics
 
   var column = Column.new()
   parts.each_block(part, (first, block) => {
@@ -113,9 +115,12 @@ fn first_unknown_code(layout: Layout, parts: Parts, part: Int) -> UnknownCode? {
 }
 
 fn has_unknown_code(layout: Layout, block: Block, edit column: Column) -> Bool {
+  proved require block.is_for(layout.record_size)
   claim result == any slot in layout.slots {
     any i in 0..block.size { slot.field.decode(stored_in(block, slot, i)) is none }
   }
+
+  claim never panics
 
   for slot in layout.slots {
     if slot.field.representation is not :codes(_) { continue }
@@ -129,10 +134,15 @@ fn has_unknown_code(layout: Layout, block: Block, edit column: Column) -> Bool {
 // The vector code only says that a block has an unknown code, so this finds it.
 fn find_unknown_code(layout: Layout, bytes: [u8], first: Size, end: Int) -> UnknownCode {
   proved require end * layout.record_size <= bytes.size
-  claim not layout.can_read(bytes, first, end)
+  proved require not layout.can_read(bytes, first, end)
+  claim never panics
 
   for record in first..end {
-    for slot in layout.slots {
+    invariant layout.can_read(bytes, first, record)
+
+    for field, slot in layout.slots {
+      invariant every done in 0..field { layout.cell_in(bytes, record, done) is not none }
+
       stored = load(slot, bytes, record * layout.record_size)
       if slot.field.decode(stored) is none {
         return UnknownCode { record, field: slot.field.name, code: stored.tag }
@@ -149,6 +159,7 @@ pub inline fn View.get(self, record: Int, field: Int) -> Cell {
 
   claim result == @layout.cell_in(@bytes, record, field)
   claim never allocates
+  claim never panics
 
   slot = @layout.slots[field]
   stored = load(slot, @bytes, record * @layout.record_size)
@@ -158,6 +169,7 @@ pub inline fn View.get(self, record: Int, field: Int) -> Cell {
 // Reads all of a record's cells, in the order of the layout's fields.
 pub fn View.record(self, record: Int) -> List<Cell> {
   require 0 <= record < @size
+  claim never panics
 
   List.filled_by(@layout.field_count(), field => @get(record, field))
 }

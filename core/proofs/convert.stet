@@ -70,6 +70,23 @@ spec fn has_records(
   }
 }
 
+// Whether the records `from..to` are all in the bytes, or else there's a cell that doesn't fit.
+spec fn has_ended(
+  records: View,
+  from: Int,
+  to: Int,
+  transfers: [Transfer],
+  record_size: Int,
+  bytes: [u8],
+  misfit: Size?,
+) -> Bool {
+  match misfit {
+    some(first) => not all_fit(records, transfers, first, records.size)
+    none => all_fit(records, transfers, from, to)
+      and has_records(bytes, record_size, records, from, to, transfers)
+  }
+}
+
 spec fn is_done(
   records: View,
   parts: Parts,
@@ -81,11 +98,7 @@ spec fn is_done(
 ) -> Bool {
   (from, to) =
     (min(part * parts.part_size, records.size), min((part + 1) * parts.part_size, records.size))
-  match misfit {
-    some(first) => not all_fit(records, transfers, first, records.size)
-    none => all_fit(records, transfers, from, to)
-      and has_records(chunk, record_size, records, from, to, transfers)
-  }
+  has_ended(records, from, to, transfers, record_size, chunk, misfit)
 }
 
 spec fn chunk_of(bytes: [u8], part: Int, size: Int) -> [u8] {
