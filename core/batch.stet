@@ -5,7 +5,7 @@ import ./choice { smallest_tag }
 import ./convert {
   CantStore, UnmatchedField, can_convert, converted_bytes, is_converted, too_large,
 }
-import ./field { Cell, Field, Marker, Reason, Stored }
+import ./field { Cell, Field, Marker, Reason, Stored, full_code_is_narrow }
 import ./layout { Layout, same_first_records, span_is_its_own }
 import ./span { same_bits_same_value }
 import ./survey { Survey, is_smallest_layout }
@@ -102,6 +102,8 @@ pub fn Batch.compact(records: View) -> Batch {
     }
   }
 
+  claim never panics except [too_large]
+
   Batch.convert(records, Survey(records).smallest_layout()) catch e {
     panic("the records don't fit the layout that was chosen for them: {e}")
   }
@@ -137,6 +139,8 @@ pub fn Batch.set(edit self, record: Int, field: Int, cell: Cell) -> ignorable Wr
     @layout.has_places_of(old @layout) and @layout.keeps_other_records(old @bytes, @bytes, record)
   }
 
+  claim never panics except [too_large]
+
   if @try_set(record, field, cell) { return :in_place }
 
   @check_range(record, field, cell)
@@ -168,6 +172,8 @@ pub fn Batch.push(edit self, cells: [Cell]) -> ignorable Write fails CantStore {
     @layout.has_places_of(old @layout) and (old @bytes).is_prefix_of(@bytes)
   }
 
+  claim never panics except [too_large]
+
   for field, cell in cells { @check_range(@size, field, cell) }
   if @try_push(cells) { return :in_place }
 
@@ -193,6 +199,7 @@ inline fn Batch.try_set(edit self, record: Int, field: Int, cell: Cell) -> Bool 
   claim result == @layout.slots[field].field.can_store(cell) and @layout == old @layout
   claim if result { is_set(old self, self, record, field, cell) } else { identical(self, old self) }
   claim @layout.keeps_other_records(old @bytes, @bytes, record)
+  claim never panics
 
   @layout.try_store(edit @bytes, record, field, cell)
 }
@@ -203,6 +210,7 @@ fn Batch.try_push(edit self, cells: [Cell]) -> Bool {
   claim result == every field, cell in cells { @layout.slots[field].field.can_store(cell) }
   claim if result { is_pushed(old self, self, cells) } else { identical(self, old self) }
   claim @layout == old @layout and (old @bytes).is_prefix_of(@bytes)
+  claim never panics
 
   start = @bytes.size
 
@@ -250,6 +258,8 @@ fn Batch.make_room(edit self, misfits: [(Int, Cell)]) {
     @layout.has_places_of(old @layout) and @bytes == old @bytes
   }
 
+  claim never panics except [too_large]
+
   var crowded = List<(Int, Cell)>()
   for done, (field, cell) in misfits {
     invariant @size == old @size
@@ -260,6 +270,10 @@ fn Batch.make_room(edit self, misfits: [(Int, Cell)]) {
     }
 
     invariant are_misfits(@layout, crowded)
+    invariant every (index, _) in crowded {
+      not @layout.slots[index].field.representation.has_free_code()
+    }
+
     invariant every each in crowded {
       any i in 0..done { misfits[i] == each }
     }
@@ -328,13 +342,20 @@ fn Batch.take_free_code(edit self, field: Int, reason: Reason) -> Bool {
     identical(self, old self)
   }
 
+  claim never panics
+
   @layout.take_free_code(field, reason)
 }
 
 // Gives each of these fields a bitmap or codes, and rewrites the records once for all of them.
 fn Batch.add_tags(edit self, crowded: [(Int, Cell)]) {
   proved require are_misfits(@layout, crowded)
+  proved require every (field, _) in crowded {
+    not @layout.slots[field].field.representation.has_free_code()
+  }
+
   claim has_made_room(old self, self, crowded)
+  claim never panics except [too_large]
 
   var fields = @layout.slots.map(slot => slot.field)
   for done, (field, cell) in crowded {
@@ -355,12 +376,22 @@ fn Batch.add_tags(edit self, crowded: [(Int, Cell)]) {
 
 // Returns the field with a bitmap or codes, for its reasons and this cell's.
 fn with_tag(field: Field, cell: Cell) -> Field {
-  claim if field.is_valid() { has_room_of(result, field) }
+  proved require field.is_valid()
+    and not field.can_store(cell)
+    and not field.representation.has_free_code()
+    and (if cell is :number(value) { field.kind.has(value) })
+  claim has_room_of(result, field)
   claim result.can_store(cell)
     == (cell is not :number(_) or (cell is :number(value) and field.kind.has(value)))
+  claim never panics
 
   var reasons = field.representation.reasons()
   if cell is :blank(reason) { reasons.push(reason) }
+  proof {
+    pigeonhole_in_range(reasons, reason => Int(reason), 0, 256)
+    if field.representation is :codes(codes) { full_code_is_narrow(codes) }
+  }
+
   Field {
     ..field,
     representation: smallest_tag(reasons, min_bits: field.representation.tag_bits()),
@@ -389,6 +420,8 @@ fn Batch.reserve_another_value(edit self, field: Int, cell: Cell) -> Bool {
   } else {
     identical(self, old self)
   }
+
+  claim never panics
 
   usage = @usage(field)
   match cell {
@@ -419,6 +452,7 @@ spec fn Batch.is_spare(self, field: Int, value: Int) -> Bool {
 fn Batch.add_marker(edit self, field: Int, marker: Marker) {
   proved require @is_spare(field, marker.value)
   claim has_changed_markers(old self, self, field, :blank(marker.reason))
+  claim never panics
 
   spec was = @layout.slots[field].field
   @layout.set_reserved(field, @layout.slots[field].markers + [marker])
@@ -431,6 +465,7 @@ fn Batch.add_marker(edit self, field: Int, marker: Marker) {
 fn Batch.move_marker(edit self, field: Int, from: Int, to: Int) {
   proved require @is_spare(field, to) and is_misfit(@layout, field, :number(from))
   claim has_changed_markers(old self, self, field, :number(from))
+  claim never panics
 
   spec was = @layout.slots[field].field
   replace_value(@layout, edit @bytes, @size, field, from, to)
@@ -455,6 +490,8 @@ fn Batch.usage(self, field: Int) -> Usage {
   claim every value: Int {
     if result.is_unused(value) { @is_spare(field, value) }
   }
+
+  claim never panics
 
   slot = @layout.slots[field]
   var usage = Usage(slot.field.kind, 2 * (@size + slot.markers.size + 1))
@@ -487,6 +524,7 @@ fn replace_value(layout: Layout, edit bytes: [u8], count: Size, field: Int, from
     and 0 <= field < layout.slots.size
     and layout.slots[field].field.kind.has(to)
   claim is_replaced(layout, old bytes, bytes, count, count, field, from, to)
+  claim never panics
 
   span = layout.slots[field].value
   for record in 0..count {

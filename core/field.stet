@@ -72,6 +72,18 @@ internal fn Codes.free_code(self) -> Int? {
   none
 }
 
+// No list is long enough to have a marker for every 64-bit code.
+internal proof fn full_code_is_narrow(codes: Codes) {
+  require every code: Int { not codes.is_free(code) }
+  claim codes.kind.bits < 64
+
+  if codes.kind.bits == 64 {
+    taken = codes.markers.map(marker => marker.value) + [codes.present]
+    prove every code in 0..taken.size + 1 { taken.has(code) } by { prove not codes.is_free(code) }
+    pigeonhole(range_list(0, taken.size + 1), code => code, taken)
+  }
+}
+
 // How a field marks its blanks. One that can't be blank reserves no values.
 pub type Representation = reserved(List<Marker>) | bitmap(Bitmap) | codes(Codes)
 

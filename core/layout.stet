@@ -213,6 +213,8 @@ pub fn Layout.packed(fields: [Field]) -> Layout fails BadLayout {
       field.is_valid() and every i in 0..j { fields[i].name != field.name }
     })
 
+  claim never panics
+
   var placed = List<Placed>(), at = 0, end = fields.sum(field => Int(field.kind.bits))
   spec values_end = end
   for done, field in fields {
@@ -291,6 +293,7 @@ internal inline fn Layout.try_store(
   claim if result { @cell_in(bytes, record, field) == cell } else { bytes == old bytes }
   claim @keeps_other_cells(old bytes, bytes, record, field)
   claim @keeps_other_records(old bytes, bytes, record)
+  claim never panics
 
   slot = @slots[field]
   start = record * @record_size
@@ -369,8 +372,12 @@ internal spec fn Layout.only_differs_in_markers(self, other: Layout, index: Int)
 
 // Replaces the reserved values of a field that has no tag.
 internal fn Layout.set_reserved(edit self, index: Int, markers: List<Marker>) {
+  proved require 0 <= index < @slots.size
+    and @slots[index].tag is none
+    and Field { ..@slots[index].field, representation: :reserved(markers) }.is_valid()
   claim @only_differs_in_markers(old self, index)
   claim @slots[index].field.representation == :reserved(markers)
+  claim never panics
 
   slot = @slots[index]
   field = Field { ..slot.field, representation: :reserved(markers) }
@@ -386,6 +393,7 @@ internal fn Layout.set_reserved(edit self, index: Int, markers: List<Marker>) {
 // Gives a free code to a reason, and leaves everything in its place. Returns false if the field has
 // no codes, or none that's free.
 internal fn Layout.take_free_code(edit self, index: Int, reason: Reason) -> Bool {
+  proved require 0 <= index < @slots.size
   spec was = (old @slots)[index].field
 
   claim result == was.representation.has_free_code()
@@ -400,6 +408,8 @@ internal fn Layout.take_free_code(edit self, index: Int, reason: Reason) -> Bool
   claim every stored: Stored {
     if was.decode(stored) is some(cell) { @slots[index].field.decode(stored) == cell }
   }
+
+  claim never panics
 
   edit slot = @slots[index]
   :codes(codes) = edit slot.field.representation else return false

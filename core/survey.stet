@@ -85,6 +85,15 @@ spec fn describes(survey: FieldSurvey, records: View, index: Int, unused_wanted:
 }
 
 pub type Survey { pub readonly fields: List<FieldSurvey> }
+  claim @fields.size > 0 and @fields.all_distinct(field => field.name)
+  claim every field in @fields { can_choose(field) }
+
+// Whether its reasons are all different, and its unused values are different values of its kind.
+spec fn can_choose(survey: FieldSurvey) -> Bool {
+  survey.blanks.all_distinct(tally => tally.reason)
+    and survey.unused.all_distinct(value => value)
+    and survey.unused.all(value => survey.kind.has(value))
+}
 
 internal spec fn Survey.is_of(self, records: View, unused_wanted: Int) -> Bool {
   @fields.size == records.layout.slots.size
@@ -198,6 +207,8 @@ pub fn Survey.smallest_layout(self) -> Layout {
     }
   }
 
+  claim never panics
+
   Layout.packed(@fields.map(field => smallest_field(field))) catch e {
     panic("a survey chose a bad layout: {e}")
   }
@@ -224,14 +235,18 @@ spec fn can_store_all(field: Field, cells: [Cell]) -> Bool {
 }
 
 fn smallest_field(survey: FieldSurvey) -> Field {
-  claim result.name == survey.name and result.kind == survey.kind
+  proved require can_choose(survey)
+  claim result.name == survey.name and result.kind == survey.kind and result.is_valid()
   claim every cells: List<Cell> {
     every unused_wanted: Size {
       if describes_cells(survey, cells, unused_wanted) { is_smallest_field(result, cells) }
     }
   }
 
+  claim never panics
+
   reasons = survey.blanks.map(tally => tally.reason)
+  proof pigeonhole_in_range(reasons, reason => Int(reason), 0, 256)
   field = Field {
     name: survey.name,
     kind: survey.kind,
