@@ -109,7 +109,11 @@ pub fn Batch.compact(records: View) -> Batch {
   }
 }
 
-pub inline fn Batch.view(self) -> View { View.trusted(@layout, @bytes, @size) }
+pub inline fn Batch.view(self) -> View {
+  claim result.layout == @layout and result.bytes == @bytes and result.size == @size
+
+  View.trusted(@layout, @bytes, @size)
+}
 
 pub inline fn Batch.get(self, record: Int, field: Int) -> Cell {
   require 0 <= record < @size, 0 <= field < @layout.field_count()

@@ -254,6 +254,22 @@ internal inline fn Field.encode(self, cell: Cell) -> Stored? {
 // Returns none for a code that has no meaning. The value beside a blank's tag is ignored, since
 // other writers leave anything there.
 internal fn Field.decode(self, stored: Stored) -> Cell? {
+  spec key = if @representation is :reserved(_) { stored.value } else { stored.tag }
+
+  // It's a blank exactly where there's a marker, and then has that marker's reason.
+  claim every reason: Reason {
+    if @representation.is_unambiguous() {
+      (result == :blank(reason)) == @representation.markers().has(Marker { value: key, reason })
+    }
+  }
+
+  // A number is the one that's stored, and a code has no meaning unless it's listed.
+  claim if result is some(:number(value)) { value == stored.value }
+  claim (result is none)
+    == (@representation is :codes(codes)
+      and key != codes.present
+      and codes.markers.all(marker => marker.value != key))
+
   claim if result is some(cell) and @kind.has(stored.value) { @can_store(cell) }
 
   match @representation {

@@ -169,6 +169,8 @@ pub inline fn View.get(self, record: Int, field: Int) -> Cell {
 // Reads all of a record's cells, in the order of the layout's fields.
 pub fn View.record(self, record: Int) -> List<Cell> {
   require 0 <= record < @size
+  claim result.size == @layout.slots.size
+    and every field, cell in result { @cell(record, field) == cell }
   claim never panics
 
   List.filled_by(@layout.field_count(), field => @get(record, field))
