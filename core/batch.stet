@@ -1,5 +1,7 @@
 // Records that are owned, along with a layout that changes to suit whatever is written to them.
 
+part proofs/batch
+
 import random
 import ./choice { smallest_tag }
 import ./convert {
@@ -22,12 +24,24 @@ pub type Batch {
   claim @layout.can_read(@bytes, 0, @size)
   // A write never leaves a field with fewer bits for marking blanks than it had.
   claim every method { keeps_tag_bits(old @layout, @layout) }
+  // Nor does it take away a reason, even one that no cell has.
+  claim every method { keeps_reasons(old @layout, @layout) }
   // Nor does it rename, reorder or resize one.
   claim every method { @layout.has_fields_of(old @layout) }
 
 spec fn keeps_tag_bits(before: Layout, after: Layout) -> Bool {
   after.slots.size == before.slots.size and every i, slot in before.slots {
     after.slots[i].field.representation.tag_bits() >= slot.field.representation.tag_bits()
+  }
+}
+
+spec fn keeps_reasons(was: Layout, now: Layout) -> Bool {
+  now.slots.size == was.slots.size and every i, slot in was.slots {
+    every reason: Reason {
+      if slot.field.representation.can_mark(reason) {
+        now.slots[i].field.representation.can_mark(reason)
+      }
+    }
   }
 }
 
@@ -88,6 +102,7 @@ pub fn Batch.convert(records: View, target: Layout) -> Batch fails UnmatchedFiel
   }
 
   claim never panics except [too_large]
+  claim terminates
 
   Batch { layout: target, bytes: converted_bytes(records, target), size: records.size }
 }
@@ -103,6 +118,7 @@ pub fn Batch.compact(records: View) -> Batch {
   }
 
   claim never panics except [too_large]
+  claim terminates
 
   Batch.convert(records, Survey(records).smallest_layout()) catch e {
     panic("the records don't fit the layout that was chosen for them: {e}")
@@ -144,6 +160,7 @@ pub fn Batch.set(edit self, record: Int, field: Int, cell: Cell) -> ignorable Wr
   }
 
   claim never panics except [too_large]
+  claim terminates
 
   if @try_set(record, field, cell) { return :in_place }
 
@@ -177,6 +194,7 @@ pub fn Batch.push(edit self, cells: [Cell]) -> ignorable Write fails CantStore {
   }
 
   claim never panics except [too_large]
+  claim terminates
 
   for field, cell in cells { @check_range(@size, field, cell) }
   if @try_push(cells) { return :in_place }
@@ -247,6 +265,9 @@ fn Batch.try_push(edit self, cells: [Cell]) -> Bool {
 }
 
 fn Batch.check_range(self, record: Size, index: Int, cell: Cell) fails CantStore {
+  proved require 0 <= index < @layout.slots.size
+  claim never panics
+
   field = @layout.field(index)
   if cell is :number(value) and not field.kind.has(value) { fail CantStore(record, field, cell) }
 }
@@ -273,6 +294,7 @@ fn Batch.make_room(edit self, misfits: [(Int, Cell)]) {
       @layout.slots[index] == slot or any i in 0..done { misfits[i].0 == index }
     }
 
+    invariant keeps_reasons(old @layout, @layout)
     invariant are_misfits(@layout, crowded)
     invariant every (index, _) in crowded {
       not @layout.slots[index].field.representation.has_free_code()
@@ -301,38 +323,6 @@ fn Batch.make_room(edit self, misfits: [(Int, Cell)]) {
   }
 
   if not crowded.is_empty() { @add_tags(crowded) }
-}
-
-// Whether a cell is in a field's range, but needs another marker or collides with one.
-spec fn is_misfit(layout: Layout, field: Int, cell: Cell) -> Bool {
-  0 <= field < layout.slots.size
-    and not layout.slots[field].field.can_store(cell)
-    and (if cell is :number(value) { layout.slots[field].field.kind.has(value) })
-}
-
-spec fn are_misfits(layout: Layout, misfits: [(Int, Cell)]) -> Bool {
-  every j, (field, cell) in misfits {
-    is_misfit(layout, field, cell) and every i in 0..j { misfits[i].0 < field }
-  }
-}
-
-// Whether these cells can now be stored, while the other fields and all the cells are as they were.
-spec fn has_made_room(was: Batch, now: Batch, misfits: [(Int, Cell)]) -> Bool {
-  now.size == was.size
-    and now.layout.has_fields_of(was.layout)
-    and keeps_cells(was, now)
-    and (every (field, cell) in misfits { now.can_store(field, cell) })
-    and every index, slot in was.layout.slots {
-      now.layout.slots[index].field == slot.field or misfits.any(misfit => misfit.0 == index)
-    }
-}
-
-// Whether one field has changed its markers to store a cell, while everything stayed in its place.
-spec fn has_changed_markers(was: Batch, now: Batch, field: Int, cell: Cell) -> Bool {
-  now.size == was.size
-    and keeps_cells(was, now)
-    and now.can_store(field, cell)
-    and now.layout.only_differs_in_markers(was.layout, field)
 }
 
 fn Batch.take_free_code(edit self, field: Int, reason: Reason) -> Bool {
@@ -373,7 +363,9 @@ fn Batch.add_tags(edit self, crowded: [(Int, Cell)]) {
     fields[field] = with_tag(fields[field], cell)
   }
 
-  self = Batch.convert(@view(), Layout.packed(fields)) catch e {
+  layout = Layout.packed(fields) catch e { panic("fields with more room make a bad layout: {e}") }
+  proof roomier_layout_fits(@view(), layout)
+  self = Batch.convert(@view(), layout) catch e {
     panic("the records don't fit a layout with more room: {e}")
   }
 }
@@ -400,17 +392,6 @@ fn with_tag(field: Field, cell: Cell) -> Field {
     ..field,
     representation: smallest_tag(reasons, min_bits: field.representation.tag_bits()),
   }
-}
-
-// Whether a field can take another's place, and store all that it can.
-spec fn has_room_of(field: Field, other: Field) -> Bool {
-  field.name == other.name
-    and field.kind == other.kind
-    and field.is_valid()
-    and field.representation.tag_bits() >= other.representation.tag_bits()
-    and every cell: Cell {
-      if other.can_store(cell) { field.can_store(cell) }
-    }
 }
 
 // Gives an unused value to a new reason, or to the marker that a number collides with. Everything
@@ -443,14 +424,6 @@ fn Batch.reserve_another_value(edit self, field: Int, cell: Cell) -> Bool {
   }
 
   true
-}
-
-// Whether a field reserves values, and could reserve this one, which no marker or record has.
-spec fn Batch.is_spare(self, field: Int, value: Int) -> Bool {
-  0 <= field < @layout.slots.size
-    and @layout.slots[field].field.representation is :reserved(_)
-    and @layout.slots[field].field.can_store(:number(value))
-    and every record in 0..@size { @layout.value_in(@bytes, record, field) != value }
 }
 
 fn Batch.add_marker(edit self, field: Int, marker: Marker) {
@@ -548,27 +521,5 @@ fn replace_value(layout: Layout, edit bytes: [u8], count: Size, field: Int, from
         same_bits_same_value(span, was, other_start, bytes, other_start)
       }
     }
-  }
-}
-
-// Whether the first `done` records have had one field's value replaced, and no other cell has
-// changed.
-spec fn is_replaced(
-  layout: Layout,
-  was: [u8],
-  now: [u8],
-  count: Int,
-  done: Int,
-  field: Int,
-  from: Int,
-  to: Int,
-) -> Bool {
-  every record in 0..count {
-    value = layout.value_in(was, record, field)
-    layout.value_in(now, record, field)
-        == (if record < done and value == from { to } else { value })
-      and every other in 0..layout.slots.size {
-        other == field or layout.cell_in(now, record, other) == layout.cell_in(was, record, other)
-      }
   }
 }

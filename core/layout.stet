@@ -404,7 +404,11 @@ internal fn Layout.take_free_code(edit self, index: Int, reason: Reason) -> Bool
     identical(self, old self)
   }
 
-  // No code that had a meaning gets another.
+  // No reason is lost, and no code that had a meaning gets another.
+  claim every other: Reason {
+    if was.representation.can_mark(other) { @slots[index].field.representation.can_mark(other) }
+  }
+
   claim every stored: Stored {
     if was.decode(stored) is some(cell) { @slots[index].field.decode(stored) == cell }
   }

@@ -105,6 +105,7 @@ internal spec fn Survey.is_of(self, records: View, unused_wanted: Int) -> Bool {
 pub fn Survey.new(records: View, unused_wanted: Size = 0) -> Survey {
   claim result.is_of(records, unused_wanted)
   claim never panics
+  claim terminates
 
   var fields = List<FieldSurvey>(), searches = List<Search>()
   for index, census in take_census(records) {

@@ -59,6 +59,7 @@ pub fn View.new(layout: Layout, bytes: [u8]) -> View fails BadRecords {
       and layout.can_read(bytes, 0, bytes.size / layout.record_size))
   claim if succeeds { result.layout == layout and result.bytes == bytes }
   claim never panics
+  claim terminates
 
   size = bytes.size / layout.record_size
   if bytes.size % layout.record_size != 0 { fail :partial_record(size) }

@@ -1,0 +1,93 @@
+// Says what each way of making room has to do.
+
+part of batch
+
+// Whether a cell is in a field's range, but needs another marker or collides with one.
+spec fn is_misfit(layout: Layout, field: Int, cell: Cell) -> Bool {
+  0 <= field < layout.slots.size
+    and not layout.slots[field].field.can_store(cell)
+    and (if cell is :number(value) { layout.slots[field].field.kind.has(value) })
+}
+
+spec fn are_misfits(layout: Layout, misfits: [(Int, Cell)]) -> Bool {
+  every j, (field, cell) in misfits {
+    is_misfit(layout, field, cell) and every i in 0..j { misfits[i].0 < field }
+  }
+}
+
+// Whether these cells can now be stored, while the other fields and all the cells are as they were.
+spec fn has_made_room(was: Batch, now: Batch, misfits: [(Int, Cell)]) -> Bool {
+  now.size == was.size
+    and now.layout.has_fields_of(was.layout)
+    and keeps_cells(was, now)
+    and (every (field, cell) in misfits { now.can_store(field, cell) })
+    and every index, slot in was.layout.slots {
+      now.layout.slots[index].field == slot.field or misfits.any(misfit => misfit.0 == index)
+    }
+}
+
+// Whether one field has changed its markers to store a cell, while everything stayed in its place.
+spec fn has_changed_markers(was: Batch, now: Batch, field: Int, cell: Cell) -> Bool {
+  now.size == was.size
+    and keeps_cells(was, now)
+    and now.can_store(field, cell)
+    and now.layout.only_differs_in_markers(was.layout, field)
+}
+
+// Whether a field can take another's place, and store all that it can.
+spec fn has_room_of(field: Field, other: Field) -> Bool {
+  field.name == other.name
+    and field.kind == other.kind
+    and field.is_valid()
+    and field.representation.tag_bits() >= other.representation.tag_bits()
+    and (every reason: Reason {
+      if other.representation.can_mark(reason) { field.representation.can_mark(reason) }
+    })
+    and every cell: Cell {
+      if other.can_store(cell) { field.can_store(cell) }
+    }
+}
+
+// Whether a field reserves values, and could reserve this one, which no marker or record has.
+spec fn Batch.is_spare(self, field: Int, value: Int) -> Bool {
+  0 <= field < @layout.slots.size
+    and @layout.slots[field].field.representation is :reserved(_)
+    and @layout.slots[field].field.can_store(:number(value))
+    and every record in 0..@size { @layout.value_in(@bytes, record, field) != value }
+}
+
+// Whether the first `done` records have had one field's value replaced, and no other cell has
+// changed.
+spec fn is_replaced(
+  layout: Layout,
+  was: [u8],
+  now: [u8],
+  count: Int,
+  done: Int,
+  field: Int,
+  from: Int,
+  to: Int,
+) -> Bool {
+  every record in 0..count {
+    value = layout.value_in(was, record, field)
+    layout.value_in(now, record, field)
+        == (if record < done and value == from { to } else { value })
+      and every other in 0..layout.slots.size {
+        other == field or layout.cell_in(now, record, other) == layout.cell_in(was, record, other)
+      }
+  }
+}
+
+proof fn roomier_layout_fits(records: View, layout: Layout) {
+  require layout.slots.size == records.layout.slots.size
+  require every i, slot in records.layout.slots { has_room_of(layout.slots[i].field, slot.field) }
+  claim can_convert(records, layout)
+
+  prove every record in 0..records.size {
+    every i, slot in records.layout.slots {
+      records.cell(record, i) is some(cell)
+        and slot.field.can_store(cell)
+        and layout.slots[i].field.can_store(cell)
+    }
+  }
+}
