@@ -107,8 +107,7 @@ pub fn Batch.convert(records: View, target: Layout) -> Batch fails UnmatchedFiel
   Batch { layout: target, bytes: converted_bytes(records, target), size: records.size }
 }
 
-// Copies records into the smallest layout that loses nothing. Converting tests every number against
-// the reserved values, so a mistake in the survey couldn't turn one into a blank.
+// Copies records into the smallest layout that loses nothing.
 pub fn Batch.compact(records: View) -> Batch {
   claim result.size == records.size and is_smallest_layout(result.layout, records)
   claim every record in 0..records.size {

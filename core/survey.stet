@@ -147,12 +147,13 @@ pub fn Survey.new(records: View, unused_wanted: Size = 0) -> Survey {
       fields[searches[j].index] == planned[searches[j].index]
     }
 
-    fields[search.index].unused = found(
-      search,
-      usages[done],
-      proof_only(fields[search.index].kind),
-      proof_only(records.column(search.index)),
-    )
+    unused = usages[done].unused(search.wanted)
+    spec (kind, cells) = (fields[search.index].kind, records.column(search.index))
+    prove are_highest_unused(unused, search.wanted, kind, cells) by {
+      if unused.size < search.wanted { window_is_enough(unused, search.wanted, kind, cells) }
+    }
+
+    fields[search.index].unused = unused
   }
 
   Survey { fields }
@@ -183,21 +184,6 @@ fn highest_values(kind: Kind, count: Size) -> List<Int> {
   claim result.size == count and every depth, value in result { value == kind.highest() - depth }
 
   List.filled_by(count, depth => kind.highest() - depth)
-}
-
-fn found(
-  search: Search,
-  usage: Usage,
-  kind: ProofOnly<Kind>,
-  cells: ProofOnly<List<Cell>>,
-) -> List<Int> {
-  proved require search.has_window(kind, cells.count(cell => cell is :number(_)) + search.wanted)
-    and usage.has_noted(search.usage, cells)
-  claim are_highest_unused(result, search.wanted, kind, cells)
-
-  values = usage.unused(search.wanted)
-  proof if values.size < search.wanted { window_is_enough(values, search.wanted, kind, cells) }
-  values
 }
 
 // Returns the smallest layout that can store the records that were surveyed.
@@ -317,10 +303,8 @@ fn take_census(records: View) -> List<Census> {
 
   parts = records.parts()
   var censuses = records.layout.slots.map(slot => Census(slot))
-  for part, others in parallel.filled_by(
-    parts.count,
-    part => census_of_part(records, parts, part),
-  ) {
+  by_part = parallel.filled_by(parts.count, part => census_of_part(records, parts, part))
+  for part, others in by_part {
     invariant are_censuses_of(censuses, records, 0, parts.start(part))
 
     spec (from, to) = (parts.start(part), parts.start(part + 1))
@@ -406,10 +390,8 @@ fn with_numbers(records: View, searches: [Search]) -> List<Usage> {
   if searches.is_empty() { return usages }
 
   parts = records.parts()
-  for part, others in parallel.filled_by(
-    parts.count,
-    part => usages_of_part(records, parts, part, searches),
-  ) {
+  by_part = parallel.filled_by(parts.count, part => usages_of_part(records, parts, part, searches))
+  for part, others in by_part {
     invariant are_usages_of(usages, searches, records, 0, parts.start(part))
 
     spec (from, to) = (parts.start(part), parts.start(part + 1))
