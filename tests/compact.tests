@@ -1,6 +1,9 @@
 import blanks { Batch, Bitmap, Cell, Codes, Field, Kind, Layout, Marker, Placed, View, unsigned }
 import random
-import ./model { Format, added_bits, any_format, any_kinds, any_records, fewest_added_bits, write }
+import ./model {
+  Format, added_bits, any_format, any_kinds, any_records, fewest_added_bits, reasons_in, unused_in,
+  write,
+}
 import ./samples { cells_of }
 
 // Compacts records, and expects that it lost nothing and that nothing smaller would have done.
@@ -17,8 +20,13 @@ fn compacted(format: Format, cells: [List<Cell>]) -> Batch {
     expect added_bits(field) == fewest_added_bits(column, placed.field.kind)
     if field.representation is :reserved(markers) {
       expect markers.all(marker => not column.has(:number(marker.value)))
+
+      // The highest unused value goes to the lowest reason.
+      expect markers.map(marker => marker.reason) == reasons_in(column)
+      expect markers.map(marker => marker.value) == unused_in(column, field.kind, markers.size)
     }
 
+    expect field.representation.reasons() == reasons_in(column)
     bits += placed.field.kind.bits + added_bits(field)
   }
 

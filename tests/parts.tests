@@ -1,6 +1,7 @@
 // A large batch is split into parts for several cores, so these put each rare cell in its own part.
 import blanks {
-  Batch, CantStore, Codes, Field, Layout, Marker, Survey, Tally, UnknownCode, View, unsigned,
+  Batch, CantStore, Codes, Field, Layout, Marker, Placed, Survey, Tally, UnknownCode, View,
+  unsigned,
 }
 
 const record_count = 40_000
@@ -44,6 +45,20 @@ test "numbers and reasons from every part are kept" {
   batch = Batch.compact(records)
   expect batch.bytes.size == record_count
   expect Batch.convert(batch.view(), layout).bytes == bytes
+}
+
+// Records of nine bytes spill past their ends as they're written, and the largest count's parts
+// aren't whole blocks.
+test "padding is 0 at the edges of every part and block" {
+  count = each(16_384, 16_385, 131_073)
+  field = Field { name: "a", kind: unsigned(8) }
+  (narrow, wide) = (Layout.packed([field]), Layout.new(9, [Placed { field, at: 64 }]))
+  values = List.filled_by(count, i => u8(1 + i % 255))
+  batch = Batch.convert(View.new(narrow, values), wide)
+  expect batch.bytes.size == 9 * count
+  expect batch.bytes.size.all_below(
+    at => batch.bytes[at] == if at % 9 == 8 { values[at / 9] } else { 0 }
+  )
 }
 
 test "a highest number in just one part isn't reserved" {

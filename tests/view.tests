@@ -1,4 +1,4 @@
-import blanks { UnknownCode, View }
+import blanks { Codes, Field, Layout, Representation, UnknownCode, View, unsigned }
 import ./samples { cells_of, report_bytes, report_cells, report_layout }
 
 test "all three representations are read in place" {
@@ -22,5 +22,16 @@ test "the first unknown code is reported, wherever it is" {
     record,
     field: "soap",
     code: '?',
+  })
+}
+
+test "an earlier record's unknown code is reported, though it's in a later field" {
+  codes = Representation.codes(Codes { kind: unsigned(8), markers: [] })
+  layout =
+    Layout.packed(["a", "b"].map(name => Field { name, kind: unsigned(8), representation: codes }))
+  expect View.new(layout, [0, 0, 0, 7, 0, 0, 9, 0]) fails :unknown_code(UnknownCode {
+    record: 0,
+    field: "b",
+    code: 7,
   })
 }

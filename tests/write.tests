@@ -3,8 +3,8 @@ import blanks {
 }
 import random
 import ./model {
-  Format, any_cell, any_format, any_kinds, any_records, can_store, field_after, is_out_of_room,
-  write,
+  Format, added_bits, any_cell, any_format, any_kinds, any_records, can_store, field_after,
+  is_out_of_room, reasons_in, write,
 }
 import ./samples { cells_of, not_counted, not_stocked, report_bytes, report_cells, report_layout }
 
@@ -78,6 +78,17 @@ test "counting up or down through a field's values seldom collides" {
   expect batch.get(0, 0) == :blank(not_counted)
 }
 
+test "the same writes give the same bytes, though markers move at random" {
+  var first = one_field(unsigned(16), [:blank(not_counted)]), second = copy first
+  for _ in 0..20 {
+    :reserved(markers) = first.layout.field(0).representation else panic("it took a tag")
+    collision = [Cell.number(markers[0].value)]
+    expect first.push(collision) == :layout_changed and second.push(collision) == :layout_changed
+  }
+
+  expect first == second
+}
+
 test "writes that alternate between reasons change the layout once for each" {
   var batch = one_field(unsigned(8), [:number(0)]), changes = 0
   for i in 0..100 {
@@ -116,6 +127,39 @@ test "any writes agree with a plain list of cells" (seed: u32) {
   expect batch.bytes == write(now, cells)
 }
 
+// Takes a field before and after it reserved another value for this cell.
+fn expect_one_marker_changed(before: Field, after: Field, cell: Cell) {
+  (:reserved(was), :reserved(now)) = (before.representation, after.representation)
+    else panic("a field with an unused value took a tag")
+
+  match cell {
+    :blank(reason) =>
+      expect now[..was.size] == was and now[was.size..].map(marker => marker.reason) == [reason]
+    :number(collided) => {
+      expect now.map(marker => marker.reason) == was.map(marker => marker.reason)
+      expect was.size.all_below(i => (now[i] == was[i]) == (was[i].value != collided))
+    }
+  }
+}
+
+// Takes a field before and after it ran out of room for this cell.
+fn expect_new_tag(before: Field, after: Field, cell: Cell) {
+  blanks = List.filled_by(256, i => Cell.blank(u8(i)))
+  reasons = reasons_in(blanks.filter(blank => blank == cell or can_store(before, blank)))
+  var bits = max(1, added_bits(before))
+  while 1 << bits <= reasons.size { bits += 1 }
+
+  if bits == 1 {
+    expect after.representation == :bitmap(Bitmap { reason: reasons[0] })
+    return
+  }
+
+  :codes(codes) = after.representation else panic("a field with several reasons has no codes")
+  expect codes.kind == unsigned(bits) and codes.present == 0
+  expect codes.markers.map(marker => marker.value) == List.filled_by(reasons.size, i => i + 1)
+  expect codes.markers.map(marker => marker.reason).sorted() == reasons
+}
+
 // Takes a batch before and after a write that left these cells in this record. Other programs read
 // its bytes too, so it isn't enough that they read back through the new layout.
 fn expect_least_change(before: Batch, after: Batch, record: Int, row: [Cell]) {
@@ -125,10 +169,11 @@ fn expect_least_change(before: Batch, after: Batch, record: Int, row: [Cell]) {
   for i, was in placed {
     if is_out_of_room(was.field, cells.map(other => other[i]), row[i]) {
       may_move = true
+      expect_new_tag(was.field, fields[i], row[i])
     } else if field_after(was.field, row[i]) is some(expected) {
       expect fields[i] == expected
     } else {
-      expect fields[i].representation is :reserved(_)
+      expect_one_marker_changed(was.field, fields[i], row[i])
       if row[i] is :number(_) { keeps_markers = false }
     }
   }
