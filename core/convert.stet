@@ -173,7 +173,7 @@ fn convert_part(
   claim is_done(records, parts, part, transfers, record_size, chunk, result)
   claim never panics
 
-  start = parts.start(part)
+  spec start = parts.start(part)
   var column = Column.new(), output = Block.new()
   parts.each_block(part, (first, input) => {
     invariant all_fit(records, transfers, start, first)
@@ -185,17 +185,12 @@ fn convert_part(
     }
 
     spec was = chunk
-    output.store(edit chunk, (first - start) * record_size, record_size)
+    output.store(edit chunk, (first - parts.start(part)) * record_size, record_size)
     prove every record in start..first {
       has_record(chunk, (record - start) * record_size, records, record, transfers)
     } by {
-      same_record(
-        was,
-        (record - start) * record_size,
-        chunk,
-        (record - start) * record_size,
-        record_size,
-      )
+      at = (record - start) * record_size
+      same_record(was, at, chunk, at, record_size)
     }
 
     prove every record in first..first + input.size {
@@ -210,6 +205,7 @@ fn convert_part(
   none
 }
 
+// Stops a part at the block that starts with this record.
 data Misfit { first: Size }
 
 // Returns false if a cell doesn't fit.
