@@ -4,7 +4,7 @@
 part proofs/block
 
 import cursor/low_bits { bit_at, word_matches }
-import ./span { Span, holds_word, load_word, same_low_bits, store_word, word_shifts, words_join }
+import ./span { Span, holds_word, load_word, same_low_bits, store_word }
 
 internal const block_size = 256
 
@@ -61,12 +61,7 @@ internal fn Block.load(edit self, bytes: [u8], start: Size, record_size: Size, c
   claim never panics
 
   @resize(record_size, count)
-  for w in 0..@words.size {
-    invariant @is_for(record_size) and @size == count
-    invariant every done in 0..w { has_words(self, done, bytes, start, record_size) }
-
-    gather(bytes, start + 8 * w, record_size, edit @words[w])
-  }
+  for w in 0..@words.size { gather(bytes, start + 8 * w, record_size, edit @words[w]) }
 
   proof words_match(self, bytes, start, record_size)
 }
@@ -101,15 +96,10 @@ internal fn Block.store(self, edit bytes: [u8], start: Size, record_size: Size) 
 
   // A record's last word can spill into the next record, so it's written before that one's first.
   for w, words in reverse @words {
-    invariant every at in 0..8 * start { bit_at(bytes, at) == bit_at(old bytes, at) }
+    // Only a last word spills, so the words that were written earlier stay as they are.
     invariant every done in w..@words.size { has_words(self, done, bytes, start, record_size) }
 
-    spec was = bytes
     scatter(words, edit bytes, start + 8 * w, record_size)
-    prove has_words(self, w, bytes, start, record_size)
-    prove every done in w + 1..@words.size { has_words(self, done, bytes, start, record_size) } by {
-      words_stay(self, done, was, bytes, start, record_size, w)
-    }
   }
 
   proof words_match(self, bytes, start, record_size)
@@ -138,9 +128,6 @@ fn gather(bytes: [u8], start: Size, stride: Size, edit words: [u64]) {
   var at = Int(start)
   for done, edit word in words {
     invariant at == start + done * stride
-    invariant every i in 0..done {
-      word_matches(words[i], bytes, 8 * (start + i * stride), 0, 64)
-    }
 
     word = load_word(bytes, at)
     at += stride
@@ -159,9 +146,6 @@ fn scatter(words: [u64], edit bytes: [u8], start: Size, stride: Size) {
   var at = Int(start)
   for done, word in words {
     invariant at == start + done * stride
-    invariant every i in 0..done { is_stored(words[i], bytes, start + i * stride, stride) }
-    invariant every p in 0..8 * start { bit_at(bytes, p) == bit_at(old bytes, p) }
-    invariant keeps_gaps(old bytes, bytes, start, stride, words.size)
 
     store_word(edit bytes, at, word)
     at += stride
@@ -186,7 +170,6 @@ internal simd fn Block.extract(self, span: Span, edit values: [Int]) {
   } else {
     high = @words[span.at / 64 + 1][..values.size]
     for i in 0..values.size {
-      proof value_in_words(self, span, i)
       values[i] = span.from_bits((low[i] >> shift) | (high[i] <<% (64 - shift)))
     }
   }

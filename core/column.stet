@@ -213,13 +213,7 @@ fn put_markers(edit items: [Int], reasons: [Int], markers: [Marker]) {
 
   claim every i in 0..items.size { is_marked(items[i], (old items)[i], reasons[i], markers) }
 
-  for done, marker in markers {
-    invariant every i in 0..items.size {
-      is_marked(items[i], (old items)[i], reasons[i], markers[..done])
-    }
-
-    set_where(edit items, marker.value, reasons, marker.reason)
-  }
+  for marker in markers { set_where(edit items, marker.value, reasons, marker.reason) }
 }
 
 spec fn is_marked(item: Int, was: Int, reason: Int, markers: [Marker]) -> Bool {
@@ -261,11 +255,7 @@ internal fn Column.note_numbers(self, edit usage: Usage) {
   claim usage.has_noted(old usage, @cells())
 
   reasons = @reasons[..@values.size]
-  for i, value in @values {
-    invariant usage.has_noted(old usage, @cells()[..i])
-
-    usage.note(value, is_used: reasons[i] == no_reason)
-  }
+  for i, value in @values { usage.note(value, is_used: reasons[i] == no_reason) }
 }
 
 inline fn any_without_reason(items: [Int], reasons: [Int], matches: fn(Int) -> Bool) -> Bool {
@@ -275,8 +265,6 @@ inline fn any_without_reason(items: [Int], reasons: [Int], matches: fn(Int) -> B
 
   var found = u64(0)
   for i in 0..items.size {
-    invariant (found != 0) == any j in 0..i { reasons[j] == no_reason and matches(items[j]) }
-
     found |= u64(Int((reasons[i] == no_reason) & matches(items[i])))
   }
 

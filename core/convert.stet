@@ -234,7 +234,6 @@ fn convert_block(
 
   output.clear(record_size, input.size)
   for done, transfer in transfers {
-    invariant output.size == input.size and output.is_for(record_size)
     invariant every i in 0..done {
       fits(input, transfers[i]) and is_moved(input, output, transfers[i])
     }
@@ -314,10 +313,6 @@ fn first_misfit(records: View, transfers: [Transfer], first: Int) -> CantStore {
     invariant all_fit(records, transfers, first, record)
 
     for index, transfer in transfers {
-      invariant every i in 0..index {
-        records.cell(record, i) is some(cell) and transfers[i].target.field.can_store(cell)
-      }
-
       cell = records.get(record, index)
       field = transfer.target.field
       if field.encode(cell) is none { return CantStore(record, field, cell) }

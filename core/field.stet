@@ -79,7 +79,6 @@ internal proof fn full_code_is_narrow(codes: Codes) {
 
   if codes.kind.bits == 64 {
     taken = codes.markers.map(marker => marker.value) + [codes.present]
-    prove every code in 0..taken.size + 1 { taken.has(code) } by { prove not codes.is_free(code) }
     pigeonhole(range_list(0, taken.size + 1), code => code, taken)
   }
 }

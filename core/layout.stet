@@ -185,7 +185,6 @@ pub fn Layout.new(record_size: Size, fields: [Placed]) -> Layout fails BadLayout
     slots.push(slot_for(placed, record_size))
   }
 
-  prove slots == wanted
   refuse_overlaps(slots)
   Layout { record_size, slots }
 }
@@ -219,7 +218,6 @@ pub fn Layout.packed(fields: [Field]) -> Layout fails BadLayout {
   spec values_end = end
   for done, field in fields {
     invariant placed.size == done and at == fields[..done].sum(each => Int(each.kind.bits))
-    invariant at <= values_end <= end
     invariant end == values_end + fields[..done].sum(each => each.representation.tag_bits())
     invariant every i, each in placed {
       each.field == fields[i]
@@ -244,9 +242,7 @@ pub fn Layout.packed(fields: [Field]) -> Layout fails BadLayout {
     if tag is some(kind) { end += kind.bits }
   }
 
-  layout = Layout.new(end.ceil_div(8), placed)
-  prove layout.slots.map(slot => slot.field) == fields
-  layout
+  Layout.new(end.ceil_div(8), placed)
 }
 
 // What some bytes mean. The claims on reading, writing and converting all go by this.

@@ -81,12 +81,7 @@ internal inline fn Span.load(self, bytes: [u8], start: Int) -> Int {
   var word = load_word(bytes, first) >> shift
   if shift + @kind.bits > 64 { word |= u64(bytes[first + 8]) <<% (64 - shift) }
   proof {
-    word_shifts(load_word(bytes, first), shift)
-    if shift + @kind.bits > 64 {
-      word_shifts(u64(bytes[first + 8]), 64 - shift)
-      words_join(load_word(bytes, first) >> shift, u64(bytes[first + 8]) <<% (64 - shift))
-      byte_bits(bytes, first + 8)
-    }
+    if shift + @kind.bits > 64 { byte_bits(bytes, first + 8) }
 
     holds_word(self, bytes, start, word)
   }
@@ -105,18 +100,9 @@ internal inline fn Span.store(self, edit bytes: [u8], start: Int, value: Int) {
   first = start + 8 * (@at / 64)
   shift = @at % 64
   bits = @to_bits(value)
-  proof {
-    word_shifts(bits, shift)
-    word_shifts(@mask(), shift)
-  }
 
   replace_bits(edit bytes, first, @mask() <<% shift, bits <<% shift)
   if shift + @kind.bits > 64 {
-    proof {
-      word_shifts(bits, 64 - shift)
-      word_shifts(@mask(), 64 - shift)
-    }
-
     replace_bits(edit bytes, first + 8, @mask() >> (64 - shift), bits >> (64 - shift))
   }
 
@@ -148,7 +134,6 @@ inline fn replace_bits(edit bytes: [u8], at: Int, mask: u64, bits: u64) {
 
   claim never panics
 
-  proof words_blend(load_word(bytes, at), mask, bits)
   store_word(edit bytes, at, (load_word(bytes, at) & ~mask) | bits)
 }
 

@@ -245,8 +245,6 @@ fn smallest_field(survey: FieldSurvey) -> Field {
       if describes_cells(survey, cells, unused_wanted) { is_smallest_field(field, cells) }
     }
   } by {
-    prove every reason in reasons { cells.has(:blank(reason)) }
-    prove can_store_all(field, cells)
     prove every other: Field {
       if other.kind == field.kind and other.is_valid() and can_store_all(other, cells) {
         other.representation.tag_bits() >= field.representation.tag_bits()
@@ -338,7 +336,6 @@ fn census_of_part(records: View, parts: Parts, part: Int) -> List<Census> {
 
     spec to = first + block.size
     for index in 0..censuses.size {
-      invariant censuses.size == records.layout.slots.size
       invariant every j, census in censuses {
         census.is_of(
           records.layout.slots[j],
@@ -369,9 +366,7 @@ fn read_column(records: View, index: Int, first: Int, block: Block, edit column:
   claim column.cells() == records.column(index)[first..first + block.size]
   claim never panics
 
-  proof matching_block_has_cells(block, records.layout, records.bytes, first)
   column.decode(block, records.layout.slots[index])
-  prove every i in 0..block.size { records.cell(first + i, index) == column.cell(i) }
 }
 
 // A search for gaps among one field's numbers. Its usage has noted none of them.
@@ -429,7 +424,6 @@ fn usages_of_part(records: View, parts: Parts, part: Int, searches: [Search]) ->
 
     spec to = first + block.size
     for i, search in searches {
-      invariant usages.size == searches.size
       invariant every j, each in searches {
         usages[j].has_noted(
           each.usage,

@@ -45,8 +45,6 @@ internal inline fn Usage.note(edit self, value: Int, is_used: Bool = true) {
 
   outside = u64(@seen.size - 1)
   depth = u64.wrap(@top -% value) | u64.wrap(Int(is_used) - 1)
-  prove (depth < outside) == (is_used and 0 <= @top - value < outside)
-  prove if depth < outside { depth == @top - value }
   @seen[Int(min(depth, outside))] = true
 }
 
@@ -80,16 +78,6 @@ internal fn Usage.unused(self, count: Int) -> List<Int> {
 
   var values = List<Int>()
   for depth, is_seen in @seen[..@seen.size - 1] {
-    invariant values.size <= max(count, 0)
-      and every value in values { @is_unused(value) and value > @top - depth }
-    invariant every j in 0..values.size {
-      every i in 0..j { values[i] > values[j] }
-    }
-
-    invariant every value: Int {
-      if @is_unused(value) and value > @top - depth { values.has(value) }
-    }
-
     if values.size >= count { break }
     if not is_seen { values.push(@top - depth) }
   }

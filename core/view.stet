@@ -102,8 +102,6 @@ fn first_unknown_code(layout: Layout, parts: Parts, part: Int) -> UnknownCode? {
 
   var column = Column.new()
   parts.each_block(part, (first, block) => {
-    invariant layout.can_read(parts.bytes, parts.start(part), first)
-
     proof matching_block_has_cells(block, layout, parts.bytes, first)
     if has_unknown_code(layout, block, edit column) {
       fail find_unknown_code(layout, parts.bytes, first, first + block.size)
@@ -141,9 +139,7 @@ fn find_unknown_code(layout: Layout, bytes: [u8], first: Size, end: Int) -> Unkn
   for record in first..end {
     invariant layout.can_read(bytes, first, record)
 
-    for field, slot in layout.slots {
-      invariant every done in 0..field { layout.cell_in(bytes, record, done) is not none }
-
+    for slot in layout.slots {
       stored = load(slot, bytes, record * layout.record_size)
       if slot.field.decode(stored) is none {
         return UnknownCode { record, field: slot.field.name, code: stored.tag }

@@ -82,12 +82,4 @@ proof fn roomier_layout_fits(records: View, layout: Layout) {
   require layout.slots.size == records.layout.slots.size
   require every i, slot in records.layout.slots { has_room_of(layout.slots[i].field, slot.field) }
   claim can_convert(records, layout)
-
-  prove every record in 0..records.size {
-    every i, slot in records.layout.slots {
-      records.cell(record, i) is some(cell)
-        and slot.field.can_store(cell)
-        and layout.slots[i].field.can_store(cell)
-    }
-  }
 }

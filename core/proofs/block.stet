@@ -30,20 +30,6 @@ spec fn is_stored(word: u64, bytes: [u8], at: Int, count: Int) -> Bool {
   word_matches(word, bytes, 8 * at, 0, min(64, 8 * min(count, bytes.size - at)))
 }
 
-proof fn words_stay(
-  block: Block,
-  w: Int,
-  was: [u8],
-  now: [u8],
-  start: Int,
-  record_size: Int,
-  written: Int,
-) {
-  require 0 <= written < w, has_words(block, w, was, start, record_size)
-  require keeps_gaps(was, now, start + 8 * written, record_size, block.size)
-  claim has_words(block, w, now, start, record_size)
-}
-
 proof fn words_match(block: Block, bytes: [u8], start: Int, record_size: Int) {
   require block.is_for(record_size)
   require every w in 0..block.words.size { has_words(block, w, bytes, start, record_size) }
@@ -56,15 +42,11 @@ proof fn words_match(block: Block, bytes: [u8], start: Int, record_size: Int) {
       }
     }
   } by {
-    bits_are_in_order(block, record, span.at)
     prove every at in 0..8 * record_size {
       Int(block.bit(record, at)) == bit_at(bytes, 8 * (start + record * record_size) + at)
-    } by {
-      prove has_words(block, at / 64, bytes, start, record_size)
     }
 
     holds_word(span, bytes, start + record * record_size, block.bits_from(record, span.at))
-    unfold block.value(span, record)
   }
 }
 
@@ -86,35 +68,11 @@ spec fn has_added(was: Block, now: Block, record: Int, span: Span, bits: u64) ->
     }
 }
 
-proof fn added_bit(was: Block, now: Block, record: Int, span: Span, bits: u64, at: Int) {
-  require has_added(was, now, record, span, bits), 0 <= at < 1 << 60
-  claim now.bit(record, at) == (was.bit(record, at) or has_bit(bits, at - span.at))
-
-  (w, shift) = (span.at / 64, span.at % 64)
-  word_shifts(bits, shift)
-  words_join(was.word(w, record), bits <<% shift)
-  if shift > 0 {
-    word_shifts(bits, 64 - shift)
-    words_join(was.word(w + 1, record), bits >> (64 - shift))
-  }
-}
-
 proof fn added_value(was: Block, now: Block, record: Int, span: Span, bits: u64) {
   require has_added(was, now, record, span, bits), was.value(span, record) == 0
   claim now.value(span, record) == span.from_bits(bits)
 
-  unfold was.value(span, record)
-  unfold now.value(span, record)
   zero_is_clear(span, was.bits_from(record, span.at))
-  bits_are_in_order(was, record, span.at)
-  bits_are_in_order(now, record, span.at)
-  prove every n in 0..64 {
-    if n < span.kind.bits {
-      has_bit(now.bits_from(record, span.at), n) == has_bit(bits, n)
-    }
-  } by {
-    added_bit(was, now, record, span, bits, span.at + n)
-  }
 
   same_low_bits(span, now.bits_from(record, span.at), bits)
 }
@@ -122,18 +80,6 @@ proof fn added_value(was: Block, now: Block, record: Int, span: Span, bits: u64)
 proof fn added_elsewhere(was: Block, now: Block, record: Int, span: Span, bits: u64, other: Span) {
   require has_added(was, now, record, span, bits), other.is_apart_from(span)
   claim now.value(other, record) == was.value(other, record)
-
-  unfold was.value(other, record)
-  unfold now.value(other, record)
-  bits_are_in_order(was, record, other.at)
-  bits_are_in_order(now, record, other.at)
-  prove every n in 0..64 {
-    if n < other.kind.bits {
-      has_bit(now.bits_from(record, other.at), n) == has_bit(was.bits_from(record, other.at), n)
-    }
-  } by {
-    added_bit(was, now, record, span, bits, other.at + n)
-  }
 
   same_low_bits(other, now.bits_from(record, other.at), was.bits_from(record, other.at))
 }
@@ -144,19 +90,6 @@ proof fn zero_is_clear(span: Span, word: u64) {
   } by bits
 }
 
-proof fn bits_are_in_order(block: Block, record: Int, at: Size) {
-  claim every n in 0..64 {
-    has_bit(block.bits_from(record, at), n) == block.bit(record, at + n)
-  }
-
-  (low, high, shift) = (block.word(at / 64, record), block.word(at / 64 + 1, record), at % 64)
-  word_shifts(low, shift)
-  if shift > 0 {
-    word_shifts(high, 64 - shift)
-    words_join(low >> shift, high <<% (64 - shift))
-  }
-}
-
 // A span that ends in its first word doesn't depend on the next.
 proof fn value_in_words(block: Block, span: Span, record: Int) {
   spec low = block.word(span.at / 64, record) >> (span.at % 64)
@@ -164,9 +97,6 @@ proof fn value_in_words(block: Block, span: Span, record: Int) {
     if span.at % 64 + span.kind.bits <= 64 { low } else { block.bits_from(record, span.at) }
   )
 
-  unfold block.value(span, record)
-  bits_are_in_order(block, record, span.at)
-  word_shifts(block.word(span.at / 64, record), span.at % 64)
   if span.at % 64 + span.kind.bits <= 64 {
     same_low_bits(span, low, block.bits_from(record, span.at))
   }

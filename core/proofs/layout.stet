@@ -72,7 +72,6 @@ internal proof fn same_first_records(layout: Layout, a: [u8], b: [u8], count: In
     }
   } by {
     start = record * layout.record_size
-    prove start + layout.record_size <= size
     same_record(a, start, b, start, layout.record_size)
   }
 }

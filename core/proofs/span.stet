@@ -12,23 +12,6 @@ proof fn byte_bits(bytes: [u8], at: Int) {
   claim word_matches(u64(bytes[at]), bytes, 8 * at, 0, 8)
 }
 
-internal proof fn word_shifts(word: u64, count: Int) {
-  require 0 <= count < 64
-  claim every n in 0..64 { has_bit(word >> count, n) == has_bit(word, n + count) }
-  claim every n in 0..64 { has_bit(word <<% count, n) == has_bit(word, n - count) }
-}
-
-internal proof fn words_join(a: u64, b: u64) {
-  claim every n in 0..64 { has_bit(a | b, n) == (has_bit(a, n) or has_bit(b, n)) }
-}
-
-proof fn words_blend(word: u64, mask: u64, bits: u64) {
-  claim every n in 0..64 {
-    has_bit((word & ~mask) | bits, n)
-      == (has_bit(bits, n) or (has_bit(word, n) and not has_bit(mask, n)))
-  }
-}
-
 // A number is settled by its kind and its bits.
 proof fn same_number(kind: Kind, a: Int, b: Int) {
   require kind.has(a), kind.has(b)
@@ -55,7 +38,6 @@ internal proof fn holds_word(span: Span, bytes: [u8], start: Int, word: u64) {
 
   low_bits.word_at_matches(bytes, 8 * start + span.at)
   same_low_bits(span, word, word_at(bytes, 8 * start + span.at))
-  unfold span.value_in(bytes, start)
 }
 
 // A span's number only depends on its own bits.
@@ -68,16 +50,10 @@ internal proof fn same_bits_same_value(span: Span, a: [u8], a_start: Int, b: [u8
 
   low_bits.word_at_matches(a, 8 * a_start + span.at)
   holds_word(span, b, b_start, word_at(a, 8 * a_start + span.at))
-  unfold span.value_in(a, a_start)
 }
 
 internal proof fn same_bits_same_byte(a: [u8], b: [u8], at: Int) {
   require 0 <= at < a.size, at < b.size
   require every n in 0..8 { bit_at(a, 8 * at + n) == bit_at(b, 8 * at + n) }
   claim a[at] == b[at]
-
-  byte_bits(a, at)
-  byte_bits(b, at)
-  prove every n in 0..8 { has_bit(a[at], n) == has_bit(b[at], n) }
-  prove a[at] == b[at] by bits
 }

@@ -53,12 +53,6 @@ spec fn are_usages_of(
 proof fn keeps_reasons_that_occur(tallies: [Tally], cells: [Cell]) {
   require are_tallies_of(tallies, cells), lists_every_reason(tallies, cells)
   claim lists_every_reason(tallies.filter(tally => tally.count > 0), cells)
-
-  prove every tally in tallies {
-    if cells.has(:blank(tally.reason)) { tally.count > 0 }
-  } by {
-    count_of_positive(cells, :blank(tally.reason))
-  }
 }
 
 // Each blank is in one tally, so the cells that are left are the numbers.
@@ -77,13 +71,6 @@ proof fn tallies_add_up(tallies: [Tally], cells: [Cell]) {
   if tallies.last() is some(last) {
     rest = tallies[..tallies.size - 1]
     tallies_add_up(rest, cells)
-    prove every cell in cells {
-      Int(is_tallied(cell, tallies))
-        == Int(is_tallied(cell, rest)) + Int(cell == :blank(last.reason))
-    }
-
-    prove cells.count(cell => is_tallied(cell, tallies))
-      == cells.count(cell => is_tallied(cell, rest)) + cells.count_of(:blank(last.reason))
   }
 }
 
