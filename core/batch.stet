@@ -399,6 +399,7 @@ fn Batch.reserve_another_value(edit self, field: Int, cell: Cell) -> Bool {
   require @layout.field(field).representation is :reserved(_)
   proved require is_misfit(@layout, field, cell)
 
+  claim result == any value: Int { (old self).is_spare(field, value) }
   claim if result {
     has_changed_markers(old self, self, field, cell)
   } else {
@@ -408,6 +409,7 @@ fn Batch.reserve_another_value(edit self, field: Int, cell: Cell) -> Bool {
   claim never panics
 
   usage = @usage(field)
+  proof window_has_spare(self, field, usage)
   match cell {
     :blank(reason) => {
       value = usage.unused(1).first() else return false
@@ -463,19 +465,17 @@ fn Batch.move_marker(edit self, field: Int, from: Int, to: Int) {
 fn Batch.usage(self, field: Int) -> Usage {
   proved require 0 <= field < @layout.slots.size
     and @layout.slots[field].field.representation is :reserved(_)
-  claim every value: Int {
-    if result.is_unused(value) { @is_spare(field, value) }
-  }
+  claim @has_usage(field, result)
 
   claim never panics
 
   slot = @layout.slots[field]
   var usage = Usage(slot.field.kind, 2 * (@size + slot.markers.size + 1))
+  spec empty = usage
   for done, marker in slot.markers {
     invariant every value: Int {
-      if usage.is_unused(value) {
-        slot.field.kind.has(value) and every i in 0..done { slot.markers[i].value != value }
-      }
+      usage.is_unused(value)
+        == (empty.is_unused(value) and every i in 0..done { slot.markers[i].value != value })
     }
 
     usage.note(marker.value)
@@ -483,10 +483,10 @@ fn Batch.usage(self, field: Int) -> Usage {
 
   for record in 0..@size {
     invariant every value: Int {
-      if usage.is_unused(value) {
-        slot.field.can_store(:number(value))
-          and every done in 0..record { @layout.value_in(@bytes, done, field) != value }
-      }
+      usage.is_unused(value)
+        == (empty.is_unused(value)
+          and slot.field.can_store(:number(value))
+          and every done in 0..record { @layout.value_in(@bytes, done, field) != value })
     }
 
     usage.note(slot.value.load(@bytes, record * @layout.record_size))

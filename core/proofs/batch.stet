@@ -83,3 +83,34 @@ proof fn roomier_layout_fits(records: View, layout: Layout) {
   require every i, slot in records.layout.slots { has_room_of(layout.slots[i].field, slot.field) }
   claim can_convert(records, layout)
 }
+
+// Whether the unused values are just the field's spare ones, in a window that's larger than all
+// that's used.
+spec fn Batch.has_usage(self, field: Int, usage: Usage) -> Bool {
+  @layout.slots.get(field) is some(slot) and every value: Int {
+    usage.is_unused(value)
+      == (@is_spare(field, value)
+        and slot.field.kind.highest() - value < 2 * (@size + slot.markers.size + 1))
+  }
+}
+
+// If a field has a spare value anywhere, it has one in the window.
+proof fn window_has_spare(batch: Batch, field: Int, usage: Usage) {
+  require batch.has_usage(field, usage)
+  claim every value: Int {
+    if batch.is_spare(field, value) {
+      any other: Int { usage.is_unused(other) }
+    }
+  } by {
+    slot = batch.layout.slots[field]
+    used = slot.markers.map(marker => marker.value)
+      + range_list(0, batch.size).map(record => batch.layout.value_in(batch.bytes, record, field))
+    top = slot.field.kind.highest()
+    prove not usage.is_unused(value)
+    prove every other in top - used.size..top + 1 { used.has(other) } by {
+      prove not usage.is_unused(other)
+    }
+
+    pigeonhole(range_list(top - used.size, top + 1), other => other, used)
+  }
+}
