@@ -54,14 +54,29 @@ bench/main.stet times 10 million records of eight fields. On four cores, in nano
 A write that changes the layout visits every record, unless it only takes free codes. Moving a marker took 0.1 s in that batch. A cell's cost also grows with its field's number of markers: with all 256 reasons, compacting took about 100 ns a cell.
 
 ## What's proved
-- A single cell that a field encodes is decoded as the same number, or as a blank with the same reason. A number is refused exactly when it's out of range or reserved, and a blank when its reason has no marker.
-- No reserved value or code in a layout has two meanings. That's checked whenever a layout is made or its reserved values change, and proved for taking a free code.
-- The search for a free code finds one if there is any: the lowest that's 0 or more, or else the negative one nearest 0.
-- When compacting, given a field's reasons and its unused values, values are reserved exactly when there are enough, and only from among those. Every reason gets a marker, and a bitmap or a code has no bit to spare.
-- `set` and `push` fail only for a number that's out of range, and then they change nothing.
-- A write never leaves a field with fewer bits for marking blanks than it had.
+These hold for every layout and any number of records, from the calls above down to the bits, and through the vector code and the work on several cores.
 
-## What's only tested or checked
-- Finding the reasons and unused values is only tested. So are putting bits in their places, the vector code that converts whole batches, checking a layout for overlaps, saving a layout, that a write leaves other cells alone, and that one which can take a free code does, and moves nothing. Most of these are compared, on random layouts, with a plain version that works a bit at a time (tests/model.tests).
-- Every conversion, including compacting, checks each number against the target's range and reserved values, and each blank against its markers.
-- An index that's out of range panics, as does a `push` with the wrong number of cells.
+- **Layouts.** No marker has two meanings, and each fits its bits. Each field has its own name, and no two values, bitmap bits or codes share a bit or go past the record's end. `Layout.new` puts each field where it was asked to, and it and `Layout.packed` only refuse a description that has a flaw.
+- **Reading.** `View.new` refuses exactly the bytes that have a partial record or an unknown code. A cell is read as a blank exactly where its bits hold a marker, and has that marker's reason. Otherwise it's the number in its bits, in its byte order.
+- **Surveying.** The counts of numbers and of each reason are exact. The unused values are the highest that no number equals, and a list is only short if there are no more.
+- **Converting.** Every number stays the same number, and every blank keeps its reason. Records are refused exactly when the field names differ, or the target can't store one of the cells.
+- **Compacting.** Every cell is kept in the same way, so no reserved value equals a real one. No other representation could store a field's cells with fewer added bits, and a record has no byte to spare.
+- **Writing.** After `set` or `push`, what was written reads back and every other cell is as it was, even if a marker moved or the batch was laid out again. They fail exactly for a number that's out of range, and then change nothing.
+- **What a write does to the layout.** It returns `:in_place` exactly when the layout could already store its cells, and then the layout is the same. If each cell fits or its field has a free code, no field moves and no other record's bytes change. A field never loses a reason or a bit for marking blanks, and keeps its name, its kind and its index.
+- **Panics.** Making a layout or a view, reading, surveying, converting, compacting and writing never panic, apart from the mistakes below. Making a view, surveying, converting, compacting and writing always come to an end.
+
+The proofs take the claims of Stet's own libraries as given, and don't cover running out of memory. `stet prove --list-claims` lists them. Lemmas are in core/proofs/.
+
+## What's only tested
+Most of these are compared, on random layouts, with a plain version that works a bit at a time (tests/model.tests).
+
+- That a saved layout reads back the same. Any that does read back has all that's proved of layouts.
+- Which flaw, cell or code a refusal names, and that it's the first.
+- That padding, and the value beside a blank's bitmap bit or code, are written as 0, and that the first of a reason's markers is the one that's written.
+- Which of the possible markers is chosen: which reason gets which unused value, which code a write takes, that only the marker which collided moves, and that a counter seldom collides. The search for a free code is proved to find the one that NOTES.md describes.
+- That a write leaves the fields in their places when it can reserve another value. The search for that value is proved to find one if there is any.
+- Where `Layout.packed` puts each field, and that a write which lays the batch out again gives a field no more bits than it needs or had.
+- `layout.find` and `layout.placed_fields`.
+
+## What's checked at run time
+An index that's out of range panics, as do `unsigned(64)` and a `push` with the wrong number of cells. So does converting, compacting or laying a batch out again, if the result would have more bytes than an Int can count.
