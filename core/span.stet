@@ -49,6 +49,12 @@ internal inline fn Span.from_bits(self, word: u64) -> Int {
 
   raw = if @is_swapped { word.swap_bytes() >> (64 - @kind.bits) } else { word & @mask() }
 
+  // Putting the bits in order and extending the sign are far quicker to prove apart.
+  proof {
+    puts_bits_in_order(self, word, raw)
+    sign_keeps_low_bits(@kind, raw)
+  }
+
   // This extends the sign without an arithmetic shift, which AVX2 lacks.
   sign = u64(Int(@kind.is_signed)) << (@kind.bits - 1)
   Int.wrap((raw ^ sign) -% sign)

@@ -57,3 +57,20 @@ internal proof fn same_bits_same_byte(a: [u8], b: [u8], at: Int) {
   require every n in 0..8 { bit_at(a, 8 * at + n) == bit_at(b, 8 * at + n) }
   claim a[at] == b[at]
 }
+
+proof fn puts_bits_in_order(span: Span, word: u64, raw: u64) {
+  require raw
+    == if span.is_swapped { word.swap_bytes() >> (64 - span.kind.bits) } else { word & span.mask() }
+  claim every n in 0..64 {
+    if n < span.kind.bits { has_bit(raw, n) == has_bit(word, span.place_of(n)) }
+  } by bits
+}
+
+proof fn sign_keeps_low_bits(kind: Kind, raw: u64) {
+  spec sign = u64(Int(kind.is_signed)) << (kind.bits - 1)
+  claim every n in 0..64 {
+    if n < kind.bits {
+      has_bit(u64.wrap(Int.wrap((raw ^ sign) -% sign)), n) == has_bit(raw, n)
+    }
+  } by bits
+}
