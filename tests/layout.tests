@@ -84,3 +84,11 @@ test "places that don't work are refused" {
   crossing = [Placed { field: plain, at: 8 }, Placed { field: flagged, at: 1, tag_at: 0 }]
   expect Layout.new(2, crossing) fails :bad_field("a", :overlap)
 }
+
+// Some formats mark a blank with any negative number. This is very slow if each marker is compared
+// with all the others.
+test "a field can reserve a quarter of a million values" {
+  markers = List.filled_by(1 << 18, i => Marker { value: -1 - i, reason: 1 })
+  field = Field { name: "a", kind: signed(19), representation: :reserved(markers) }
+  expect Layout.packed([field]).field(0) == field
+}
