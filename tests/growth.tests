@@ -1,0 +1,42 @@
+// A layout may come from a file, so no call's work may grow with the square of its size. At these
+// sizes, such a call would use up a test's limit on steps.
+import blanks {
+  Batch, Cell, Codes, Field, Layout, Marker, Representation, Survey, View, signed, unsigned,
+}
+import bytes
+import random
+import ./samples { cells_of }
+
+// Writes the records, and takes them through each of the package's other calls.
+fn expect_every_call_works(fields: [Field], records: [List<Cell>]) {
+  layout = Layout.packed(fields)
+  expect bytes.try_decode<Layout>(bytes.encode(layout)) == layout
+
+  var batch = Batch(layout)
+  for cells in records { expect batch.push(cells) == :layout_changed }
+  view = View.new(batch.layout, batch.bytes)
+  expect cells_of(view) == records and Survey(view).fields.size == fields.size
+  expect Batch.convert(Batch.compact(view).view(), batch.layout) == batch
+}
+
+test "every call copes with a field that has very many markers" {
+  kind = unsigned(18)
+  var values = List.filled_by(kind.highest() - 1, i => i + 1), rng = random.new(1)
+  if each(false, true) { rng.shuffle(edit values) }
+  markers = values.map(value => Marker { value, reason: u8(value % 3) })
+  representation = each(Representation.reserved(markers), :codes(Codes { kind, markers }))
+
+  // Two values are spare, and one code. These use them up, and then need a new layout.
+  collision: List<Cell> = if representation is :reserved(_) { [:number(1)] } else { [] }
+  cells = collision + [Cell.blank(3), :blank(4)]
+  expect_every_call_works([Field { name: "a", kind, representation }], cells.map(cell => [cell]))
+}
+
+test "every call copes with very many fields" {
+  count = 100_000
+  fields = List.filled_by(count, i => Field { name: "f{i}", kind: signed(1) })
+
+  // Each field reserves a value, moves it, takes a bitmap, and then takes codes.
+  cells = [Cell.blank(1), :number(0), :number(-1), :blank(2)]
+  expect_every_call_works(fields, cells.map(cell => List.filled(count, cell)))
+}
