@@ -171,7 +171,7 @@ internal spec fn Representation.can_mark(self, reason: Reason) -> Bool {
 }
 
 // Whether no stored number has two meanings.
-internal fn Representation.is_unambiguous(self) -> Bool {
+internal spec fn Representation.is_unambiguous(self) -> Bool {
   match self {
     :reserved(markers) => have_different_values(markers)
     :bitmap(_) => true
@@ -180,10 +180,19 @@ internal fn Representation.is_unambiguous(self) -> Bool {
   }
 }
 
-fn have_different_values(markers: [Marker]) -> Bool {
+spec fn have_different_values(markers: [Marker]) -> Bool {
   every i in 0..markers.size {
     every j in 0..i { markers[i].value != markers[j].value }
   }
+}
+
+// A field may have very many markers, so this doesn't compare each pair of them.
+internal fn Representation.has_ambiguous_marker(self) -> Bool {
+  claim result == not @is_unambiguous()
+
+  markers = @markers()
+  values = Set.of(markers.map(marker => marker.value))
+  values.size < markers.size or (self is :codes(codes) and values.has(codes.present))
 }
 
 // Whether each reserved value or code fits in the bits that will hold it, in a field of this kind.

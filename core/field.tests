@@ -43,8 +43,8 @@ test "a code that has no meaning isn't read as a number" {
 
 test "a reason may have two markers, but a marker can't have two meanings" {
   nine = Marker { value: 9, reason: 1 }
-  expect Representation.reserved([nine, Marker { value: 8, reason: 1 }]).is_unambiguous()
-  expect not Representation.reserved([nine, Marker { value: 9, reason: 2 }]).is_unambiguous()
-  expect not Representation.codes(Codes { kind: byte, present: 9, markers: [nine] })
-    .is_unambiguous()
+  expect not Representation.reserved([nine, Marker { value: 8, reason: 1 }]).has_ambiguous_marker()
+  expect Representation.reserved([nine, Marker { value: 9, reason: 2 }]).has_ambiguous_marker()
+  expect Representation.codes(Codes { kind: byte, present: 9, markers: [nine] })
+    .has_ambiguous_marker()
 }

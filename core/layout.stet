@@ -378,7 +378,7 @@ internal fn Layout.set_reserved(edit self, index: Int, markers: List<Marker>) {
   slot = @slots[index]
   field = Field { ..slot.field, representation: :reserved(markers) }
   if slot.tag is not none
-      or not field.representation.is_unambiguous()
+      or field.representation.has_ambiguous_marker()
       or not field.representation.fits(field.kind) {
     panic("a field can't reserve these values")
   }
@@ -427,7 +427,7 @@ fn slot_for(placed: Placed, record_size: Size) -> Slot fails BadLayout {
   claim succeeds == placed.is_valid(record_size)
 
   field = placed.field
-  if not field.representation.is_unambiguous() { fail :bad_field(field.name, :ambiguous_marker) }
+  if field.representation.has_ambiguous_marker() { fail :bad_field(field.name, :ambiguous_marker) }
   if not field.representation.fits(field.kind) { fail :bad_field(field.name, :marker_out_of_range) }
 
   tag: Span? = match (field.representation.tag_kind(), placed.tag_at) {
