@@ -1,11 +1,3 @@
-test "a big-endian number has its high byte first" {
-  span = Span { at: 8, kind: Kind { bits: 24, is_signed: true }, is_swapped: true }
-  var bytes: List<u8> = [7, 0xff, 0xfe, 0x00]
-  expect span.load(bytes, 0) == -512
-  span.store(edit bytes, 0, 0x010203)
-  expect bytes == [7, 1, 2, 3]
-}
-
 fn bit(bytes: [u8], at: Int) -> Int { Int(bytes[at / 8] >> (at % 8)) & 1 }
 
 test "a store sets just its own bits, for every width and shift, up to the last byte" {

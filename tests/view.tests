@@ -1,10 +1,25 @@
-import blanks { Codes, Field, Layout, Representation, UnknownCode, View, unsigned }
+import blanks {
+  Batch, Codes, Field, Layout, Placed, Representation, UnknownCode, View, signed, unsigned,
+}
 import ./samples { cells_of, report_bytes, report_cells, report_layout }
 
 test "all three representations are read in place" {
   layout = report_layout()
   expect cells_of(View.new(layout, report_bytes)) == report_cells
   expect View.new(layout, []).size == 0
+}
+
+test "a big-endian number has its high byte first" {
+  layout = Layout.new(4, [
+    Placed { field: Field { name: "a", kind: unsigned(8) }, at: 0 },
+    Placed { field: Field { name: "b", kind: signed(24) }, at: 8, order: :big },
+  ])
+
+  records = View.new(layout, [7, 0xff, 0xfe, 0x00])
+  expect records.get(0, 1) == :number(-512)
+  var batch = Batch.convert(records, layout)
+  batch.set(0, 1, :number(0x010203))
+  expect batch.bytes == [7, 1, 2, 3]
 }
 
 test "a record that's cut short is refused" {
