@@ -21,6 +21,8 @@ test "fields are matched by name" {
   expect Batch.convert(records, Layout.packed([soap, extra, masks, gloves])) fails UnmatchedField {
     name: "gauze",
   }
+
+  expect "{UnmatchedField { name: "gauze" }}" == "only one of the two layouts has the field gauze"
 }
 
 test "a conversion that would lose something says what, and where" {

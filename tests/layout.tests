@@ -1,4 +1,6 @@
-import blanks { Bitmap, Codes, Field, Layout, Marker, Placed, Representation, signed, unsigned }
+import blanks {
+  BadLayout, Bitmap, Codes, Field, Layout, Marker, Placed, Representation, signed, unsigned,
+}
 
 fn byte_field(name: Str, representation: Representation = :reserved([])) -> Field {
   Field { name, kind: unsigned(8), representation }
@@ -83,6 +85,11 @@ test "places that don't work are refused" {
 
   crossing = [Placed { field: plain, at: 8 }, Placed { field: flagged, at: 1, tag_at: 0 }]
   expect Layout.new(2, crossing) fails :bad_field("a", :overlap)
+}
+
+test "a refusal says what's wrong, and with which field" {
+  expect "{BadLayout.no_fields}" == "a layout needs at least one field"
+  expect "{BadLayout.bad_field("a", :overlap)}" == "the field a uses a bit that's already in use"
 }
 
 // Some formats mark a blank with any negative number. This is very slow if each marker is compared

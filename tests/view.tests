@@ -1,5 +1,6 @@
 import blanks {
-  Batch, Codes, Field, Layout, Placed, Representation, UnknownCode, View, signed, unsigned,
+  BadRecords, Batch, Codes, Field, Layout, Placed, Representation, UnknownCode, View, signed,
+  unsigned,
 }
 import ./samples { cells_of, report_bytes, report_cells, report_layout }
 
@@ -49,4 +50,10 @@ test "an earlier record's unknown code is reported, though it's in a later field
     field: "b",
     code: 7,
   })
+}
+
+test "a refusal says which record can't be read" {
+  unknown = BadRecords.unknown_code(UnknownCode { record: 4, field: "soap", code: 63 })
+  expect "{unknown}" == "record 4 has the unknown code 63 for soap"
+  expect "{BadRecords.partial_record(2)}" == "record 2 is cut short"
 }
