@@ -56,7 +56,8 @@ A write that changes the layout visits every record, unless it only takes free c
 ## What's proved
 These hold for every layout and any number of records, from the calls above down to the bits, and through the vector code and the work on several cores.
 
-- **Layouts.** No marker has two meanings, and each fits its bits. Each field has its own name, and no two values, bitmap bits or codes share a bit or go past the record's end. `Layout.new` puts each field where it was asked to, and it and `Layout.packed` only refuse a description that has a flaw.
+- **Layouts.** No marker has two meanings, and each fits its bits. Each field has its own name, and no two values, bitmap bits or codes share a bit or go past the record's end. `Layout.new` puts each field where it was asked to, and it and `Layout.packed` only refuse a description that has a flaw. `layout.find` gives the field that has a name, exactly when there is one.
+- **Saving.** The description that's saved, which is `record_size` and `placed_fields()`, always makes the same layout again.
 - **Reading.** `View.new` refuses exactly the bytes that have a partial record or an unknown code. A cell is read as a blank exactly where its bits hold a marker, and has that marker's reason. Otherwise it's the number in its bits, in its byte order.
 - **Surveying.** The counts of numbers and of each reason are exact. The unused values are the highest that no number equals, and a list is only short if there are no more.
 - **Converting.** Every number stays the same number, and every blank keeps its reason. Records are refused exactly when the field names differ, or the target can't store one of the cells.
@@ -70,13 +71,12 @@ The proofs take the claims of Stet's own libraries as given, and don't cover run
 ## What's only tested
 Most of these are compared, on random layouts, with a plain version that works a bit at a time (tests/model.tests).
 
-- That a saved layout reads back the same. Any that does read back has all that's proved of layouts.
+- That a saved description survives being turned into bytes and back. Any layout that's read back has all that's proved of layouts.
 - Which flaw, cell or code a refusal names, and that it's the first.
 - That padding, and the value beside a blank's bitmap bit or code, are written as 0, and that the first of a reason's markers is the one that's written.
 - Which of the possible markers is chosen: which reason gets which unused value, which code a write takes, that only the marker which collided moves, and that a counter seldom collides. The search for a free code is proved to find the one that NOTES.md describes.
 - That a write leaves the fields in their places when it can reserve another value. The search for that value is proved to find one if there is any.
 - Where `Layout.packed` puts each field, and that a write which lays the batch out again gives a field no more bits than it needs or had.
-- `layout.find` and `layout.placed_fields`.
 
 ## What's checked at run time
 An index that's out of range panics, as do `unsigned(64)` and a `push` with the wrong number of cells. So does converting, compacting or laying a batch out again, if the result would have more bytes than an Int can count.

@@ -102,6 +102,31 @@ internal spec fn Slot.is_apart_from(self, other: Slot) -> Bool {
   @avoids(other.value) and (if other.tag is some(tag) { @avoids(tag) })
 }
 
+// Returns a description that asks for this slot.
+fn Slot.placed(self) -> Placed {
+  is_big = @value.is_swapped or (@tag is some(tag) and tag.is_swapped)
+  Placed {
+    field: @field,
+    at: @value.at,
+    tag_at: @tag?.at,
+    order: if is_big { :big } else { :little },
+  }
+}
+
+// Whether one byte order accounts for both its value and its tag, as a Placed needs.
+spec fn Slot.has_one_order(self) -> Bool {
+  (not @value.is_swapped and (if @tag is some(tag) { not tag.is_swapped }))
+    or (is_big_endian(@value) and (if @tag is some(tag) { is_big_endian(tag) }))
+}
+
+spec fn is_big_endian(span: Span) -> Bool {
+  if span.is_swapped {
+    span.at % 8 == 0 and span.kind.bits > 8
+  } else {
+    span.at % 8 + span.kind.bits <= 8
+  }
+}
+
 // The cell in the record that starts at the given byte, or none if its code has no meaning.
 internal spec fn Slot.cell_in(self, bytes: [u8], start: Int) -> Cell? {
   tag = if @tag is some(span) { span.value_in(bytes, start) } else { 0 }
@@ -116,6 +141,8 @@ pub type Layout { pub readonly record_size: Size, internal readonly slots: List<
   // Each field has a name and bits of its own, inside the record.
   claim every slot in @slots { slot.is_within(@record_size) }
   claim have_different_names(@slots) and are_apart(@slots) and @slots.size > 0
+  // Each field can be described again, so that the layout can be saved.
+  claim every slot in @slots { slot.has_one_order() }
 
 spec fn have_different_names(slots: [Slot]) -> Bool {
   every j in 0..slots.size {
@@ -151,6 +178,11 @@ pub Layout is StandIn {
   }
 }
 
+// With any other layout, a batch's blanks could be read as numbers.
+pub proof fn saved_layout_reads_back(layout: Layout) {
+  claim Layout.from_stand_in(layout.stand_in()) == layout
+}
+
 // Describes records whose fields are in given places, such as those of another program.
 pub fn Layout.new(record_size: Size, fields: [Placed]) -> Layout fails BadLayout {
   spec wanted = fields.map(placed => placed.slot())
@@ -175,7 +207,10 @@ pub fn Layout.new(record_size: Size, fields: [Placed]) -> Layout fails BadLayout
     }
 
     invariant every slot in slots {
-      slot.is_valid() and slot.is_within(record_size) and names.has(slot.field.name)
+      slot.is_valid()
+        and slot.is_within(record_size)
+        and slot.has_one_order()
+        and names.has(slot.field.name)
     }
 
     invariant have_different_names(slots)
@@ -333,19 +368,22 @@ pub fn Layout.field(self, index: Int) -> read Field {
 }
 
 // Returns the index of the field that has this name.
-pub fn Layout.find(self, name: Str) -> Int? { @slots.find_where(slot => slot.field.name == name) }
+pub fn Layout.find(self, name: Str) -> Int? {
+  claim every index: Int {
+    (result == index) == (0 <= index < @field_count() and @field(index).name == name)
+  }
+
+  @slots.find_where(slot => slot.field.name == name)
+}
 
 // Returns what Layout.new needs, along with record_size, to make this layout again.
 pub fn Layout.placed_fields(self) -> List<Placed> {
-  @slots.map(slot => {
-    is_big = slot.value.is_swapped or (slot.tag is some(tag) and tag.is_swapped)
-    Placed {
-      field: slot.field,
-      at: slot.value.at,
-      tag_at: slot.tag?.at,
-      order: if is_big { :big } else { :little },
-    }
-  })
+  claim result.size == @slots.size
+    and every i, placed in result { placed.is_valid(@record_size) and placed.slot() == @slots[i] }
+
+  claim never panics
+
+  @slots.map(slot => slot.placed())
 }
 
 // Whether two layouts have their fields and tags in the same places.
@@ -421,7 +459,10 @@ internal fn Layout.take_free_code(edit self, index: Int, reason: Reason) -> Bool
 
 fn slot_for(placed: Placed, record_size: Size) -> Slot fails BadLayout {
   claim if succeeds {
-    result == placed.slot() and result.is_valid() and result.is_within(record_size)
+    result == placed.slot()
+      and result.is_valid()
+      and result.is_within(record_size)
+      and result.has_one_order()
   }
 
   claim succeeds == placed.is_valid(record_size)
