@@ -39,8 +39,15 @@ pub type UnmatchedField = convert.UnmatchedField
 
 pub fn unsigned(bits: Width) -> Kind {
   require bits < 64
+  claim every value: Int { result.has(value) == (0 <= value < 1 << bits) }
 
   Kind { bits, is_signed: false }
 }
 
-pub fn signed(bits: Width) -> Kind { Kind { bits, is_signed: true } }
+pub fn signed(bits: Width) -> Kind {
+  claim every value: Int {
+    result.has(value) == (-(1 << (bits - 1)) <= value < 1 << (bits - 1))
+  }
+
+  Kind { bits, is_signed: true }
+}

@@ -88,7 +88,11 @@ Batch is Equal
 pub type Write = in_place | layout_changed
 
 // Starts a batch with no records. Its fields needn't have markers, since writes add them.
-pub fn Batch.new(take layout: Layout) -> Batch { Batch { layout, bytes: [], size: 0 } }
+pub fn Batch.new(take layout: Layout) -> Batch {
+  claim result.layout == layout and result.size == 0
+
+  Batch { layout, bytes: [], size: 0 }
+}
 
 // Copies records into another layout, whose fields have the same names in any order. It fails at
 // the first cell that the layout can't store exactly. Padding isn't copied.

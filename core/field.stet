@@ -197,6 +197,11 @@ internal fn Representation.has_ambiguous_marker(self) -> Bool {
 
 // Whether each reserved value or code fits in the bits that will hold it, in a field of this kind.
 internal fn Representation.fits(self, kind: Kind) -> Bool {
+  spec holder = @tag_kind() else kind
+
+  claim result
+    == (holder.has(@present_tag()) and @markers().all(marker => holder.has(marker.value)))
+
   match self {
     :reserved(markers) => markers.all(marker => kind.has(marker.value))
     :bitmap(_) => true

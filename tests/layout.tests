@@ -55,6 +55,8 @@ test "markers that could be misread are refused" {
 test "fields need different names" {
   expect Layout.packed([]) fails :no_fields
   expect Layout.packed([byte_field("a"), byte_field("a")]) fails :bad_field("a", :repeated_name)
+  fields = ["a", "b", "c", "b", "a"].map(name => byte_field(name))
+  expect Layout.packed(fields) fails :bad_field("b", :repeated_name)
 }
 
 test "places that don't work are refused" {
