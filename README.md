@@ -63,7 +63,7 @@ These hold for every layout and any number of records, from the calls above down
 - **Converting.** Every number stays the same number, and every blank keeps its reason. Records are refused exactly when the field names differ, or the target can't store one of the cells.
 - **Compacting.** Every cell is kept in the same way, so no reserved value equals a real one. No other representation could store a field's cells with fewer added bits, and a record has no byte to spare.
 - **Writing.** After `set` or `push`, what was written reads back and every other cell is as it was, even if a marker moved or the batch was laid out again. They fail exactly for a number that's out of range, and then change nothing.
-- **What a write does to the layout.** It returns `:in_place` exactly when the layout could already store its cells, and then the layout is the same. If each cell fits or its field has a free code, no field moves and no other record's bytes change. A field never loses a reason or a bit for marking blanks, and keeps its name, its kind and its index.
+- **What a write does to the layout.** It returns `:in_place` exactly when the layout could already store its cells, and then the layout is the same. If each cell fits or its field has a free code, no field moves and no other record's bytes change. Nor does any field move if the fields that are short of room reserve values, and each has one that no record or marker uses. A field never loses a reason or a bit for marking blanks, and keeps its name, its kind and its index.
 - **Panics.** Making a layout or a view, reading, surveying, converting, compacting and writing never panic, apart from the mistakes below. Making a view, surveying, converting, compacting and writing always come to an end.
 
 The proofs take the claims of Stet's own libraries as given, and don't cover running out of memory. `stet prove --list-claims` lists them. Lemmas are in core/proofs/.
@@ -75,7 +75,6 @@ Most of these are compared, on random layouts, with a plain version that works a
 - Which flaw, cell or code a refusal names, and that it's the first.
 - That padding, and the value beside a blank's bitmap bit or code, are written as 0, and that the first of a reason's markers is the one that's written.
 - Which of the possible markers is chosen: which reason gets which unused value, which code a write takes, that only the marker which collided moves, and that a counter seldom collides. The search for a free code is proved to find the one that NOTES.md describes.
-- That a write leaves the fields in their places when it can reserve another value. The search for that value is proved to find one if there is any.
 - Where `Layout.packed` puts each field, and that a write which lays the batch out again gives a field no more bits than it needs or had.
 
 ## What's checked at run time

@@ -60,6 +60,11 @@ spec fn Batch.has_room(self, field: Int, cell: Cell) -> Bool {
       and @layout.slots[field].field.representation.has_free_code())
 }
 
+// Whether a field has room for a cell, or can make it by reserving another value.
+spec fn Batch.can_stay(self, field: Int, cell: Cell) -> Bool {
+  @has_room(field, cell) or any value: Int { @is_spare(field, value) }
+}
+
 // Whether one cell is now the given one, and all the others are as they were.
 spec fn is_set(was: Batch, now: Batch, record: Int, field: Int, cell: Cell) -> Bool {
   now.size == was.size and every r in 0..was.size {
@@ -162,6 +167,9 @@ pub fn Batch.set(edit self, record: Int, field: Int, cell: Cell) -> ignorable Wr
     @layout.has_places_of(old @layout) and @layout.keeps_other_records(old @bytes, @bytes, record)
   }
 
+  // Nor does any field move while there's an unused value to reserve.
+  claim if (old self).can_stay(field, cell) { @layout.has_places_of(old @layout) }
+
   claim never panics except [too_large]
   claim terminates
 
@@ -194,6 +202,11 @@ pub fn Batch.push(edit self, cells: [Cell]) -> ignorable Write fails CantStore {
   claim if succeeds and result == :in_place { @layout == old @layout }
   claim if succeeds and every field, cell in cells { (old self).has_room(field, cell) } {
     @layout.has_places_of(old @layout) and (old @bytes).is_prefix_of(@bytes)
+  }
+
+  // Nor does any field move while there are unused values to reserve.
+  claim if every field, cell in cells { (old self).can_stay(field, cell) } {
+    @layout.has_places_of(old @layout)
   }
 
   claim never panics except [too_large]
@@ -286,6 +299,10 @@ fn Batch.make_room(edit self, misfits: [(Int, Cell)]) {
     @layout.has_places_of(old @layout) and @bytes == old @bytes
   }
 
+  claim if every (field, cell) in misfits { (old self).can_stay(field, cell) } {
+    @layout.has_places_of(old @layout)
+  }
+
   claim never panics except [too_large]
 
   var crowded = List<(Int, Cell)>()
@@ -315,7 +332,10 @@ fn Batch.make_room(edit self, misfits: [(Int, Cell)]) {
       crowded.is_empty() and @bytes == old @bytes
     }
 
+    invariant every (index, misfit) in crowded { not (old self).can_stay(index, misfit) }
+
     prove @layout.slots[field] == (old @layout.slots)[field]
+    proof stays_spare(old self, self, field)
     has_room = match @layout.field(field).representation {
       :reserved(_) => @reserve_another_value(field, cell)
       :bitmap(_) => false

@@ -56,6 +56,15 @@ spec fn Batch.is_spare(self, field: Int, value: Int) -> Bool {
     and every record in 0..@size { @layout.value_in(@bytes, record, field) != value }
 }
 
+// Making room in other fields takes no spare value from this one.
+proof fn stays_spare(was: Batch, now: Batch, field: Int) {
+  require now.size == was.size and keeps_cells(was, now) and now.layout.has_places_of(was.layout)
+  require 0 <= field < was.layout.slots.size and now.layout.slots[field] == was.layout.slots[field]
+  claim every value: Int {
+    if was.is_spare(field, value) { now.is_spare(field, value) }
+  }
+}
+
 // Whether the first `done` records have had one field's value replaced, and no other cell has
 // changed.
 spec fn is_replaced(
