@@ -141,15 +141,14 @@ proof fn needs_room(field: Field, reasons: [Reason], unused: [Int], cells: [Cell
   }
 
   if field.representation is :bitmap(bitmap) {
+    // A bitmap has room for just one reason.
     pigeonhole(reasons, reason => reason, [bitmap.reason])
   }
 
   if field.representation is :codes(codes) {
     values = marker_values(codes.markers, reasons) + [codes.present]
     pigeonhole_in_range(values, value => value, codes.kind.lowest(), codes.kind.highest() + 1)
-    prove codes.kind.highest() + 1 - codes.kind.lowest() == 1 << codes.kind.bits by {
-      cases codes.kind.bits
-    }
+    prove codes.kind.highest() + 1 - codes.kind.lowest() == 1 << codes.kind.bits
   }
 }
 
