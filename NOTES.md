@@ -2,6 +2,8 @@
 
 ## Open questions about the spec
 - **May a field be narrowed?** The spec chooses among three ways to mark a blank, so a field keeps the width that its caller gave it, and "smallest" counts only the bits that are added to mark blanks.
+- **Should a field whose marker keeps colliding take a bitmap or codes?** Today it reserves values for as long as one is unused, and each collision visits every record. So a cell that cycles through all of a narrow field's unused values can do that on every write. Taking a tag after some number of moves would stop it, but would add bits and lay the batch out again, which other readers of its bytes would notice.
+- **Does any format mark blanks with a whole range of values, such as every negative number?** Today each value is a marker of its own, and a cell's cost grows with their number. Ranges would keep that cost flat, but would change `Marker` and the saved layout.
 
 ## Rules that must always hold
 1. A real number never turns into a blank, or into another number.
@@ -17,7 +19,7 @@
 ## Other rules
 - A bitmap holds one reason.
 - Compacting reserves the highest unused values, and gives the highest to the lowest reason. It drops reasons that no cell has.
-- When a number collides with a marker, only that marker moves, to an unused value that's picked pseudo-randomly, so that a counter doesn't keep colliding. The same writes always give the same bytes.
+- When a number collides with a marker, only that marker moves, to an unused value that's picked pseudo-randomly, so that a counter doesn't collide at each step. One that wraps around still collides about twice each time around. The same writes always give the same bytes.
 - If a field has no unused value left, it takes a bitmap or codes. The whole batch is then laid out as `Layout.packed` would, in little-endian order.
 - A new reason in a field with codes takes the lowest free code that's 0 or more, or else the free negative code nearest 0. The code that means a number is never free. Nothing moves, but the write still returns `:layout_changed`.
 - If no code is free, the batch is laid out again. That field's codes become unsigned, with 0 for a number and one code for each reason, from 1 up. They get the fewest bits that hold its reasons, but never fewer than they had.

@@ -45,13 +45,16 @@ That prints `number(255)`, `number(0)`, `blank(1)` and `blank(2)`. demo/main.ste
 
 - A field is a whole number, signed in 1 to 64 bits or unsigned in 1 to 63. A reason is a number from 0 to 255.
 - **Keep a batch's layout with its bytes,** since its markers depend on its data. Save it with `bytes.encode(batch.layout)`, and read it with `bytes.try_decode<Layout>(saved)`. For a program that expects one fixed layout, convert to that layout last.
+- A saved layout has no checksum, so a damaged one may read back as a different layout. If it comes from outside, check its `record_size` before you convert to it or push, since that decides how much is allocated.
 - A new reason takes a free code if its field has one, and nothing moves. If a field has run out of codes or unused values, or its bitmap gets a second reason, the whole batch is laid out again.
 - Bits that no field describes are padding, and aren't copied. Describe every field that you want to keep.
 
 ## Speed
 bench/main.stet times 10 million records of eight fields. On four cores, in nanoseconds a cell, a survey took 0.8, a conversion 1.2 and compacting 2.0. On one core they take about four times as long. `get` took 11, and `set` and `push` about 20.
 
-A write that changes the layout visits every record, unless it only takes free codes. Moving a marker took 0.1 s in that batch. A cell's cost also grows with its field's number of markers: with all 256 reasons, compacting took about 100 ns a cell.
+A write that changes the layout visits every record, unless it only takes free codes. Moving a marker took 0.1 s in that batch. **That can happen on every write,** if a few cells keep cycling through all the values that the other records leave unused. In a million records, 3,000 such writes to a 2-bit field took 23 s. Give a field like that a bitmap or codes from the start, which no write takes away.
+
+A cell's cost also grows with its field's number of markers. Compacting took about 100 ns a cell with 256 of them, and 6,000 with 32,768.
 
 ## What's proved
 These hold for every layout and any number of records, from the calls above down to the bits, and through the vector code and the work on several cores.
@@ -74,8 +77,9 @@ Most of these are compared, on random layouts, with a plain version that works a
 - That a saved description survives being turned into bytes and back. Any layout that's read back has all that's proved of layouts.
 - Which flaw, cell or code a refusal names, and that it's the first.
 - That padding, and the value beside a blank's bitmap bit or code, are written as 0, and that the first of a reason's markers is the one that's written.
-- Which of the possible markers is chosen: which reason gets which unused value, which code a write takes, that only the marker which collided moves, and that a counter seldom collides. The search for a free code is proved to find the one that NOTES.md describes.
+- Which of the possible markers is chosen: which reason gets which unused value, which code a write takes, that only the marker which collided moves, and that counting once through a field's values seldom collides. The search for a free code is proved to find the one that NOTES.md describes.
 - Where `Layout.packed` puts each field, and that a write which lays the batch out again gives a field no more bits than it needs or had.
+- That no call's work grows with the square of a layout's markers or fields (tests/growth.tests).
 
 ## What's checked at run time
 An index that's out of range panics, as do `unsigned(64)` and a `push` with the wrong number of cells. So does converting, compacting or laying a batch out again, if the result would have more bytes than an Int can count.

@@ -78,6 +78,23 @@ test "counting up or down through a field's values seldom collides" {
   expect batch.get(0, 0) == :blank(not_counted)
 }
 
+test "a counter that wraps around keeps moving a marker, but never changes a bitmap" {
+  has_bitmap = each(false, true)
+  var field = Field { name: "a", kind: unsigned(2) }
+  if has_bitmap {
+    field.representation = :bitmap(Bitmap { reason: not_counted })
+  }
+
+  var batch = Batch(Layout.packed([field])), changes = 0
+  for cell in [Cell.blank(not_counted), :number(0), :number(2)] { batch.push([cell]) }
+  for i in 0..30 {
+    if batch.set(2, 0, :number(1 + (i + 2) % 3)) == :layout_changed { changes += 1 }
+  }
+
+  expect changes == if has_bitmap { 0 } else { 30 }
+  expect cells_of(batch.view()).flatten() == [:blank(not_counted), :number(0), :number(2)]
+}
+
 test "the same writes give the same bytes, though markers move at random" {
   var first = one_field(unsigned(16), [:blank(not_counted)]), second = copy first
   for _ in 0..20 {
