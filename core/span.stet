@@ -85,7 +85,10 @@ internal inline fn Span.load(self, bytes: [u8], start: Int) -> Int {
   first = start + @at / 8
   shift = @at % 8
   var word = load_word(bytes, first) >> shift
-  if shift + @kind.bits > 64 { word |= u64(bytes[first + 8]) <<% (64 - shift) }
+  if shift + @kind.bits > 64 {
+    word |= u64(bytes.get(first + 8) else past_end()) <<% (64 - shift)
+  }
+
   proof {
     if shift + @kind.bits > 64 { byte_bits(bytes, first + 8) }
 
@@ -149,7 +152,12 @@ internal inline fn load_word(bytes: [u8], at: Int) -> u64 {
   claim word_matches(result, bytes, 8 * at, 0, 64)
   claim never panics
 
-  word = if at <= bytes.size - 8 { bytes.load_le64(at) } else { bytes[at..].load_le64_padded() }
+  word = if at <= bytes.size - 8 {
+    bytes.load_le64(at)
+  } else {
+    (bytes.slice(at, bytes.size) else past_end()).load_le64_padded()
+  }
+
   proof if at <= bytes.size - 8 {
     low_bits.load_matches(bytes, at)
   } else {
@@ -158,6 +166,10 @@ internal inline fn load_word(bytes: [u8], at: Int) -> u64 {
 
   word
 }
+
+// Reads are proved never to get here. But they're inlined into programs that import the package,
+// whose checks don't use those proofs, and would warn of a plain index.
+fn past_end() -> never { panic("a read went past the end of its records") }
 
 // Writes eight bytes, apart from those past the end.
 internal inline fn store_word(edit bytes: [u8], at: Int, word: u64) {
