@@ -116,7 +116,7 @@ pub fn Batch.convert(records: View, target: Layout) -> Batch fails UnmatchedFiel
   Batch { layout: target, bytes: converted_bytes(records, target), size: records.size }
 }
 
-// Copies records into the smallest layout that loses nothing.
+// Copies records into the smallest layout that loses nothing, and keeps each field's widths.
 pub fn Batch.compact(records: View) -> Batch {
   claim result.size == records.size and is_smallest_layout(result.layout, records)
   claim every record in 0..records.size {
@@ -285,7 +285,9 @@ fn Batch.check_range(self, record: Size, index: Int, cell: Cell) fails CantStore
   claim never panics
 
   field = @layout.field(index)
-  if cell is :number(value) and not field.kind.has(value) { fail CantStore(record, field, cell) }
+  if cell is :number(value) and not field.stored_kind().has(value) {
+    fail CantStore(record, field, cell)
+  }
 }
 
 // Changes each of these fields so that it can store its cell too. A field keeps every reason that
@@ -494,7 +496,7 @@ fn Batch.usage(self, field: Int) -> Usage {
   claim never panics
 
   slot = @layout.slots[field]
-  var usage = Usage(slot.field.kind, 2 * (@size + slot.markers.size + 1))
+  var usage = Usage(slot.field.stored_kind(), 2 * (@size + slot.markers.size + 1))
   spec empty = usage
   for done, marker in slot.markers {
     invariant every value: Int {
@@ -522,7 +524,7 @@ fn Batch.usage(self, field: Int) -> Usage {
 fn replace_value(layout: Layout, edit bytes: [u8], count: Size, field: Int, from: Int, to: Int) {
   proved require bytes.size == count * layout.record_size
     and 0 <= field < layout.slots.size
-    and layout.slots[field].field.kind.has(to)
+    and layout.slots[field].field.stored_kind().has(to)
   claim is_replaced(layout, old bytes, bytes, count, count, field, from, to)
   claim never panics
 

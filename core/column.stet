@@ -147,8 +147,8 @@ internal simd fn Column.fits(self, transfer: Transfer) -> Bool {
     result == every i in 0..@size() { transfer.target.field.can_store(@cell(i)) }
   }
 
-  kind = transfer.target.field.kind
-  if not kind.includes(transfer.source.field.kind) {
+  kind = transfer.target.field.stored_kind()
+  if not kind.includes(transfer.source.field.stored_kind()) {
     (lowest, highest) = (kind.lowest(), kind.highest())
     if any_without_reason(@values, @reasons, value => (value < lowest) | (value > highest)) {
       return false

@@ -41,7 +41,7 @@ CantStore is Shown {
 // Explains why a field refused a cell.
 internal fn CantStore.new(record: Size, field: Field, cell: Cell) -> CantStore {
   obstacle: Obstacle = match cell {
-    :number(value) if field.kind.has(value) => :reserved_value
+    :number(value) if field.stored_kind().has(value) => :reserved_value
     :number(_) => :out_of_range
     :blank(_) => :unknown_reason
   }

@@ -33,6 +33,15 @@ internal fn Kind.includes(self, other: Kind) -> Bool {
   @has(other.lowest()) and @has(other.highest())
 }
 
+// Returns the kind with this many bits, if that's fewer than it has.
+internal inline fn Kind.narrowed_to(self, bits: Width?) -> Kind {
+  if bits is some(fewer) and fewer < @bits {
+    Kind { bits: fewer, is_signed: @is_signed }
+  } else {
+    self
+  }
+}
+
 // A reserved value or a code, and the reason that it stands for. If several stand for one reason,
 // they're all read, and the first is written.
 pub data Marker { value: Int, reason: Reason }
@@ -90,7 +99,22 @@ internal spec fn Representation.has_free_code(self) -> Bool {
   self is :codes(codes) and any code: Int { codes.is_free(code) }
 }
 
-pub data Field { name: Text, kind: Kind, representation: Representation = :reserved([]) }
+// The kind has the declared width, and says which numbers the field accepts. A narrowed field keeps
+// its value in only `stored_bits`, until a write needs more.
+pub data Field {
+  name: Text,
+  kind: Kind,
+  representation: Representation = :reserved([]),
+  stored_bits: Width? = none,
+}
+
+// Returns the kind of the value in a record, which has the stored width.
+pub inline fn Field.stored_kind(self) -> Kind {
+  claim result.is_signed == @kind.is_signed
+  claim result.bits == min(@stored_bits else @kind.bits, @kind.bits)
+
+  @kind.narrowed_to(@stored_bits)
+}
 
 // What a record holds for a cell. The tag is its bitmap bit or its code, and is 0 if it has
 // neither.
@@ -211,27 +235,35 @@ internal fn Representation.fits(self, kind: Kind) -> Bool {
 }
 
 internal spec fn Field.is_valid(self) -> Bool {
-  @representation.is_unambiguous() and @representation.fits(@kind)
+  @representation.is_unambiguous()
+    and @representation.fits(@stored_kind())
+    and (if @stored_bits is some(bits) { bits <= @kind.bits })
 }
 
 internal spec fn Field.can_store(self, cell: Cell) -> Bool {
   match cell {
-    :number(value) => @kind.has(value) and not @representation.reserves(value)
+    :number(value) => @stored_kind().has(value) and not @representation.reserves(value)
     :blank(reason) => @representation.can_mark(reason)
   }
 }
 
 // Returns none if the field has no way to store this cell.
-internal inline fn Field.encode(self, cell: Cell) -> Stored? {
+internal inline fn Field.encode(self, cell: Cell) -> Stored? { @encode_as(@stored_kind(), cell) }
+
+// Takes the field's stored kind, since working that out for each cell would slow writes down.
+internal inline fn Field.encode_as(self, stored_kind: Kind, cell: Cell) -> Stored? {
+  proved require stored_kind == @stored_kind()
+
   // Whatever is stored reads back as the same number, or as a blank with the same reason.
   claim if result is some(stored) and @representation.is_unambiguous() { @decode(stored) == cell }
 
-  // A number is only refused if it's out of range or reserved, and a blank if it has no marker.
+  // A number is only refused if it's outside the stored range or reserved, and a blank if it has no
+  // marker.
   claim (result is not none) == @can_store(cell)
 
   // Nothing is cut off when it's written.
   claim if result is some(stored) and @is_valid() {
-    @kind.has(stored.value)
+    @stored_kind().has(stored.value)
       and if @representation.tag_kind() is some(kind) {
         kind.has(stored.tag)
       } else {
@@ -241,7 +273,7 @@ internal inline fn Field.encode(self, cell: Cell) -> Stored? {
 
   match cell {
     :number(value) => {
-      if not @kind.has(value) { return none }
+      if not stored_kind.has(value) { return none }
       match @representation {
         :reserved(markers) => if reason_for(markers, value) is none {
           Stored { value, tag: 0 }
@@ -283,7 +315,7 @@ internal fn Field.decode(self, stored: Stored) -> Cell? {
       and key != codes.present
       and codes.markers.all(marker => marker.value != key))
 
-  claim if result is some(cell) and @kind.has(stored.value) { @can_store(cell) }
+  claim if result is some(cell) and @stored_kind().has(stored.value) { @can_store(cell) }
 
   match @representation {
     :reserved(markers) => {

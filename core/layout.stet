@@ -14,7 +14,7 @@ pub data Placed { field: Field, at: Size, tag_at: Size? = none, order: ByteOrder
 // Whether a field's own description makes sense, for records of this size.
 spec fn Placed.is_valid(self, record_size: Int) -> Bool {
   @field.is_valid()
-    and @can_hold(@at, @field.kind, record_size)
+    and @can_hold(@at, @field.stored_kind(), record_size)
     and match (@field.representation.tag_kind(), @tag_at) {
       (some(kind), some(at)) => @can_hold(at, kind, record_size)
       (none, none) => true
@@ -35,7 +35,7 @@ spec fn Placed.span(self, at: Size, kind: Kind) -> Span {
 spec fn Placed.slot(self) -> Slot {
   Slot {
     field: @field,
-    value: @span(@at, @field.kind),
+    value: @span(@at, @field.stored_kind()),
     tag: if @field.representation.tag_kind() is some(kind) and @tag_at is some(at) {
       @span(at, kind)
     } else {
@@ -54,6 +54,7 @@ pub type Flaw =
   | partial_byte
   | outside_record
   | overlap
+  | stored_too_wide
 
 pub type BadLayout = no_fields | bad_field(Text, Flaw)
 
@@ -75,6 +76,7 @@ table describe(flaw: Flaw) -> Str {
   :partial_byte          => "is big-endian, but isn't made of whole bytes"
   :outside_record        => "goes past the end of the record"
   :overlap               => "uses a bit that's already in use"
+  :stored_too_wide       => "has more stored bits than its kind declares"
 }
 
 // A field, with its place and its markers worked out for reading and writing. The markers are
@@ -85,7 +87,7 @@ internal data Slot { field: Field, value: Span, tag: Span?, markers: List<Marker
 internal spec fn Slot.is_valid(self) -> Bool {
   @field.is_valid()
     and @field.representation.has_markers(@markers)
-    and @value.kind == @field.kind
+    and @value.kind == @field.stored_kind()
     and @tag?.kind == @field.representation.tag_kind()
 }
 
@@ -228,7 +230,7 @@ pub fn Layout.new(record_size: Size, fields: [Placed]) -> Layout fails BadLayout
 internal spec fn Layout.is_packed(self) -> Bool {
   fields = @slots.map(slot => slot.field)
   8 * @record_size - 8
-    < fields.sum(field => Int(field.kind.bits))
+    < fields.sum(field => Int(field.stored_kind().bits))
       + fields.sum(field => field.representation.tag_bits())
 }
 
@@ -249,15 +251,15 @@ pub fn Layout.packed(fields: [Field]) -> Layout fails BadLayout {
 
   claim never panics
 
-  var placed = List<Placed>(), at = 0, end = fields.sum(field => Int(field.kind.bits))
+  var placed = List<Placed>(), at = 0, end = fields.sum(field => Int(field.stored_kind().bits))
   spec values_end = end
   for done, field in fields {
-    invariant placed.size == done and at == fields[..done].sum(each => Int(each.kind.bits))
+    invariant placed.size == done and at == fields[..done].sum(each => Int(each.stored_kind().bits))
     invariant end == values_end + fields[..done].sum(each => each.representation.tag_bits())
     invariant every i, each in placed {
       each.field == fields[i]
         and each.order == :little
-        and each.at + each.field.kind.bits <= at
+        and each.at + each.field.stored_kind().bits <= at
         and if each.tag_at is some(tag_at) {
           each.field.representation.tag_bits() > 0
             and values_end <= tag_at
@@ -273,7 +275,7 @@ pub fn Layout.packed(fields: [Field]) -> Layout fails BadLayout {
 
     tag = field.representation.tag_kind()
     placed.push(Placed { field, at, tag_at: if tag is none { none } else { end } })
-    at += field.kind.bits
+    at += field.stored_kind().bits
     if tag is some(kind) { end += kind.bits }
   }
 
@@ -328,7 +330,7 @@ internal inline fn Layout.try_store(
 
   slot = @slots[field]
   start = record * @record_size
-  stored = slot.field.encode(cell) else return false
+  stored = slot.field.encode_as(slot.value.kind, cell) else return false
   slot.value.store(edit bytes, start, stored.value)
   proof span_is_its_own(self, old bytes, bytes, record, field, slot.value)
   if slot.tag is some(span) {
@@ -393,7 +395,7 @@ internal spec fn Layout.has_places_of(self, other: Layout) -> Bool {
     and every i, slot in other.slots { @slots[i].value == slot.value and @slots[i].tag == slot.tag }
 }
 
-// Whether two layouts' fields have the same names and kinds, in the same order.
+// Whether two layouts' fields have the same names and declared kinds, in the same order.
 internal spec fn Layout.has_fields_of(self, other: Layout) -> Bool {
   @slots.size == other.slots.size and every i, slot in other.slots {
     @slots[i].field.name == slot.field.name and @slots[i].field.kind == slot.field.kind
@@ -417,7 +419,7 @@ internal fn Layout.set_reserved(edit self, index: Int, markers: List<Marker>) {
   field = Field { ..slot.field, representation: :reserved(markers) }
   if slot.tag is not none
       or field.representation.has_ambiguous_marker()
-      or not field.representation.fits(field.kind) {
+      or not field.representation.fits(field.stored_kind()) {
     panic("a field can't reserve these values")
   }
 
@@ -468,8 +470,14 @@ fn slot_for(placed: Placed, record_size: Size) -> Slot fails BadLayout {
   claim succeeds == placed.is_valid(record_size)
 
   field = placed.field
+  if field.stored_bits is some(bits) and bits > field.kind.bits {
+    fail :bad_field(field.name, :stored_too_wide)
+  }
+
   if field.representation.has_ambiguous_marker() { fail :bad_field(field.name, :ambiguous_marker) }
-  if not field.representation.fits(field.kind) { fail :bad_field(field.name, :marker_out_of_range) }
+  if not field.representation.fits(field.stored_kind()) {
+    fail :bad_field(field.name, :marker_out_of_range)
+  }
 
   tag: Span? = match (field.representation.tag_kind(), placed.tag_at) {
     (some(kind), some(at)) => span_for(placed, at, kind, record_size)
@@ -478,7 +486,7 @@ fn slot_for(placed: Placed, record_size: Size) -> Slot fails BadLayout {
     (none, none) => none
   }
 
-  value = span_for(placed, placed.at, field.kind, record_size)
+  value = span_for(placed, placed.at, field.stored_kind(), record_size)
   Slot { field, value, tag, markers: field.representation.markers() }
 }
 

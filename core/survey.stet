@@ -6,7 +6,7 @@ import parallel
 import ./block { Block }
 import ./choice { smallest_representation }
 import ./column { Column, matching_block_has_cells }
-import ./field { Cell, Field, Kind, Marker, Reason }
+import ./field { Cell, Field, Kind, Marker, Reason, Width }
 import ./layout { Layout, Slot }
 import ./parts { Parts }
 import ./usage { Usage }
@@ -20,7 +20,11 @@ pub data FieldSurvey {
   number_count: Size,
   blanks: List<Tally>,  // Each reason that occurs, from lowest to highest.
   unused: List<Int>,    // The highest values that no number equals, highest first.
+  stored_bits: Width? = none,
 }
+
+// Returns the kind that its unused values are from, which has the field's stored width.
+pub fn FieldSurvey.stored_kind(self) -> Kind { @kind.narrowed_to(@stored_bits) }
 
 // Whether its counts are exactly those of these cells.
 spec fn has_counts(survey: FieldSurvey, cells: [Cell]) -> Bool {
@@ -68,11 +72,11 @@ spec fn describes_cells(survey: FieldSurvey, cells: [Cell], unused_wanted: Int) 
     and are_highest_unused(
       survey.unused,
       max(survey.blanks.size, unused_wanted),
-      survey.kind,
+      survey.stored_kind(),
       cells,
     )
     and every cell in cells {
-      if cell is :number(value) { survey.kind.has(value) }
+      if cell is :number(value) { survey.stored_kind().has(value) }
     }
 }
 
@@ -81,6 +85,7 @@ spec fn describes(survey: FieldSurvey, records: View, index: Int, unused_wanted:
   records.layout.slots.get(index) is some(slot)
     and survey.name == slot.field.name
     and survey.kind == slot.field.kind
+    and survey.stored_bits == slot.field.stored_bits
     and describes_cells(survey, records.column(index), unused_wanted)
 }
 
@@ -92,7 +97,8 @@ pub type Survey { pub readonly fields: List<FieldSurvey> }
 spec fn can_choose(survey: FieldSurvey) -> Bool {
   survey.blanks.all_distinct(tally => tally.reason)
     and survey.unused.all_distinct(value => value)
-    and survey.unused.all(value => survey.kind.has(value))
+    and (if survey.stored_bits is some(bits) { bits <= survey.kind.bits })
+    and survey.unused.all(value => survey.stored_kind().has(value))
 }
 
 internal spec fn Survey.is_of(self, records: View, unused_wanted: Int) -> Bool {
@@ -121,7 +127,7 @@ pub fn Survey.new(records: View, unused_wanted: Size = 0) -> Survey {
     }
 
     var field = counted(records, index, census)
-    (kind, wanted) = (field.kind, max(field.blanks.size, unused_wanted))
+    (kind, wanted) = (field.stored_kind(), max(field.blanks.size, unused_wanted))
 
     // Most fields have room above their highest number, and need no second pass.
     if i128(kind.highest()) - census.highest >= wanted {
@@ -148,7 +154,7 @@ pub fn Survey.new(records: View, unused_wanted: Size = 0) -> Survey {
     }
 
     unused = usages[done].unused(search.wanted)
-    spec (kind, cells) = (fields[search.index].kind, records.column(search.index))
+    spec (kind, cells) = (fields[search.index].stored_kind(), records.column(search.index))
     prove are_highest_unused(unused, search.wanted, kind, cells) by {
       if unused.size < search.wanted { window_is_enough(unused, search.wanted, kind, cells) }
     }
@@ -165,10 +171,11 @@ fn counted(records: View, index: Int, census: Census) -> FieldSurvey {
     and census.is_of(records.layout.slots[index], records.column(index))
   claim result.name == records.layout.slots[index].field.name
     and result.kind == records.layout.slots[index].field.kind
+    and result.stored_bits == records.layout.slots[index].field.stored_bits
   claim has_counts(result, records.column(index))
   claim never panics
 
-  Field { name, kind, .. } = records.layout.slots[index].field
+  Field { name, kind, stored_bits, .. } = records.layout.slots[index].field
   blanks = census.tallies.filter(tally => tally.count > 0)
   prove are_tallies_of(blanks, records.column(index))
   prove every cell in records.column(index) { records.layout.slots[index].field.can_store(cell) }
@@ -177,7 +184,7 @@ fn counted(records: View, index: Int, census: Census) -> FieldSurvey {
   prove lists_every_reason(blanks, records.column(index))
   proof blanks_add_up(blanks, records.column(index))
   number_count = records.size - blanks.sum(tally => Int(tally.count))
-  FieldSurvey { name, kind, number_count, blanks, unused: [] }
+  FieldSurvey { name, kind, number_count, blanks, unused: [], stored_bits }
 }
 
 fn highest_values(kind: Kind, count: Size) -> List<Int> {
@@ -186,7 +193,7 @@ fn highest_values(kind: Kind, count: Size) -> List<Int> {
   List.filled_by(count, depth => kind.highest() - depth)
 }
 
-// Returns the smallest layout that can store the records that were surveyed.
+// Returns the smallest layout that can store the records that were surveyed, with the same widths.
 pub fn Survey.smallest_layout(self) -> Layout {
   claim every records: View {
     every unused_wanted: Size {
@@ -203,15 +210,18 @@ pub fn Survey.smallest_layout(self) -> Layout {
 
 // Whether it has the records' fields with no gaps, and each is the smallest that loses nothing.
 internal spec fn is_smallest_layout(layout: Layout, records: View) -> Bool {
-  layout.is_packed()
-    and layout.has_fields_of(records.layout)
-    and every i, slot in layout.slots { is_smallest_field(slot.field, records.column(i)) }
+  layout.is_packed() and layout.has_fields_of(records.layout) and every i, slot in layout.slots {
+    slot.field.stored_bits == records.layout.slots[i].field.stored_bits
+      and is_smallest_field(slot.field, records.column(i))
+  }
 }
 
-// Whether a field can store these cells, and no field of its kind could with fewer bits.
+// Whether a field can store these cells, and no field of its stored kind could with fewer bits.
 spec fn is_smallest_field(field: Field, cells: [Cell]) -> Bool {
   can_store_all(field, cells) and every other: Field {
-    if other.kind == field.kind and other.is_valid() and can_store_all(other, cells) {
+    if other.stored_kind() == field.stored_kind()
+        and other.is_valid()
+        and can_store_all(other, cells) {
       other.representation.tag_bits() >= field.representation.tag_bits()
     }
   }
@@ -223,7 +233,8 @@ spec fn can_store_all(field: Field, cells: [Cell]) -> Bool {
 
 fn smallest_field(survey: FieldSurvey) -> Field {
   proved require can_choose(survey)
-  claim result.name == survey.name and result.kind == survey.kind and result.is_valid()
+  claim result.name == survey.name and result.kind == survey.kind
+  claim result.stored_bits == survey.stored_bits and result.is_valid()
   claim every cells: List<Cell> {
     every unused_wanted: Size {
       if describes_cells(survey, cells, unused_wanted) { is_smallest_field(result, cells) }
@@ -238,6 +249,7 @@ fn smallest_field(survey: FieldSurvey) -> Field {
     name: survey.name,
     kind: survey.kind,
     representation: smallest_representation(reasons, survey.unused),
+    stored_bits: survey.stored_bits,
   }
 
   prove every cells: List<Cell> {
@@ -246,7 +258,9 @@ fn smallest_field(survey: FieldSurvey) -> Field {
     }
   } by {
     prove every other: Field {
-      if other.kind == field.kind and other.is_valid() and can_store_all(other, cells) {
+      if other.stored_kind() == field.stored_kind()
+          and other.is_valid()
+          and can_store_all(other, cells) {
         other.representation.tag_bits() >= field.representation.tag_bits()
       }
     } by {
@@ -266,7 +280,7 @@ fn Census.new(slot: Slot) -> Census {
   claim result.is_of(slot, [])
 
   tallies = slot.field.representation.reasons().map(reason => Tally { reason, count: 0 })
-  Census { highest: slot.field.kind.lowest(), tallies }
+  Census { highest: slot.field.stored_kind().lowest(), tallies }
 }
 
 fn Census.note(edit self, column: Column) {

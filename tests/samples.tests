@@ -43,6 +43,43 @@ pub const report_cells: List<List<Cell>> = [
   [:number(258), :number(3), :number(4)],
 ]
 
+pub fn reserving(pairs: [(Int, Reason)]) -> blanks.Representation {
+  :reserved(pairs.map(((value, reason)) => Marker { value, reason }))
+}
+
+// An old layout whose fields are far wider than their answers.
+pub fn wide_layout() -> Layout {
+  Layout.packed([
+    Field { name: "boxes", kind: unsigned(32), representation: reserving([(9999, 1), (9998, 2)]) },
+    Field { name: "change", kind: signed(16), representation: reserving([(-9999, 1)]) },
+  ])
+}
+
+pub const wide_bytes: [u8] = [
+  12, 0, 0, 0, 0xfd, 0xff,
+  0, 0, 0, 0, 2, 0,
+  0x0f, 0x27, 0, 0, 0, 0,
+  0x0e, 0x27, 0, 0, 0xf1, 0xd8,
+]
+
+pub const wide_cells: List<List<Cell>> = [
+  [:number(12), :number(-3)],
+  [:number(0), :number(2)],
+  [:blank(1), :number(0)],
+  [:blank(2), :blank(1)],
+]
+
+// The same fields and cells, narrowed.
+pub fn narrow_layout() -> Layout {
+  wide = wide_layout()
+  Layout.packed([
+    Field { ..wide.field(0), stored_bits: 4, representation: reserving([(15, 1), (14, 2)]) },
+    Field { ..wide.field(1), stored_bits: 3, representation: reserving([(3, 1)]) },
+  ])
+}
+
+pub const narrow_bytes: [u8] = [92, 32, 15, 62]
+
 pub fn cells_of(view: blanks.View) -> List<List<Cell>> {
   List.filled_by(view.size, i => view.record(i))
 }

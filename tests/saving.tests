@@ -1,14 +1,46 @@
-import blanks { Batch, Layout, View }
+import blanks { Batch, Field, Layout, View, unsigned }
 import bytes
 import random
 import ./model { any_format, any_kinds }
-import ./samples { cells_of, report_bytes, report_cells, report_layout }
+import ./samples {
+  cells_of, narrow_bytes, narrow_layout, report_bytes, report_cells, report_layout, reserving,
+  wide_cells,
+}
 
 test "a compacted batch is read again from its saved layout and its bytes" {
   old_layout = report_layout()
   batch = Batch.compact(View.new(old_layout, report_bytes))
   layout = try bytes.try_decode<Layout>(bytes.encode(batch.layout))
   expect cells_of(View.new(layout, batch.bytes)) == report_cells
+}
+
+test "a saved layout keeps both widths" {
+  layout = try bytes.try_decode<Layout>(bytes.encode(narrow_layout()))
+  expect layout == narrow_layout()
+  expect cells_of(View.new(layout, narrow_bytes)) == wide_cells
+}
+
+test "a layout that was saved before narrowing has no field narrowed" {
+  saved: List<u8> = [
+    130, 60, 99, 101, 167, 161, 4, 229, 5, 173, 66, 187, 99, 204, 200, 131, 223, 48, 80, 59, 168,
+    202, 69, 98, 111, 120, 101, 115, 130, 27, 141, 242, 165, 24, 32, 0, 193, 72, 30, 161, 2, 148,
+    145, 186, 166, 25, 15, 39, 1, 0, 192, 160, 121, 224, 4,
+  ]
+
+  layout = try bytes.try_decode<Layout>(saved)
+  boxes = Field { name: "boxes", kind: unsigned(32), representation: reserving([(9999, 1)]) }
+  expect layout == Layout.packed([boxes]) and layout.record_size == 4
+  expect layout.field(0).stored_kind() == unsigned(32)
+}
+
+test "a stored width above the declared one isn't read back" {
+  field = Field { name: "a", kind: unsigned(12), stored_bits: 11 }
+  var saved = bytes.encode(Layout.packed([field]))
+  bits = each(0..=16)
+  expect saved.count(byte => byte == 11) == 1
+  saved[try saved.find(11)] = u8(bits)
+  expect bytes.try_decode<Layout>(saved)?.field(0).stored_bits
+    == if 1 <= bits <= 12 { some(bits) } else { none }
 }
 
 test "any layout reads back the same" (seed: u32) {

@@ -99,7 +99,7 @@ spec fn Batch.has_usage(self, field: Int, usage: Usage) -> Bool {
   @layout.slots.get(field) is some(slot) and every value: Int {
     usage.is_unused(value)
       == (@is_spare(field, value)
-        and slot.field.kind.highest() - value < 2 * (@size + slot.markers.size + 1))
+        and slot.field.stored_kind().highest() - value < 2 * (@size + slot.markers.size + 1))
   }
 }
 
@@ -114,7 +114,7 @@ proof fn window_has_spare(batch: Batch, field: Int, usage: Usage) {
     slot = batch.layout.slots[field]
     used = slot.markers.map(marker => marker.value)
       + range_list(0, batch.size).map(record => batch.layout.value_in(batch.bytes, record, field))
-    top = slot.field.kind.highest()
+    top = slot.field.stored_kind().highest()
     prove not usage.is_unused(value)
     prove every other in top - used.size..top + 1 { used.has(other) } by {
       prove not usage.is_unused(other)

@@ -6,7 +6,7 @@ part of survey
 spec fn Census.is_of(self, slot: Slot, cells: [Cell]) -> Bool {
   @tallies.map(tally => tally.reason) == slot.field.representation.reasons()
     and are_tallies_of(@tallies, cells)
-    and slot.field.kind.lowest() <= @highest
+    and slot.field.stored_kind().lowest() <= @highest
     and every cell in cells {
       if cell is :number(value) { value <= @highest }
     }
@@ -32,9 +32,10 @@ spec fn is_ready(search: Search, field: FieldSurvey, records: View, unused_wante
   records.layout.slots.get(search.index) is some(slot)
     and field.name == slot.field.name
     and field.kind == slot.field.kind
+    and field.stored_bits == slot.field.stored_bits
     and has_counts(field, records.column(search.index))
     and search.wanted == max(field.blanks.size, unused_wanted)
-    and search.has_window(field.kind, field.number_count + search.wanted)
+    and search.has_window(field.stored_kind(), field.number_count + search.wanted)
 }
 
 // Whether there's a usage for each search, with the numbers of the records `from..to` noted.
@@ -123,7 +124,7 @@ proof fn needs_room(field: Field, reasons: [Reason], unused: [Int], cells: [Cell
   require field.is_valid(), can_store_all(field, cells), reasons.all_distinct(reason => reason)
   require every reason in reasons { cells.has(:blank(reason)) }
   require every value: Int {
-    if is_unused(value, field.kind, cells) { unused.has(value) }
+    if is_unused(value, field.stored_kind(), cells) { unused.has(value) }
   }
 
   claim if field.representation is :reserved(_) {
@@ -136,7 +137,7 @@ proof fn needs_room(field: Field, reasons: [Reason], unused: [Int], cells: [Cell
 
   if field.representation is :reserved(markers) {
     values = marker_values(markers, reasons)
-    prove every value in values { is_unused(value, field.kind, cells) }
+    prove every value in values { is_unused(value, field.stored_kind(), cells) }
     pigeonhole(values, value => value, unused)
   }
 
