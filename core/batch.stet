@@ -26,8 +26,16 @@ pub type Batch {
   claim every method { keeps_tag_bits(old @layout, @layout) }
   // Nor does it take away a reason, even one that no cell has.
   claim every method { keeps_reasons(old @layout, @layout) }
-  // Nor does it rename, reorder or resize one.
+  // Nor does it rename or reorder one, or change its declared kind.
   claim every method { @layout.has_fields_of(old @layout) }
+  // Nor does it shrink a stored width. No layout has one that's above the declared width.
+  claim every method { keeps_stored_bits(old @layout, @layout) }
+
+spec fn keeps_stored_bits(was: Layout, now: Layout) -> Bool {
+  now.slots.size == was.slots.size and every i, slot in was.slots {
+    now.slots[i].field.stored_kind().bits >= slot.field.stored_kind().bits
+  }
+}
 
 spec fn keeps_tag_bits(before: Layout, after: Layout) -> Bool {
   after.slots.size == before.slots.size and every i, slot in before.slots {
@@ -57,12 +65,44 @@ spec fn Batch.can_store(self, field: Int, cell: Cell) -> Bool {
 spec fn Batch.has_room(self, field: Int, cell: Cell) -> Bool {
   @can_store(field, cell)
     or (0 <= field < @layout.slots.size
+      and cell is :blank(_)
       and @layout.slots[field].field.representation.has_free_code())
 }
 
 // Whether a field has room for a cell, or can make it by reserving another value.
 spec fn Batch.can_stay(self, field: Int, cell: Cell) -> Bool {
-  @has_room(field, cell) or any value: Int { @is_spare(field, value) }
+  @has_room(field, cell)
+    or (0 <= field < @layout.slots.size
+      and not @layout.slots[field].field.is_too_narrow_for(cell)
+      and any value: Int { @is_spare(field, value) })
+}
+
+// Whether a field has widened just as far as it had to for a cell. It needs no more bits if it can
+// stay in its place.
+spec fn is_widened_for(was: Field, now: Field, cell: Cell, can_stay: Bool) -> Bool {
+  (old_bits, bits) = (was.stored_kind().bits, now.stored_kind().bits)
+  if was.can_store(cell) {
+    now == was
+  } else if cell is :number(value) and not was.stored_kind().has(value) {
+    was.kind.holds_in(bits, value)
+      and not was.kind.holds_in(bits - 1, value)
+      and now.representation == was.representation
+  } else if was.representation is :reserved(_) and old_bits < was.kind.bits {
+    bits == old_bits + Int(not can_stay) and now.representation is :reserved(_)
+  } else {
+    bits == old_bits
+  }
+}
+
+spec fn has_widened(was: Batch, now: Batch, field: Int, cell: Cell) -> Bool {
+  0 <= field < was.layout.slots.size
+    and field < now.layout.slots.size
+    and is_widened_for(
+      was.layout.slots[field].field,
+      now.layout.slots[field].field,
+      cell,
+      was.can_stay(field, cell),
+    )
 }
 
 // Whether one cell is now the given one, and all the others are as they were.
@@ -149,7 +189,8 @@ pub inline fn Batch.get(self, record: Int, field: Int) -> Cell {
 }
 
 // Writes one cell. If it's a number that collides with a marker, or a blank with a new reason, the
-// field's representation changes first. It only fails for a number that's out of the field's range.
+// field's representation changes first, and a narrowed field widens if it has to. It only fails for
+// a number that's outside the field's declared range.
 pub fn Batch.set(edit self, record: Int, field: Int, cell: Cell) -> ignorable Write
     fails CantStore {
   require 0 <= record < @size, 0 <= field < @layout.field_count()
@@ -169,6 +210,12 @@ pub fn Batch.set(edit self, record: Int, field: Int, cell: Cell) -> ignorable Wr
 
   // Nor does any field move while there's an unused value to reserve.
   claim if (old self).can_stay(field, cell) { @layout.has_places_of(old @layout) }
+
+  // The field widens no more than it has to, and the others keep their widths and markers.
+  claim if succeeds { has_widened(old self, self, field, cell) }
+  claim every other, slot in old @layout.slots {
+    other == field or @layout.slots[other].field == slot.field
+  }
 
   claim never panics except [too_large]
   claim terminates
@@ -209,24 +256,18 @@ pub fn Batch.push(edit self, cells: [Cell]) -> ignorable Write fails CantStore {
     @layout.has_places_of(old @layout)
   }
 
+  // No field widens more than it has to, and one that needs no room keeps its width and markers.
+  claim if succeeds {
+    every field, cell in cells { has_widened(old self, self, field, cell) }
+  }
+
   claim never panics except [too_large]
   claim terminates
 
   for field, cell in cells { @check_range(@size, field, cell) }
   if @try_push(cells) { return :in_place }
 
-  var misfits = List<(Int, Cell)>()
-  for field, cell in cells {
-    invariant are_misfits(@layout, misfits)
-    invariant every (index, misfit) in misfits { index < field and misfit == cells[index] }
-    invariant every done in 0..field {
-      @can_store(done, cells[done]) or misfits.has((done, cells[done]))
-    }
-
-    if @layout.field(field).encode(cell) is none { misfits.push((field, cell)) }
-  }
-
-  @make_room(misfits)
+  @make_room(List.filled_by(cells.size, field => (field, cells[field])))
   if not @try_push(cells) { panic("a record doesn't fit the room that was made for it") }
   :layout_changed
 }
@@ -285,69 +326,110 @@ fn Batch.check_range(self, record: Size, index: Int, cell: Cell) fails CantStore
   claim never panics
 
   field = @layout.field(index)
-  if cell is :number(value) and not field.stored_kind().has(value) {
-    fail CantStore(record, field, cell)
-  }
+  if cell is :number(value) and not field.kind.has(value) { fail CantStore(record, field, cell) }
 }
 
-// Changes each of these fields so that it can store its cell too. A field keeps every reason that
-// it had, even one that no cell has now, or writes that alternate could each rewrite the whole
-// batch.
-fn Batch.make_room(edit self, misfits: [(Int, Cell)]) {
-  proved require are_misfits(@layout, misfits)
+// Changes each of these fields that can't store its cell, so that it can. A field keeps every
+// reason that it had, even one that no cell has now, or writes that alternate could each rewrite
+// the whole batch.
+fn Batch.make_room(edit self, wanted: [(Int, Cell)]) {
+  proved require are_accepted(@layout, wanted)
 
-  claim has_made_room(old self, self, misfits)
-  claim if every (field, cell) in misfits { (old self).has_room(field, cell) } {
+  claim keeps_the_rest(old self, self, wanted)
+  claim every (field, cell) in wanted {
+    @can_store(field, cell) and has_widened(old self, self, field, cell)
+  }
+
+  claim if every (field, cell) in wanted { (old self).has_room(field, cell) } {
     @layout.has_places_of(old @layout) and @bytes == old @bytes
   }
 
-  claim if every (field, cell) in misfits { (old self).can_stay(field, cell) } {
+  claim if every (field, cell) in wanted { (old self).can_stay(field, cell) } {
     @layout.has_places_of(old @layout)
   }
 
   claim never panics except [too_large]
 
+  crowded = @make_room_in_place(wanted)
+  if crowded.is_empty() { return }
+
+  @lay_out_again(crowded)
+
+  // A field that has gained a bit still has to reserve one of its new values.
+  if not @make_room_in_place(crowded).is_empty() {
+    panic("a field is still crowded in a new layout")
+  }
+}
+
+// Makes what room it can without moving any field. Returns the cells that still don't fit.
+fn Batch.make_room_in_place(edit self, wanted: [(Int, Cell)]) -> List<(Int, Cell)> {
+  proved require are_accepted(@layout, wanted)
+
+  claim keeps_the_rest(old self, self, wanted) and @layout.has_places_of(old @layout)
+  claim are_accepted(@layout, result)
+  claim every (field, cell) in result {
+    wanted.has((field, cell)) and not (old self).can_stay(field, cell)
+  }
+
+  claim every each in wanted { has_tried_in_place(old self, self, each, result) }
+  claim if every (field, cell) in wanted { (old self).has_room(field, cell) } {
+    @bytes == old @bytes
+  }
+
+  claim never panics
+
   var crowded = List<(Int, Cell)>()
-  for done, (field, cell) in misfits {
+  for done, (field, cell) in wanted {
     invariant @size == old @size
       and keeps_cells(old self, self)
       and @layout.has_places_of(old @layout)
     invariant every index, slot in old @layout.slots {
-      @layout.slots[index] == slot or any i in 0..done { misfits[i].0 == index }
+      @layout.slots[index] == slot or any i in 0..done { wanted[i].0 == index }
     }
 
     invariant keeps_reasons(old @layout, @layout)
-    invariant are_misfits(@layout, crowded)
-    invariant every (index, _) in crowded {
-      not @layout.slots[index].field.representation.has_free_code()
-    }
-
+    invariant are_accepted(@layout, crowded)
     invariant every each in crowded {
-      any i in 0..done { misfits[i] == each }
+      any i in 0..done { wanted[i] == each }
     }
 
-    invariant every i in 0..done {
-      @can_store(misfits[i].0, misfits[i].1) or crowded.has(misfits[i])
-    }
-
-    invariant if every (index, misfit) in misfits { (old self).has_room(index, misfit) } {
-      crowded.is_empty() and @bytes == old @bytes
+    invariant every i in 0..done { has_tried_in_place(old self, self, wanted[i], crowded) }
+    invariant if every (index, each) in wanted { (old self).has_room(index, each) } {
+      @bytes == old @bytes
     }
 
     invariant every (index, misfit) in crowded { not (old self).can_stay(index, misfit) }
 
     prove @layout.slots[field] == (old @layout.slots)[field]
     proof stays_spare(old self, self, field)
-    has_room = match @layout.field(field).representation {
-      :reserved(_) => @reserve_another_value(field, cell)
-      :bitmap(_) => false
-      :codes(_) => cell is :blank(reason) and @take_free_code(field, reason)
-    }
-
-    if not has_room { crowded.push((field, cell)) }
+    if not @try_make_room(field, cell) { crowded.push((field, cell)) }
   }
 
-  if not crowded.is_empty() { @add_tags(crowded) }
+  crowded
+}
+
+// Returns false if the field can't store the cell unless the batch is laid out again.
+fn Batch.try_make_room(edit self, field: Int, cell: Cell) -> Bool {
+  proved require is_accepted(@layout, field, cell)
+
+  claim result == (old self).can_stay(field, cell)
+  claim if result and not (old self).can_store(field, cell) {
+    has_changed_markers(old self, self, field, cell)
+  } else {
+    identical(self, old self)
+  }
+
+  claim if (old self).has_room(field, cell) { @bytes == old @bytes }
+  claim never panics
+
+  if @layout.field(field).encode(cell) is not none { return true }
+  if @layout.field(field).is_too_narrow_for(cell) { return false }
+
+  match @layout.field(field).representation {
+    :reserved(_) => @reserve_another_value(field, cell)
+    :bitmap(_) => false
+    :codes(_) => cell is :blank(reason) and @take_free_code(field, reason)
+  }
 }
 
 fn Batch.take_free_code(edit self, field: Int, reason: Reason) -> Bool {
@@ -366,14 +448,17 @@ fn Batch.take_free_code(edit self, field: Int, reason: Reason) -> Bool {
   @layout.take_free_code(field, reason)
 }
 
-// Gives each of these fields a bitmap or codes, and rewrites the records once for all of them.
-fn Batch.add_tags(edit self, crowded: [(Int, Cell)]) {
-  proved require are_misfits(@layout, crowded)
-  proved require every (field, _) in crowded {
-    not @layout.slots[field].field.representation.has_free_code()
+// Gives each of these fields more bits, and rewrites the records once for all of them.
+fn Batch.lay_out_again(edit self, crowded: [(Int, Cell)]) {
+  proved require are_accepted(@layout, crowded)
+  proved require every (field, cell) in crowded { not @has_room(field, cell) }
+
+  claim keeps_the_rest(old self, self, crowded)
+  claim every (field, cell) in crowded {
+    @can_stay(field, cell)
+      and has_more_room((old @layout.slots)[field].field, @layout.slots[field].field, cell)
   }
 
-  claim has_made_room(old self, self, crowded)
   claim never panics except [too_large]
 
   var fields = @layout.slots.map(slot => slot.field)
@@ -383,9 +468,11 @@ fn Batch.add_tags(edit self, crowded: [(Int, Cell)]) {
         and (fields[i] == slot.field or any j in 0..done { crowded[j].0 == i })
     }
 
-    invariant every j in 0..done { fields[crowded[j].0].can_store(crowded[j].1) }
+    invariant every j in 0..done {
+      has_more_room(@layout.slots[crowded[j].0].field, fields[crowded[j].0], crowded[j].1)
+    }
 
-    fields[field] = with_tag(fields[field], cell)
+    fields[field] = with_more_room(fields[field], cell)
   }
 
   layout = Layout.packed(fields) catch e { panic("fields with more room make a bad layout: {e}") }
@@ -395,15 +482,36 @@ fn Batch.add_tags(edit self, crowded: [(Int, Cell)]) {
   }
 }
 
+// Takes a field that can't make room for a cell in its place, and returns it wider or with a tag.
+fn with_more_room(field: Field, cell: Cell) -> Field {
+  proved require field.is_valid()
+    and not field.can_store(cell)
+    and if cell is :number(value) {
+      field.kind.has(value)
+    } else {
+      not field.representation.has_free_code()
+    }
+
+  claim has_room_of(result, field) and has_more_room(field, result, cell)
+  claim never panics
+
+  if cell is :number(value) and field.is_too_narrow_for(cell) {
+    field.stored_in(field.kind.bits_for(value))
+  } else if field.representation is :reserved(_) and field.is_narrowed() {
+    field.stored_in(field.stored_kind().bits + 1)
+  } else {
+    with_tag(field, cell)
+  }
+}
+
 // Returns the field with a bitmap or codes, for its reasons and this cell's.
 fn with_tag(field: Field, cell: Cell) -> Field {
   proved require field.is_valid()
     and not field.can_store(cell)
     and not field.representation.has_free_code()
-    and (if cell is :number(value) { field.kind.has(value) })
-  claim has_room_of(result, field)
+    and not field.is_too_narrow_for(cell)
+  claim has_room_of(result, field) and result.stored_bits == field.stored_bits
   claim result.can_store(cell)
-    == (cell is not :number(_) or (cell is :number(value) and field.kind.has(value)))
   claim never panics
 
   var reasons = field.representation.reasons()

@@ -42,6 +42,25 @@ internal inline fn Kind.narrowed_to(self, bits: Width?) -> Kind {
   }
 }
 
+// Whether a kind with this one's sign would have a value, if it had this many bits.
+internal spec fn Kind.holds_in(self, bits: Int, value: Int) -> Bool {
+  1 <= bits <= 64
+    and if @is_signed {
+      -(1 << (bits - 1)) <= value < 1 << (bits - 1)
+    } else {
+      0 <= value < 1 << bits
+    }
+}
+
+// Returns the least width that holds one of its values.
+internal fn Kind.bits_for(self, value: Int) -> Width {
+  proved require @has(value)
+  claim result <= @bits and @holds_in(result, value) and not @holds_in(result - 1, value)
+  claim never panics
+
+  max(1, max(value, -1 - value).bit_width() + Int(@is_signed))
+}
+
 // A reserved value or a code, and the reason that it stands for. If several stand for one reason,
 // they're all read, and the first is written.
 pub data Marker { value: Int, reason: Reason }
@@ -114,6 +133,19 @@ pub inline fn Field.stored_kind(self) -> Kind {
   claim result.bits == min(@stored_bits else @kind.bits, @kind.bits)
 
   @kind.narrowed_to(@stored_bits)
+}
+
+internal fn Field.is_narrowed(self) -> Bool { @stored_kind().bits < @kind.bits }
+
+// Returns the field with another stored width. At its declared width, it equals one that was never
+// narrowed.
+internal fn Field.stored_in(self, bits: Width) -> Field {
+  Field { ..self, stored_bits: if bits == @kind.bits { none } else { bits } }
+}
+
+// Whether a cell is a number that's outside the stored range.
+internal fn Field.is_too_narrow_for(self, cell: Cell) -> Bool {
+  cell is :number(value) and not @stored_kind().has(value)
 }
 
 // What a record holds for a cell. The tag is its bitmap bit or its code, and is 0 if it has

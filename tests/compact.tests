@@ -1,8 +1,8 @@
 import blanks { Batch, Bitmap, Cell, Codes, Field, Kind, Layout, Marker, Placed, View, unsigned }
 import random
 import ./model {
-  Format, added_bits, any_format, any_kinds, any_records, fewest_added_bits, reasons_in, unused_in,
-  write,
+  Format, added_bits, any_format, any_kinds, any_records, fewest_added_bits, reasons_in,
+  stored_kind, unused_in, write,
 }
 import ./samples { cells_of }
 
@@ -17,17 +17,19 @@ fn compacted(format: Format, cells: [List<Cell>]) -> Batch {
   for i, placed in format.fields {
     column = cells.map(row => row[i])
     field = batch.layout.field(i)
-    expect added_bits(field) == fewest_added_bits(column, placed.field.kind)
+    kind = stored_kind(placed.field)
+    expect field.kind == placed.field.kind and stored_kind(field) == kind
+    expect added_bits(field) == fewest_added_bits(column, kind)
     if field.representation is :reserved(markers) {
       expect markers.all(marker => not column.has(:number(marker.value)))
 
       // The highest unused value goes to the lowest reason.
       expect markers.map(marker => marker.reason) == reasons_in(column)
-      expect markers.map(marker => marker.value) == unused_in(column, field.kind, markers.size)
+      expect markers.map(marker => marker.value) == unused_in(column, kind, markers.size)
     }
 
     expect field.representation.reasons() == reasons_in(column)
-    bits += placed.field.kind.bits + added_bits(field)
+    bits += kind.bits + added_bits(field)
   }
 
   expect batch.bytes.size == cells.size * bits.ceil_div(8)

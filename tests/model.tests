@@ -13,6 +13,16 @@ pub fn lowest(kind: Kind) -> Int {
 
 pub fn highest(kind: Kind) -> Int { Int(i128(lowest(kind)) + (i128(1) << kind.bits) - 1) }
 
+pub fn has(kind: Kind, value: Int) -> Bool { lowest(kind) <= value <= highest(kind) }
+
+pub fn stored_kind(field: Field) -> Kind {
+  Kind { ..field.kind, bits: field.stored_bits else field.kind.bits }
+}
+
+pub fn stored_in(field: Field, bits: Int) -> Field {
+  Field { ..field, stored_bits: if bits == field.kind.bits { none } else { bits } }
+}
+
 // Returns the position in a record of a number's nth lowest bit.
 fn position(at: Int, kind: Kind, order: ByteOrder, n: Int) -> Int {
   if order == :big and kind.bits > 8 { at + kind.bits - 8 - 8 * (n / 8) + n % 8 } else { at + n }
@@ -30,7 +40,7 @@ fn marker_of(markers: [Marker], reason: Reason) -> Int {
 }
 
 pub fn can_store(field: Field, cell: Cell) -> Bool {
-  if cell is :number(n) and not (lowest(field.kind) <= n <= highest(field.kind)) { return false }
+  if cell is :number(n) and not has(stored_kind(field), n) { return false }
   match (field.representation, cell) {
     (:reserved(markers), :number(n)) => markers.all(marker => marker.value != n)
     (_, :number(_)) => true
@@ -51,10 +61,10 @@ pub fn write(format: Format, records: [List<Cell>], filler: u8 = 0) -> List<u8> 
 
 fn write_cell(edit record: [u8], placed: Placed, cell: Cell) {
   Placed { field, at, tag_at, order } = placed
-  if cell is :number(n) { put(edit record, at, field.kind, order, n) }
+  if cell is :number(n) { put(edit record, at, stored_kind(field), order, n) }
   match field.representation {
     :reserved(markers) => if cell is :blank(reason) {
-      put(edit record, at, field.kind, order, marker_of(markers, reason))
+      put(edit record, at, stored_kind(field), order, marker_of(markers, reason))
     }
     :bitmap(bitmap) => {
       is_set = (cell is :blank(_)) == bitmap.is_set_for_blank
@@ -100,6 +110,13 @@ pub fn any_cell(edit rng: Rng, kind: Kind) -> Cell {
   if rng.chance(0.3) { :blank(any_reason(edit rng)) } else { :number(any_value(edit rng, kind)) }
 }
 
+// Most are in the field's stored range, and the rest may need any width up to the declared one.
+pub fn any_cell_for(edit rng: Rng, field: Field) -> Cell {
+  kind = stored_kind(field)
+  more = if rng.chance(0.1) { rng.below(field.kind.bits - kind.bits + 1) } else { 0 }
+  any_cell(edit rng, Kind { ..kind, bits: kind.bits + more })
+}
+
 fn any_reason(edit rng: Rng) -> Reason { [u8(0), 1, 2, 3, 255][rng.below(5)] }
 
 fn any_markers(edit rng: Rng, kind: Kind) -> List<Marker> {
@@ -121,13 +138,16 @@ fn any_representation(edit rng: Rng, kind: Kind) -> Representation {
   }
 }
 
-// Field i is named "f{i}". The fields are placed in a random order, with gaps.
+// Field i is named "f{i}". The fields are placed in a random order, with gaps, and some are
+// narrowed.
 pub fn any_format(edit rng: Rng, kinds: [Kind]) -> Format {
   var order_in_record = List.filled_by(kinds.size, i => i), fields = List<Placed>(), end = 0
   rng.shuffle(edit order_in_record)
   for i in order_in_record {
-    kind = kinds[i]
-    field = Field { name: "f{i}", kind, representation: any_representation(edit rng, kind) }
+    bits = if rng.chance(0.4) { min(any_kind(edit rng).bits, kinds[i].bits) } else { kinds[i].bits }
+    kind = Kind { ..kinds[i], bits }
+    representation = any_representation(edit rng, kind)
+    field = stored_in(Field { name: "f{i}", kind: kinds[i], representation }, bits)
     tag_bits = added_bits(field)
     is_big = kind.bits % 8 == 0 and (tag_bits <= 8 or tag_bits % 8 == 0) and rng.chance(0.5)
     at = (end + rng.below(3)).round_up(if is_big { 8 } else { 1 })
@@ -150,7 +170,7 @@ pub fn any_kinds(edit rng: Rng) -> List<Kind> {
 // cell. Their number is sometimes near the end of a block.
 pub fn any_records(edit rng: Rng, formats: [Format]) -> List<List<Cell>> {
   pools = List.filled_by(formats[0].fields.size, i => {
-    cells = List.filled_by(30, _ => any_cell(edit rng, formats[0].fields[i].field.kind))
+    cells = List.filled_by(30, _ => any_cell(edit rng, stored_kind(formats[0].fields[i].field)))
     cells.filter(cell => formats.all(format => can_store(format.fields[i].field, cell)))
   })
 
@@ -203,11 +223,30 @@ fn first_free_code(codes: Codes) -> Int? {
   )
 }
 
+// Returns the field with the width that it needs for a cell, if it holds this column.
+pub fn widened(field: Field, column: [Cell], cell: Cell) -> Field {
+  var kind = stored_kind(field)
+  if cell is :number(n) and not has(kind, n) {
+    while not has(kind, n) { kind = Kind { ..kind, bits: kind.bits + 1 } }
+    return stored_in(field, kind.bits)
+  }
+
+  can_widen = field.representation is :reserved(_) and kind.bits < field.kind.bits
+  if can_widen and is_out_of_room(field, column, cell) {
+    stored_in(field, kind.bits + 1)
+  } else {
+    field
+  }
+}
+
 // Whether a field that holds this column can only store the cell if the batch is laid out again.
 pub fn is_out_of_room(field: Field, column: [Cell], cell: Cell) -> Bool {
   not can_store(field, cell) and match field.representation {
-    :reserved(markers) =>
-      unused_in(markers.map(marker => Cell.number(marker.value)) + column, field.kind, 1).is_empty()
+    :reserved(markers) => unused_in(
+      markers.map(marker => Cell.number(marker.value)) + column,
+      stored_kind(field),
+      1,
+    ).is_empty()
     :bitmap(_) => true
     :codes(codes) => first_free_code(codes) is none
   }

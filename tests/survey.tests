@@ -1,6 +1,6 @@
 import blanks { Field, FieldSurvey, Layout, Survey, Tally, View, signed, unsigned }
 import random
-import ./model { any_format, any_kinds, any_records, reasons_in, unused_in, write }
+import ./model { any_format, any_kinds, any_records, reasons_in, stored_kind, unused_in, write }
 import ./samples { not_counted, not_stocked, report_bytes, report_layout }
 
 test "a value that's only found under a blank counts as unused" {
@@ -40,7 +40,7 @@ test "a survey agrees with the plain version" (seed: u32, unused_wanted: u8) {
   survey = Survey(View.new(layout, bytes), unused_wanted)
   expect survey.fields == List.filled_by(format.fields.size, i => {
     column = cells.map(row => row[i])
-    Field { name, kind, .. } = format.fields[i].field
+    Field { name, kind, stored_bits, .. } = format.fields[i].field
     reasons = reasons_in(column)
     FieldSurvey {
       name,
@@ -50,7 +50,12 @@ test "a survey agrees with the plain version" (seed: u32, unused_wanted: u8) {
         reason,
         count: column.count(cell => cell == :blank(reason)),
       }),
-      unused: unused_in(column, kind, max(reasons.size, Int(unused_wanted))),
+      unused: unused_in(
+        column,
+        stored_kind(format.fields[i].field),
+        max(reasons.size, Int(unused_wanted)),
+      ),
+      stored_bits,
     }
   })
 }

@@ -3,8 +3,8 @@ import blanks {
 }
 import random
 import ./model {
-  Format, added_bits, any_cell, any_format, any_kinds, any_records, can_store, field_after,
-  is_out_of_room, reasons_in, write,
+  Format, added_bits, any_cell_for, any_format, any_kinds, any_records, can_store, field_after,
+  is_out_of_room, reasons_in, widened, write,
 }
 import ./samples { cells_of, not_counted, not_stocked, report_bytes, report_cells, report_layout }
 
@@ -126,7 +126,7 @@ test "any writes agree with a plain list of cells" (seed: u32) {
 
   for _ in 0..30 {
     before = copy batch.layout
-    row = kinds.map(kind => any_cell(edit rng, kind))
+    row = before.placed_fields().map(placed => any_cell_for(edit rng, placed.field))
     (outcome, did_fit) = if cells.is_empty() or rng.chance(0.3) {
       cells.push(row)
       (batch.push(row), kinds.size.all_below(i => can_store(before.field(i), row[i])))
@@ -184,13 +184,18 @@ fn expect_least_change(before: Batch, after: Batch, record: Int, row: [Cell]) {
   fields = after.layout.placed_fields().map(now => now.field)
   var may_move = false, keeps_markers = true
   for i, was in placed {
-    if is_out_of_room(was.field, cells.map(other => other[i]), row[i]) {
+    column = cells.map(other => other[i])
+    field = widened(was.field, column, row[i])
+    expect fields[i].kind == field.kind and fields[i].stored_bits == field.stored_bits
+    if field != was.field { may_move = true }
+
+    if is_out_of_room(field, column, row[i]) {
       may_move = true
-      expect_new_tag(was.field, fields[i], row[i])
-    } else if field_after(was.field, row[i]) is some(expected) {
+      expect_new_tag(field, fields[i], row[i])
+    } else if field_after(field, row[i]) is some(expected) {
       expect fields[i] == expected
     } else {
-      expect_one_marker_changed(was.field, fields[i], row[i])
+      expect_one_marker_changed(field, fields[i], row[i])
       if row[i] is :number(_) { keeps_markers = false }
     }
   }
@@ -220,7 +225,7 @@ test "any write changes no more of a layout, or of other records, than it has to
 
   for _ in 0..30 {
     before = copy batch
-    row = kinds.map(kind => any_cell(edit rng, kind))
+    row = before.layout.placed_fields().map(placed => any_cell_for(edit rng, placed.field))
     record = if batch.size == 0 or rng.chance(0.5) { batch.size } else { rng.below(batch.size) }
     if record == batch.size {
       batch.push(row)

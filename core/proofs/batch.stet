@@ -2,28 +2,58 @@
 
 part of batch
 
-// Whether a cell is in a field's range, but needs another marker or collides with one.
-spec fn is_misfit(layout: Layout, field: Int, cell: Cell) -> Bool {
+// Whether a cell is in a field's declared range.
+spec fn is_accepted(layout: Layout, field: Int, cell: Cell) -> Bool {
   0 <= field < layout.slots.size
-    and not layout.slots[field].field.can_store(cell)
     and (if cell is :number(value) { layout.slots[field].field.kind.has(value) })
 }
 
-spec fn are_misfits(layout: Layout, misfits: [(Int, Cell)]) -> Bool {
-  every j, (field, cell) in misfits {
-    is_misfit(layout, field, cell) and every i in 0..j { misfits[i].0 < field }
+spec fn are_accepted(layout: Layout, wanted: [(Int, Cell)]) -> Bool {
+  every j, (field, cell) in wanted {
+    is_accepted(layout, field, cell) and every i in 0..j { wanted[i].0 < field }
   }
 }
 
-// Whether these cells can now be stored, while the other fields and all the cells are as they were.
-spec fn has_made_room(was: Batch, now: Batch, misfits: [(Int, Cell)]) -> Bool {
+// Whether a cell is in a field's stored range, but needs another marker or collides with one.
+spec fn is_misfit(layout: Layout, field: Int, cell: Cell) -> Bool {
+  0 <= field < layout.slots.size
+    and not layout.slots[field].field.can_store(cell)
+    and not layout.slots[field].field.is_too_narrow_for(cell)
+}
+
+// Whether all the cells are as they were, and so are the fields that no cell is wanted for.
+spec fn keeps_the_rest(was: Batch, now: Batch, wanted: [(Int, Cell)]) -> Bool {
   now.size == was.size
     and now.layout.has_fields_of(was.layout)
     and keeps_cells(was, now)
-    and (every (field, cell) in misfits { now.can_store(field, cell) })
     and every index, slot in was.layout.slots {
-      now.layout.slots[index].field == slot.field or misfits.any(misfit => misfit.0 == index)
+      now.layout.slots[index].field == slot.field or wanted.any(each => each.0 == index)
     }
+}
+
+// Whether a field has made room if it could, and is otherwise as it was and listed as crowded.
+spec fn has_tried_in_place(
+  was: Batch,
+  now: Batch,
+  wanted: (Int, Cell),
+  crowded: [(Int, Cell)],
+) -> Bool {
+  (field, cell) = wanted
+  0 <= field < was.layout.slots.size
+    and field < now.layout.slots.size
+    and (if was.can_stay(field, cell) { now.can_store(field, cell) } else { crowded.has(wanted) })
+    and (now.layout.slots[field].field == was.layout.slots[field].field
+      or (was.can_stay(field, cell) and not was.can_store(field, cell)))
+}
+
+// Whether a crowded field can now store a cell, or has gained values that it can reserve.
+spec fn has_more_room(was: Field, now: Field, cell: Cell) -> Bool {
+  is_widened_for(was, now, cell, false)
+    and (now.can_store(cell)
+      or (was.representation is :reserved(_)
+        and was.is_narrowed()
+        and not was.is_too_narrow_for(cell)
+        and now.representation == was.representation))
 }
 
 // Whether one field has changed its markers to store a cell, while everything stayed in its place.
@@ -39,6 +69,7 @@ spec fn has_room_of(field: Field, other: Field) -> Bool {
   field.name == other.name
     and field.kind == other.kind
     and field.is_valid()
+    and field.stored_kind().bits >= other.stored_kind().bits
     and field.representation.tag_bits() >= other.representation.tag_bits()
     and (every reason: Reason {
       if other.representation.can_mark(reason) { field.representation.can_mark(reason) }
@@ -56,13 +87,11 @@ spec fn Batch.is_spare(self, field: Int, value: Int) -> Bool {
     and every record in 0..@size { @layout.value_in(@bytes, record, field) != value }
 }
 
-// Making room in other fields takes no spare value from this one.
+// Making room in other fields doesn't change this one's spare values.
 proof fn stays_spare(was: Batch, now: Batch, field: Int) {
   require now.size == was.size and keeps_cells(was, now) and now.layout.has_places_of(was.layout)
   require 0 <= field < was.layout.slots.size and now.layout.slots[field] == was.layout.slots[field]
-  claim every value: Int {
-    if was.is_spare(field, value) { now.is_spare(field, value) }
-  }
+  claim every value: Int { was.is_spare(field, value) == now.is_spare(field, value) }
 }
 
 // Whether the first `done` records have had one field's value replaced, and no other cell has
