@@ -9,6 +9,7 @@ import ./convert {
 }
 import ./field { Cell, Field, Marker, Reason, Stored, full_code_is_narrow }
 import ./layout { Layout, same_first_records, span_is_its_own }
+import ./narrow { is_narrowest_layout, narrowest_layout }
 import ./span { same_bits_same_value }
 import ./survey { Survey, is_smallest_layout }
 import ./usage { Usage }
@@ -170,6 +171,24 @@ pub fn Batch.compact(records: View) -> Batch {
 
   Batch.convert(records, Survey(records).smallest_layout()) catch e {
     panic("the records don't fit the layout that was chosen for them: {e}")
+  }
+}
+
+// Copies records into a layout whose fields have only the bits that their cells need. Each still
+// accepts every number of its declared kind, and widens when a write needs it to.
+pub fn Batch.narrow(records: View) -> Batch {
+  claim result.size == records.size and is_narrowest_layout(result.layout, records)
+  claim every record in 0..records.size {
+    every field in 0..records.layout.slots.size {
+      result.cell(record, field) == records.cell(record, field)
+    }
+  }
+
+  claim never panics except [too_large]
+  claim terminates
+
+  Batch.convert(records, narrowest_layout(records)) catch e {
+    panic("the records don't fit the layout that they were narrowed to: {e}")
   }
 }
 

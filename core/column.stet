@@ -251,6 +251,32 @@ internal simd fn Column.highest_number(self, floor: Int) -> Int {
   highest
 }
 
+// Whether it's the least m, from 0 up, for which all the numbers are from -1 - m to m. Such a range
+// needs the same width as m alone.
+internal spec fn is_magnitude_of(magnitude: Int, cells: [Cell]) -> Bool {
+  magnitude >= 0
+    and (every cell in cells {
+      if cell is :number(value) { -1 - magnitude <= value <= magnitude }
+    })
+    and (magnitude == 0 or any cell in cells {
+      cell is :number(value) and max(value, -1 - value) == magnitude
+    })
+}
+
+internal simd fn Column.magnitude(self) -> Int {
+  claim is_magnitude_of(result, @cells())
+
+  reasons = @reasons[..@values.size]
+  var magnitude = 0
+  for i, value in @values {
+    invariant is_magnitude_of(magnitude, @cells()[..i])
+
+    magnitude = max(magnitude, if reasons[i] == no_reason { max(value, -1 - value) } else { 0 })
+  }
+
+  magnitude
+}
+
 internal fn Column.note_numbers(self, edit usage: Usage) {
   claim usage.has_noted(old usage, @cells())
 

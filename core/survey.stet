@@ -67,7 +67,7 @@ spec fn are_highest_unused(values: [Int], wanted: Int, kind: Kind, cells: [Cell]
     }
 }
 
-spec fn describes_cells(survey: FieldSurvey, cells: [Cell], unused_wanted: Int) -> Bool {
+internal spec fn describes_cells(survey: FieldSurvey, cells: [Cell], unused_wanted: Int) -> Bool {
   has_counts(survey, cells)
     and are_highest_unused(
       survey.unused,
@@ -75,9 +75,13 @@ spec fn describes_cells(survey: FieldSurvey, cells: [Cell], unused_wanted: Int) 
       survey.stored_kind(),
       cells,
     )
-    and every cell in cells {
-      if cell is :number(value) { survey.stored_kind().has(value) }
-    }
+    and holds_numbers(survey.stored_kind(), cells)
+}
+
+internal spec fn holds_numbers(kind: Kind, cells: [Cell]) -> Bool {
+  every cell in cells {
+    if cell is :number(value) { kind.has(value) }
+  }
 }
 
 // Whether it tells the truth about one of the records' fields.
@@ -85,7 +89,6 @@ spec fn describes(survey: FieldSurvey, records: View, index: Int, unused_wanted:
   records.layout.slots.get(index) is some(slot)
     and survey.name == slot.field.name
     and survey.kind == slot.field.kind
-    and survey.stored_bits == slot.field.stored_bits
     and describes_cells(survey, records.column(index), unused_wanted)
 }
 
@@ -102,8 +105,10 @@ spec fn can_choose(survey: FieldSurvey) -> Bool {
 }
 
 internal spec fn Survey.is_of(self, records: View, unused_wanted: Int) -> Bool {
-  @fields.size == records.layout.slots.size
-    and every index, field in @fields { describes(field, records, index, unused_wanted) }
+  @fields.size == records.layout.slots.size and every index, field in @fields {
+    describes(field, records, index, unused_wanted)
+      and field.stored_bits == records.layout.slots[index].field.stored_bits
+  }
 }
 
 // Lists an unused value for each of a field's reasons, or `unused_wanted` values if that's more. A
@@ -113,9 +118,30 @@ pub fn Survey.new(records: View, unused_wanted: Size = 0) -> Survey {
   claim never panics
   claim terminates
 
+  widths = records.layout.slots.map(slot => slot.field.stored_bits)
+  Survey { fields: survey_fields(records, widths, unused_wanted) }
+}
+
+// Surveys each field as if it had the given stored width, which has to hold its numbers.
+internal fn survey_fields(
+  records: View,
+  widths: [Width?],
+  unused_wanted: Size,
+) -> List<FieldSurvey> {
+  proved require widths.size == records.layout.slots.size
+  proved require every i, slot in records.layout.slots {
+    holds_numbers(slot.field.kind.narrowed_to(widths[i]), records.column(i))
+  }
+
+  claim result.size == widths.size and every i, field in result {
+    describes(field, records, i, unused_wanted) and field.stored_bits == widths[i]
+  }
+
+  claim never panics
+
   var fields = List<FieldSurvey>(), searches = List<Search>()
   for index, census in take_census(records) {
-    invariant fields.size == index
+    invariant fields.size == index and every i, field in fields { field.stored_bits == widths[i] }
     invariant every j, search in searches {
       search.index < index
         and is_ready(search, fields[search.index], records, unused_wanted)
@@ -126,13 +152,14 @@ pub fn Survey.new(records: View, unused_wanted: Size = 0) -> Survey {
       describes(field, records, i, unused_wanted) or searches.any(search => search.index == i)
     }
 
-    var field = counted(records, index, census)
+    var field = counted(records, index, census, widths[index])
     (kind, wanted) = (field.stored_kind(), max(field.blanks.size, unused_wanted))
+    highest = max(census.highest, kind.lowest())
 
     // Most fields have room above their highest number, and need no second pass.
-    if i128(kind.highest()) - census.highest >= wanted {
+    if i128(kind.highest()) - highest >= wanted {
       field.unused = highest_values(kind, wanted)
-      proof top_is_unused(field.unused, kind, census.highest, records.column(index))
+      proof top_is_unused(field.unused, kind, highest, records.column(index))
     } else {
       searches.push(Search { index, wanted, usage: Usage(kind, field.number_count + wanted) })
     }
@@ -144,6 +171,7 @@ pub fn Survey.new(records: View, unused_wanted: Size = 0) -> Survey {
   usages = with_numbers(records, searches)
   for done, search in searches {
     invariant fields.size == planned.size
+      and every i, field in fields { field.stored_bits == widths[i] }
     invariant every i, field in fields {
       describes(field, records, i, unused_wanted)
         or any j in done..searches.size { searches[j].index == i }
@@ -162,20 +190,20 @@ pub fn Survey.new(records: View, unused_wanted: Size = 0) -> Survey {
     fields[search.index].unused = unused
   }
 
-  Survey { fields }
+  fields
 }
 
 // Returns a field's survey, but for its unused values.
-fn counted(records: View, index: Int, census: Census) -> FieldSurvey {
+fn counted(records: View, index: Int, census: Census, stored_bits: Width?) -> FieldSurvey {
   proved require 0 <= index < records.layout.slots.size
     and census.is_of(records.layout.slots[index], records.column(index))
   claim result.name == records.layout.slots[index].field.name
     and result.kind == records.layout.slots[index].field.kind
-    and result.stored_bits == records.layout.slots[index].field.stored_bits
+    and result.stored_bits == stored_bits
   claim has_counts(result, records.column(index))
   claim never panics
 
-  Field { name, kind, stored_bits, .. } = records.layout.slots[index].field
+  Field { name, kind, .. } = records.layout.slots[index].field
   blanks = census.tallies.filter(tally => tally.count > 0)
   prove are_tallies_of(blanks, records.column(index))
   prove every cell in records.column(index) { records.layout.slots[index].field.can_store(cell) }
@@ -227,11 +255,11 @@ spec fn is_smallest_field(field: Field, cells: [Cell]) -> Bool {
   }
 }
 
-spec fn can_store_all(field: Field, cells: [Cell]) -> Bool {
+internal spec fn can_store_all(field: Field, cells: [Cell]) -> Bool {
   every cell in cells { field.can_store(cell) }
 }
 
-fn smallest_field(survey: FieldSurvey) -> Field {
+internal fn smallest_field(survey: FieldSurvey) -> Field {
   proved require can_choose(survey)
   claim result.name == survey.name and result.kind == survey.kind
   claim result.stored_bits == survey.stored_bits and result.is_valid()
@@ -367,7 +395,7 @@ fn census_of_part(records: View, parts: Parts, part: Int) -> List<Census> {
 }
 
 // Decodes one field of the block that starts at the record `first`.
-fn read_column(records: View, index: Int, first: Int, block: Block, edit column: Column) {
+internal fn read_column(records: View, index: Int, first: Int, block: Block, edit column: Column) {
   proved require 0 <= index < records.layout.slots.size
     and 0 <= first
     and first + block.size <= records.size

@@ -17,6 +17,7 @@ fn expect_every_call_works(fields: [Field], records: [List<Cell>]) {
   view = View.new(batch.layout, batch.bytes)
   expect cells_of(view) == records and Survey(view).fields.size == fields.size
   expect Batch.convert(Batch.compact(view).view(), batch.layout) == batch
+  expect Batch.convert(Batch.narrow(view).view(), batch.layout) == batch
 }
 
 test "every call copes with a field that has very many markers" {
@@ -39,4 +40,16 @@ test "every call copes with very many fields" {
   // Each field reserves a value, moves it, takes a bitmap, and then takes codes.
   cells = [Cell.blank(1), :number(0), :number(-1), :blank(2)]
   expect_every_call_works(fields, cells.map(cell => List.filled(count, cell)))
+}
+
+test "very many fields widen at once" {
+  count = 100_000
+  fields = List.filled_by(count, i => Field { name: "f{i}", kind: signed(8), stored_bits: 1 })
+  var batch = Batch(Layout.packed(fields))
+
+  // Each field fills its one bit, gains another for a reason, and then more for a number.
+  records =
+    [Cell.number(0), :number(-1), :blank(1), :number(9)].map(cell => List.filled(count, cell))
+  for cells in records { batch.push(cells) }
+  expect cells_of(batch.view()) == records and 8 * batch.layout.record_size == 5 * count
 }

@@ -206,6 +206,31 @@ pub fn fewest_added_bits(cells: [Cell], kind: Kind) -> Int {
   bits
 }
 
+// Tries each width in turn, and returns the field that narrowing has to give this column.
+pub fn narrowed(field: Field, column: [Cell]) -> Field {
+  reasons = reasons_in(column)
+  kinds = List
+    .filled_by(field.kind.bits, i => Kind { ..field.kind, bits: i + 1 })
+    .filter(kind => column.all(cell => if cell is :number(n) { has(kind, n) } else { true }))
+  for kind in kinds {
+    unused = unused_in(column, kind, reasons.size)
+    if unused.size < reasons.size { continue }
+    markers = List.filled_by(reasons.size, i => Marker { value: unused[i], reason: reasons[i] })
+    return stored_in(Field { ..field, representation: :reserved(markers) }, kind.bits)
+  }
+
+  representation: Representation = if reasons is [reason] {
+    :bitmap(Bitmap { reason })
+  } else {
+    :codes(Codes {
+      kind: Kind { bits: fewest_added_bits(column, kinds[0]), is_signed: false },
+      markers: List.filled_by(reasons.size, i => Marker { value: i + 1, reason: reasons[i] }),
+    })
+  }
+
+  stored_in(Field { ..field, representation }, kinds[0].bits)
+}
+
 pub fn added_bits(field: Field) -> Int {
   match field.representation {
     :reserved(_) => 0

@@ -69,6 +69,15 @@ test "a highest number in just one part isn't reserved" {
   expect Survey(View.new(layout, bytes)).fields[0].unused == [254]
 }
 
+test "a number in just one part decides a field's width" {
+  layout = coded_layout()
+  var bytes = List.filled(2 * record_count, u8(0))
+  bytes[2 * each(0, 16_383, 16_384, 39_999)] = 16
+  batch = Batch.narrow(View.new(layout, bytes))
+  expect batch.layout.field(0).stored_kind() == unsigned(5)
+  expect Batch.convert(batch.view(), layout).bytes == bytes
+}
+
 test "the first problem is reported, though a later part has one too" {
   layout = coded_layout()
   record = each(16_383, 16_384, 39_998)

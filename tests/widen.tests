@@ -3,11 +3,11 @@ import blanks {
   Batch, Bitmap, CantStore, Cell, Codes, Field, Kind, Layout, Marker, View, signed, unsigned,
 }
 import bytes
-import ./samples { cells_of, narrow_bytes, narrow_layout, reserving, wide_cells, wide_layout }
+import ./samples { cells_of, narrow_layout, reserving, wide_bytes, wide_cells, wide_layout }
 
 fn narrow_sample() -> Batch {
-  layout = narrow_layout()
-  Batch.convert(View.new(layout, narrow_bytes), layout)
+  layout = wide_layout()
+  Batch.narrow(View.new(layout, wide_bytes))
 }
 
 fn batch_of(field: Field, cells: [Cell]) -> Batch {
@@ -40,6 +40,7 @@ test "a larger number widens its field to the least width that holds it" {
   expect batch.set(1, 0, :number(4_294_967_295)) == :layout_changed
   expect batch.layout.field(0) == Field { ..narrow_layout().field(0), stored_bits: none }
   expect batch.set(1, 0, :number(0)) == :in_place
+  expect Batch.narrow(batch.view()) == narrow_sample()
   expect cells_of(batch.view()) == wide_cells
 }
 

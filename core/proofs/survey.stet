@@ -32,7 +32,6 @@ spec fn is_ready(search: Search, field: FieldSurvey, records: View, unused_wante
   records.layout.slots.get(search.index) is some(slot)
     and field.name == slot.field.name
     and field.kind == slot.field.kind
-    and field.stored_bits == slot.field.stored_bits
     and has_counts(field, records.column(search.index))
     and search.wanted == max(field.blanks.size, unused_wanted)
     and search.has_window(field.stored_kind(), field.number_count + search.wanted)
