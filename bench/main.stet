@@ -59,6 +59,21 @@ fn check(what: Str, holds: Bool) {
   if not holds { panic("wrong answer from {what}") }
 }
 
+fn time_narrowing(records: View, expected: Int) {
+  cells = records.size * widths.size
+  var batch = timed("narrow", cells, () => Batch.narrow(records))
+  check("narrow", timed("read every narrowed cell", cells, () => digest(batch.view())) == expected)
+  before = copy batch
+
+  _ = timed("widen a field", records.size, () => batch.set(0, 0, :number(1_000_000)))
+  batch.set(0, 0, records.get(0, 0))
+  check("widen", digest(batch.view()) == expected)
+  check("narrow again", Batch.narrow(batch.view()) == before)
+  Console.print(
+    "{records.layout.record_size} bytes a record narrowed to {before.layout.record_size}"
+  )
+}
+
 fn main() -> u8 {
   count = Size.of(Env.args().first()?.to_int() else 0) else 0
   if count == 0 {
@@ -104,5 +119,6 @@ fn main() -> u8 {
   narrow.set(0, 5, records.get(0, 5))
   check("set", digest(narrow.view()) == expected)
   Console.print("{layout.record_size} bytes a record became {narrow.layout.record_size}")
+  time_narrowing(records, expected)
   0
 }

@@ -4,3 +4,6 @@ set -e
 stet build bench/main.stet -o tmp/large
 tmp/large 5000000 > tmp/large.txt
 grep -qx '32 bytes a record became 15' tmp/large.txt
+
+# The fields are signed, so they need 4 * 15 + 13 + 9 + 5 + 5 bits.
+grep -qx '32 bytes a record narrowed to 12' tmp/large.txt
