@@ -499,6 +499,10 @@ fn Batch.lay_out_again(edit self, crowded: [(Int, Cell)]) {
   self = Batch.convert(@view(), layout) catch e {
     panic("the records don't fit a layout with more room: {e}")
   }
+
+  prove every (field, cell) in crowded { @can_stay(field, cell) } by {
+    gains_spare(old self, self, field)
+  }
 }
 
 // Takes a field that can't make room for a cell in its place, and returns it wider or with a tag.

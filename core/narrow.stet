@@ -1,12 +1,15 @@
 // Chooses the least stored width that keeps a field's numbers and reasons apart.
 
+part proofs/narrow
+
 import parallel
 import ./column { Column, is_magnitude_of }
 import ./field { Cell, Field, Kind, Width }
 import ./layout { Layout }
 import ./parts { Parts }
 import ./survey {
-  FieldSurvey, can_store_all, describes_cells, read_column, smallest_field, survey_fields,
+  FieldSurvey, can_choose, can_store_all, describes_cells, holds_numbers, is_unused, needs_room,
+  read_column, smallest_field, survey_fields,
 }
 import ./view { View }
 
@@ -41,8 +44,19 @@ internal fn narrowest_layout(records: View) -> Layout {
     magnitudes.size,
     i => records.layout.field(i).kind.bits_for(magnitudes[i]),
   )
+  prove every i, slot in records.layout.slots {
+    is_tight(slot.field.kind.narrowed_to(least_widths[i]), records.column(i))
+  }
+
   var fields = List<Field>()
   for i, survey in survey_fields(records, least_widths, unused_wanted: 0) {
+    invariant fields.size == i and every j, field in fields {
+      field.name == records.layout.slots[j].field.name
+        and field.kind == records.layout.slots[j].field.kind
+        and field.is_valid()
+        and is_narrowest_field(field, records.column(j))
+    }
+
     fields.push(narrowest_field(survey, proof_only(records.column(i))))
   }
 
@@ -51,31 +65,60 @@ internal fn narrowest_layout(records: View) -> Layout {
 
 // Takes a field's survey at the least width that holds its numbers.
 fn narrowest_field(tight: FieldSurvey, cells: ProofOnly<List<Cell>>) -> Field {
-  proved require describes_cells(tight, cells, 0)
+  proved require describes_cells(tight, cells, 0) and is_tight(tight.stored_kind(), cells)
+  proved require can_choose(tight)
   claim result.name == tight.name and result.kind == tight.kind and result.is_valid()
   claim is_narrowest_field(result, cells)
   claim never panics
 
   var survey = copy tight
   while is_crowded(survey) and survey.stored_kind().bits < survey.kind.bits {
+    invariant survey.name == tight.name
+      and survey.kind == tight.kind
+      and survey.blanks == tight.blanks
+    invariant describes_cells(survey, cells, 0) and can_choose(survey)
+    invariant needs_more_than(survey.stored_kind().bits - 1, tight.kind, cells)
     decreases survey.kind.bits - survey.stored_kind().bits
+
+    prove every other: Field {
+      if other.kind == tight.kind and other.is_valid() and can_store_all(other, cells) {
+        total_bits(other) > survey.stored_kind().bits
+      }
+    } by {
+      if other.stored_kind().bits <= survey.stored_kind().bits {
+        crowded_needs_more(survey, tight.stored_kind(), cells, other)
+      }
+    }
 
     survey = with_another_bit(survey, cells)
   }
 
   // If the field needs a tag even at its declared width, its value only has to hold the numbers.
   chosen = if is_crowded(survey) { tight } else { survey }
-  smallest_field(chosen).stored_in(chosen.stored_kind().bits)
+  field = smallest_field(chosen).stored_in(chosen.stored_kind().bits)
+  prove every other: Field {
+    if is_crowded(survey)
+        and other.kind == tight.kind
+        and other.is_valid()
+        and can_store_all(other, cells) {
+      other.representation is not :reserved(_) and total_bits(other) >= total_bits(field)
+    }
+  } by {
+    crowded_needs_more(survey, tight.stored_kind(), cells, other)
+    prove holds_numbers(other.stored_kind(), cells)
+  }
+
+  field
 }
 
 // Whether it has fewer unused values than reasons.
 fn is_crowded(survey: FieldSurvey) -> Bool { survey.unused.size < survey.blanks.size }
 
 // A crowded survey lists all of its unused values, so this needn't look at the records again.
-fn with_another_bit(survey: FieldSurvey, cells: ProofOnly<List<Cell>>) -> FieldSurvey {
+fn with_another_bit(take survey: FieldSurvey, cells: ProofOnly<List<Cell>>) -> FieldSurvey {
   proved require describes_cells(survey, cells, 0) and is_crowded(survey)
   proved require survey.stored_kind().bits < survey.kind.bits
-  claim describes_cells(result, cells, 0)
+  claim describes_cells(result, cells, 0) and can_choose(result)
   claim result
     == FieldSurvey { ..survey, stored_bits: survey.stored_kind().bits + 1, unused: result.unused }
   claim never panics
@@ -84,6 +127,15 @@ fn with_another_bit(survey: FieldSurvey, cells: ProofOnly<List<Cell>>) -> FieldS
   wider = Kind { ..kind, bits: kind.bits + 1 }
   var unused = List<Int>()
   for value in reverse wider.lowest()..=wider.highest() {
+    invariant unused.size <= survey.blanks.size
+    invariant every j, each in unused {
+      each > value and is_unused(each, wider, cells) and every i in 0..j { unused[i] > each }
+    }
+
+    invariant every other: Int {
+      if other > value and is_unused(other, wider, cells) { unused.has(other) }
+    }
+
     if unused.size == survey.blanks.size { break }
     if not kind.has(value) or survey.unused.has(value) { unused.push(value) }
   }

@@ -48,7 +48,7 @@ spec fn lists_every_reason(tallies: [Tally], cells: [Cell]) -> Bool {
   }
 }
 
-spec fn is_unused(value: Int, kind: Kind, cells: [Cell]) -> Bool {
+internal spec fn is_unused(value: Int, kind: Kind, cells: [Cell]) -> Bool {
   kind.lowest() <= value <= kind.highest()
     and not cells.any(cell => cell is :number(number) and number == value)
 }
@@ -97,7 +97,7 @@ pub type Survey { pub readonly fields: List<FieldSurvey> }
   claim every field in @fields { can_choose(field) }
 
 // Whether its reasons are all different, and its unused values are different values of its kind.
-spec fn can_choose(survey: FieldSurvey) -> Bool {
+internal spec fn can_choose(survey: FieldSurvey) -> Bool {
   survey.blanks.all_distinct(tally => tally.reason)
     and survey.unused.all_distinct(value => value)
     and (if survey.stored_bits is some(bits) { bits <= survey.kind.bits })
@@ -263,6 +263,11 @@ internal fn smallest_field(survey: FieldSurvey) -> Field {
   proved require can_choose(survey)
   claim result.name == survey.name and result.kind == survey.kind
   claim result.stored_bits == survey.stored_bits and result.is_valid()
+  claim (result.representation is :reserved(_)) == (survey.unused.size >= survey.blanks.size)
+  claim if result.representation.tag_kind() is some(kind) {
+    1 << (kind.bits - 1) <= survey.blanks.size
+  }
+
   claim every cells: List<Cell> {
     every unused_wanted: Size {
       if describes_cells(survey, cells, unused_wanted) { is_smallest_field(result, cells) }

@@ -94,6 +94,27 @@ proof fn stays_spare(was: Batch, now: Batch, field: Int) {
   claim every value: Int { was.is_spare(field, value) == now.is_spare(field, value) }
 }
 
+// No marker or record has the highest value of a field that has just been widened.
+proof fn gains_spare(was: Batch, now: Batch, field: Int) {
+  require now.size == was.size and keeps_cells(was, now) and now.layout.has_fields_of(was.layout)
+  require 0 <= field < was.layout.slots.size
+
+  spec (before, after) = (was.layout.slots[field].field, now.layout.slots[field].field)
+
+  claim if before.representation is :reserved(_)
+      and after.representation == before.representation
+      and after.stored_kind().bits > before.stored_kind().bits {
+    now.is_spare(field, after.stored_kind().highest())
+  } by {
+    top = after.stored_kind().highest()
+    prove after.can_store(:number(top)) and not before.can_store(:number(top))
+    prove every record in 0..now.size { now.layout.value_in(now.bytes, record, field) != top } by {
+      prove was.cell(record, field) != :number(top)
+      prove now.cell(record, field) != :number(top)
+    }
+  }
+}
+
 // Whether the first `done` records have had one field's value replaced, and no other cell has
 // changed.
 spec fn is_replaced(

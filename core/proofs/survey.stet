@@ -119,7 +119,7 @@ proof fn window_is_enough(values: [Int], wanted: Int, kind: Kind, cells: [Cell])
 
 // To store these reasons, a field needs an unused value for each, or a tag for each and for a
 // number.
-proof fn needs_room(field: Field, reasons: [Reason], unused: [Int], cells: [Cell]) {
+internal proof fn needs_room(field: Field, reasons: [Reason], unused: [Int], cells: [Cell]) {
   require field.is_valid(), can_store_all(field, cells), reasons.all_distinct(reason => reason)
   require every reason in reasons { cells.has(:blank(reason)) }
   require every value: Int {
