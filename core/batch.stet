@@ -370,7 +370,28 @@ fn Batch.make_room(edit self, wanted: [(Int, Cell)]) {
   claim never panics except [too_large]
 
   crowded = @make_room_in_place(wanted)
-  if crowded.is_empty() { return }
+  spec tried = self
+  if not crowded.is_empty() { @make_room_in_new_layout(crowded) }
+
+  prove every (field, cell) in wanted {
+    @can_store(field, cell) and has_widened(old self, self, field, cell)
+  } by {
+    prove has_tried_in_place(old self, tried, (field, cell), crowded)
+    prove (old self).can_stay(field, cell) == every each in crowded { each.0 != field }
+  }
+}
+
+fn Batch.make_room_in_new_layout(edit self, crowded: [(Int, Cell)]) {
+  proved require are_accepted(@layout, crowded)
+  proved require every (field, cell) in crowded { not @has_room(field, cell) }
+
+  claim keeps_the_rest(old self, self, crowded)
+  claim every (field, cell) in crowded {
+    @can_store(field, cell)
+      and is_widened_for((old @layout.slots)[field].field, @layout.slots[field].field, cell, false)
+  }
+
+  claim never panics except [too_large]
 
   @lay_out_again(crowded)
 
@@ -386,8 +407,11 @@ fn Batch.make_room_in_place(edit self, wanted: [(Int, Cell)]) -> List<(Int, Cell
 
   claim keeps_the_rest(old self, self, wanted) and @layout.has_places_of(old @layout)
   claim are_accepted(@layout, result)
+  claim result.is_empty() == every (field, cell) in wanted { (old self).can_stay(field, cell) }
   claim every (field, cell) in result {
-    wanted.has((field, cell)) and not (old self).can_stay(field, cell)
+    wanted.has((field, cell))
+      and not (old self).can_stay(field, cell)
+      and not @has_room(field, cell)
   }
 
   claim every each in wanted { has_tried_in_place(old self, self, each, result) }
