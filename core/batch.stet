@@ -324,7 +324,6 @@ fn Batch.try_push(edit self, cells: [Cell]) -> Bool {
 
     if not @layout.try_store(edit @bytes, @size, field, cell) {
       @bytes.truncate(start)
-      prove @bytes == old @bytes
       return false
     }
   }
@@ -423,15 +422,10 @@ fn Batch.make_room_in_place(edit self, wanted: [(Int, Cell)]) -> List<(Int, Cell
 
   var crowded = List<(Int, Cell)>()
   for done, (field, cell) in wanted {
-    invariant @size == old @size
-      and keeps_cells(old self, self)
-      and @layout.has_places_of(old @layout)
     invariant every index, slot in old @layout.slots {
       @layout.slots[index] == slot or any i in 0..done { wanted[i].0 == index }
     }
 
-    invariant keeps_reasons(old @layout, @layout)
-    invariant are_accepted(@layout, crowded)
     invariant every each in crowded {
       any i in 0..done { wanted[i] == each }
     }
@@ -443,7 +437,6 @@ fn Batch.make_room_in_place(edit self, wanted: [(Int, Cell)]) -> List<(Int, Cell
 
     invariant every (index, misfit) in crowded { not (old self).can_stay(index, misfit) }
 
-    prove @layout.slots[field] == (old @layout.slots)[field]
     proof stays_spare(old self, self, field)
     if not @try_make_room(field, cell) { crowded.push((field, cell)) }
   }

@@ -269,8 +269,6 @@ internal simd fn Column.magnitude(self) -> Int {
   reasons = @reasons[..@values.size]
   var magnitude = 0
   for i, value in @values {
-    invariant is_magnitude_of(magnitude, @cells()[..i])
-
     magnitude = max(magnitude, if reasons[i] == no_reason { max(value, -1 - value) } else { 0 })
   }
 

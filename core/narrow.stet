@@ -105,7 +105,6 @@ fn narrowest_field(tight: FieldSurvey, cells: ProofOnly<List<Cell>>) -> Field {
     }
   } by {
     crowded_needs_more(survey, tight.stored_kind(), cells, other)
-    prove holds_numbers(other.stored_kind(), cells)
   }
 
   field
@@ -170,8 +169,6 @@ fn magnitudes_of_part(records: View, parts: Parts, part: Int) -> List<Int> {
   spec from = parts.start(part)
   var magnitudes = List.filled(records.layout.field_count(), 0), column = Column.new()
   parts.each_block(part, (first, block) => {
-    invariant are_magnitudes_of(magnitudes, records, from, first)
-
     spec to = first + block.size
     for index in 0..magnitudes.size {
       invariant every j, magnitude in magnitudes {
@@ -180,7 +177,6 @@ fn magnitudes_of_part(records: View, parts: Parts, part: Int) -> List<Int> {
 
       read_column(records, index, first, block, edit column)
       magnitudes[index] = max(magnitudes[index], column.magnitude())
-      prove records.column(index)[from..to] == records.column(index)[from..first] + column.cells()
     }
   })
 

@@ -148,6 +148,7 @@ internal fn survey_fields(
         and every i in 0..j { searches[i].index < search.index }
     }
 
+    // A field's survey is either finished, or waiting for a search.
     invariant every i, field in fields {
       describes(field, records, i, unused_wanted) or searches.any(search => search.index == i)
     }
@@ -170,8 +171,6 @@ internal fn survey_fields(
   spec planned = fields
   usages = with_numbers(records, searches)
   for done, search in searches {
-    invariant fields.size == planned.size
-      and every i, field in fields { field.stored_bits == widths[i] }
     invariant every i, field in fields {
       describes(field, records, i, unused_wanted)
         or any j in done..searches.size { searches[j].index == i }
@@ -205,11 +204,7 @@ fn counted(records: View, index: Int, census: Census, stored_bits: Width?) -> Fi
 
   Field { name, kind, .. } = records.layout.slots[index].field
   blanks = census.tallies.filter(tally => tally.count > 0)
-  prove are_tallies_of(blanks, records.column(index))
-  prove every cell in records.column(index) { records.layout.slots[index].field.can_store(cell) }
   prove lists_every_reason(census.tallies, records.column(index))
-  proof keeps_reasons_that_occur(census.tallies, records.column(index))
-  prove lists_every_reason(blanks, records.column(index))
   proof blanks_add_up(blanks, records.column(index))
   number_count = records.size - blanks.sum(tally => Int(tally.count))
   FieldSurvey { name, kind, number_count, blanks, unused: [], stored_bits }

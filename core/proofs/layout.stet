@@ -34,7 +34,6 @@ internal proof fn span_is_its_own(
   claim layout.keeps_other_cells(was, now, record, field)
   claim layout.keeps_other_records(was, now, record)
 
-  prove span.end() <= 8 * layout.record_size
   prove every other_record: Size {
     every other in 0..layout.slots.size {
       (other_record == record and other == field)

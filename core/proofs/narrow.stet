@@ -32,12 +32,10 @@ proof fn crowded_needs_more(survey: FieldSurvey, tight: Kind, cells: [Cell], oth
   claim total_bits(other) > kind.bits
 
   prove holds_numbers(other.stored_kind(), cells)
-  prove tight.bits <= other.stored_kind().bits
-  prove every value: Int {
-    if other.stored_kind().has(value) { kind.has(value) }
-  }
 
   needs_room(other, survey.blanks.map(tally => tally.reason), survey.unused, cells)
+
+  // Every value above the tight kind's is unused, and yet they're too few for the reasons.
   prove every value in tight.highest() + 1..kind.highest() + 1 { is_unused(value, kind, cells) }
   lists_range(survey.unused, tight.highest(), kind.highest())
   bits_add_values(tight, kind, other.representation.tag_bits())

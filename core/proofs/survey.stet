@@ -50,11 +50,6 @@ spec fn are_usages_of(
   }
 }
 
-proof fn keeps_reasons_that_occur(tallies: [Tally], cells: [Cell]) {
-  require are_tallies_of(tallies, cells), lists_every_reason(tallies, cells)
-  claim lists_every_reason(tallies.filter(tally => tally.count > 0), cells)
-}
-
 // Each blank is in one tally, so the cells that are left are the numbers.
 proof fn blanks_add_up(tallies: [Tally], cells: [Cell]) {
   require are_tallies_of(tallies, cells), lists_every_reason(tallies, cells)
