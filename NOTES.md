@@ -38,3 +38,4 @@ None.
 - A marker is a single value, and never a range. Several markers may stand for one reason. All of them are read, and the first is written.
 - A big-endian value or code has to lie within one byte, or fill whole bytes.
 - A layout that was saved before fields could be narrowed reads back with none narrowed.
+- A field whose `stored_bits` is given as its declared width isn't narrowed. A layout keeps it as given, so it isn't `==` to one that leaves it out. Narrowing and widening leave it out.

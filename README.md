@@ -7,6 +7,8 @@ Zero boxes, "not counted" and "not stocked" are three different answers. This pa
 | A null bitmap | 1 bit | It hasn't, and there's one reason |
 | Reason codes | 2 to 9 bits | Otherwise |
 
+It can also narrow each field to the bits that its answers need.
+
 ## Using it
 Add it with `stet add DIR local/blanks`, where DIR is this folder.
 
@@ -39,18 +41,51 @@ That prints `number(255)`, `number(0)`, `blank(1)` and `blank(2)`. demo/main.ste
 | `view.get(record, field)`, `view.record(record)` | Read in place. A cell is `:number(n)` or `:blank(reason)`. |
 | `Survey(view)` | Counts each field's numbers and reasons, and finds its unused values. It has `smallest_layout()`. |
 | `Batch.compact(view)` | Copies records into that smallest layout. |
+| `Batch.narrow(view)` | Copies them into a layout whose fields have only the bits that they need (see below). |
 | `Batch.convert(view, layout)` | Copies them into any layout with the same field names, or fails at the first cell that would be lost. |
-| `Batch(layout)`, `batch.push(cells)`, `batch.set(record, field, cell)` | Start a batch and write to it. A write changes the representation if it has to, and then returns `:layout_changed`. |
+| `Batch(layout)`, `batch.push(cells)`, `batch.set(record, field, cell)` | Start a batch and write to it. A write changes the representation or widens a field if it has to, and then returns `:layout_changed`. |
 | `batch.get(record, field)`, `batch.view()`, `batch.bytes`, `batch.layout` | Read a batch. |
 
 - A field is a whole number, signed in 1 to 64 bits or unsigned in 1 to 63. A reason is a number from 0 to 255.
 - **Keep a batch's layout with its bytes,** since its markers depend on its data. Save it with `bytes.encode(batch.layout)`, and read it with `bytes.try_decode<Layout>(saved)`. For a program that expects one fixed layout, convert to that layout last.
+- Layouts that were saved before narrowing was added still read back. But those earlier versions of the package refuse any layout that this one saves, narrowed or not, so upgrade the programs that read layouts first.
 - A saved layout has no checksum, so a damaged one may read back as a different layout. If it comes from outside, check its `record_size` before you convert to it or push, since that decides how much is allocated.
 - A new reason takes a free code if its field has one, and nothing moves. If a field has run out of codes or unused values, or its bitmap gets a second reason, the whole batch is laid out again.
 - Bits that no field describes are padding, and aren't copied. Describe every field that you want to keep.
 
+## Narrowing
+A field's **declared width** says which numbers it accepts, and its **stored width** is what its value takes in a record. They're `field.kind.bits` and `field.stored_kind().bits`, and are equal unless the field has been narrowed.
+
+```stet
+import local/blanks { Batch, Field, Layout, View, unsigned }
+
+fn show(batch: Batch) {
+  boxes = batch.layout.field(0)
+  Console.print("{boxes.stored_kind().bits} of {boxes.kind.bits} bits, {batch.bytes.size} bytes")
+}
+
+fn main() {
+  layout = Layout.packed([Field { name: "boxes", kind: unsigned(32) }])
+  reports = View.new(layout, [12, 0, 0, 0, 7, 0, 0, 0])
+
+  var batch = Batch.narrow(reports)
+  show(batch)
+  batch.set(1, 0, :number(300))  // This needs more bits, so the field widens.
+  show(batch)
+}
+```
+That prints `4 of 32 bits, 2 bytes`, and then `9 of 32 bits, 4 bytes`.
+
+- Each field gets the least width that holds its numbers and leaves an unused value for each reason. If even its declared width doesn't, it gets the least that holds its numbers, and a bitmap or codes. A signed field stays signed.
+- A write is only refused outside the declared range. A larger number widens its field just enough. A field that has run out of values to reserve gains one bit, and only takes a bitmap or codes at its declared width. Widening lays the whole batch out again.
+- No write makes a field narrower. To get bits back, narrow the batch again.
+- Surveying and compacting work within the stored width. Converting never widens its target, and refuses a number that the stored width can't hold.
+- To describe a narrowed field by hand, give it `stored_bits`. A layout is refused if that's above the declared width.
+
 ## Speed
 bench/main.stet times 10 million records of eight fields. On four cores, in nanoseconds a cell, a survey took 0.8, a conversion 1.2 and compacting 2.0. On one core they take about four times as long. `get` took 11, and `set` and `push` about 20.
+
+Narrowing the same records took 3.5 ns a cell, or 0.3 s in all, and took each from 32 bytes to 12. A narrowed cell is read as fast as any other. Widening a field took 0.08 s, and each widening adds at least one bit, so a field can only do it as many times as it has bits to gain.
 
 A write that changes the layout visits every record, unless it only takes free codes. Moving a marker took 0.1 s in that batch. **That can happen on every write,** if a few cells keep cycling through all the values that the other records leave unused. In a million records, 3,000 such writes to a 2-bit field took 23 s. Give a field like that a bitmap or codes from the start, which no write takes away.
 
@@ -59,27 +94,32 @@ A cell's cost also grows with its field's number of markers. Compacting took abo
 ## What's proved
 These hold for every layout and any number of records, from the calls above down to the bits, and through the vector code and the work on several cores.
 
-- **Layouts.** No marker has two meanings, and each fits its bits. Each field has its own name, and no two values, bitmap bits or codes share a bit or go past the record's end. `Layout.new` puts each field where it was asked to, and it and `Layout.packed` only refuse a description that has a flaw. `layout.find` gives the field that has a name, exactly when there is one.
+- **Layouts.** No marker has two meanings, and each fits its bits. No stored width is above the declared one. Each field has its own name, and no two values, bitmap bits or codes share a bit or go past the record's end. `Layout.new` puts each field where it was asked to, and it and `Layout.packed` only refuse a description that has a flaw. `layout.find` gives the field that has a name, exactly when there is one.
 - **Saving.** The description that's saved, which is `record_size` and `placed_fields()`, always makes the same layout again.
 - **Reading.** `View.new` refuses exactly the bytes that have a partial record or an unknown code. A cell is read as a blank exactly where its bits hold a marker, and has that marker's reason. Otherwise it's the number in its bits, in its byte order.
-- **Surveying.** The counts of numbers and of each reason are exact. The unused values are the highest that no number equals, and a list is only short if there are no more.
+- **Surveying.** The counts of numbers and of each reason are exact. The unused values are the highest in the stored width that no number equals, and a list is only short if there are no more.
 - **Converting.** Every number stays the same number, and every blank keeps its reason. Records are refused exactly when the field names differ, or the target can't store one of the cells.
-- **Compacting.** Every cell is kept in the same way, so no reserved value equals a real one. No other representation could store a field's cells with fewer added bits, and a record has no byte to spare.
-- **Writing.** After `set` or `push`, what was written reads back and every other cell is as it was, even if a marker moved or the batch was laid out again. They fail exactly for a number that's out of range, and then change nothing.
-- **What a write does to the layout.** It returns `:in_place` exactly when the layout could already store its cells, and then the layout is the same. If each cell fits or its field has a free code, no field moves and no other record's bytes change. Nor does any field move if the fields that are short of room reserve values, and each has one that no record or marker uses. A field never loses a reason or a bit for marking blanks, and keeps its name, its kind and its index.
-- **Panics.** Making a layout or a view, reading, surveying, converting, compacting and writing never panic, apart from the mistakes below. Making a view, surveying, converting, compacting and writing always come to an end.
+- **Compacting.** Every cell is kept in the same way, so no reserved value equals a real one. Both widths are kept. At that stored width, no other representation could store a field's cells with fewer added bits, and a record has no byte to spare.
+- **Narrowing.** Every cell is kept, and so are each field's name, index and declared kind. No field of that kind could store its cells in fewer bits, counting its value and its bitmap bit or code together. It only has a bitmap or codes if no width could do without them, and a record has no byte to spare.
+- **Writing.** After `set` or `push`, what was written reads back and every other cell is as it was, even if a marker moved or the batch was laid out again. They fail exactly for a number that's outside the declared range, and then change nothing.
+- **What a write does to the layout.** It returns `:in_place` exactly when the layout could already store its cells, and then the layout is the same. If each cell fits or is a blank whose field has a free code, no field moves and no other record's bytes change. Nor does any field move if each number is in its stored range, and the fields that are short of room reserve values, and each has one that no record or marker uses. A field never loses a reason, a stored bit or a bit for marking blanks, and keeps its name, its declared kind and its index.
+- **Widening.** A number that's outside the stored range gives its field the least width that holds it, with the same reserved values, bitmap or codes. A narrowed field that reserves values goes on doing so, and gains one bit if it needs another value and has none. No other write changes a width, and a field that could already store its cell keeps its markers too.
+- **Panics.** Making a layout or a view, reading, surveying, converting, compacting, narrowing and writing never panic, apart from the mistakes below. Making a view, surveying, converting, compacting, narrowing and writing always come to an end.
 
 The proofs take the claims of Stet's own libraries as given, and don't cover running out of memory. `stet prove --list-claims` lists them. Lemmas are in core/proofs/.
 
 ## What's only tested
 Most of these are compared, on random layouts, with a plain version that works a bit at a time (tests/model.tests).
 
-- That a saved description survives being turned into bytes and back. Any layout that's read back has all that's proved of layouts.
+- That a saved description survives being turned into bytes and back, and that one from before narrowing reads back with no field narrowed. Any layout that's read back has all that's proved of layouts.
 - Which flaw, cell or code a refusal names, and that it's the first.
 - That padding, and the value beside a blank's bitmap bit or code, are written as 0, and that the first of a reason's markers is the one that's written.
 - Which of the possible markers is chosen: which reason gets which unused value, which code a write takes, that only the marker which collided moves, and that counting once through a field's values seldom collides. The search for a free code is proved to find the one that NOTES.md describes.
-- Where `Layout.packed` puts each field, and that a write which lays the batch out again gives a field no more bits than it needs or had.
+- Where `Layout.packed` puts each field, that it's little-endian, and that a write which lays the batch out again gives a bitmap or codes no more bits than they need or had.
+- That narrowing gives the same layout and bytes for the same cells and declared widths, however they were stored.
 - That no call's work grows with the square of a layout's markers or fields (tests/growth.tests).
 
 ## What's checked at run time
-An index that's out of range panics, as do `unsigned(64)` and a `push` with the wrong number of cells. So does converting, compacting or laying a batch out again, if the result would have more bytes than an Int can count.
+An index that's out of range panics, as do `unsigned(64)` and a `push` with the wrong number of cells. So does converting, compacting, narrowing or laying a batch out again, if the result would have more bytes than an Int can count.
+
+`stet add` counts the package's unproved guards without using its claims, and so lists some. The proof about panics above rules those out, and `stet prove deps` checks it in your own project.

@@ -1,5 +1,5 @@
 #!/bin/sh
-# Builds README.md's first example as a program that imports the package. It has to print what
+# Builds README.md's examples as programs that import the package. Each has to print what
 # README.md says, and mustn't be warned that the package's guards could panic.
 set -e
 package=$PWD
@@ -8,7 +8,14 @@ trap 'rm -rf "$program"' EXIT
 cd "$program"
 stet new . tool empty > log.txt 2>&1
 stet add "$package" local/blanks > log.txt 2>&1
-awk '/^```$/ { exit } is_code { print } /^```stet$/ { is_code = 1 }' "$package/README.md" > src/main.stet
-stet check > log.txt 2>&1
-if grep 'could panic' log.txt; then exit 1; fi
-test "$(stet run | tr '\n' ' ')" = 'number(255) number(0) blank(1) blank(2) '
+
+expect_example() {
+  awk -v wanted="$1" '/^```$/ { is_code = 0 } is_code { print } /^```stet$/ { is_code = ++n == wanted }' \
+    "$package/README.md" > src/main.stet
+  stet check > log.txt 2>&1
+  if grep 'could panic' log.txt; then exit 1; fi
+  test "$(stet run | tr '\n' ';')" = "$2"
+}
+
+expect_example 1 'number(255);number(0);blank(1);blank(2);'
+expect_example 2 '4 of 32 bits, 2 bytes;9 of 32 bits, 4 bytes;'

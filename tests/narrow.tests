@@ -39,6 +39,14 @@ test "the sample narrows to a byte a record" {
   expect batch.layout == narrow_layout() and batch.bytes == narrow_bytes
 }
 
+test "reports of twelve counts below a thousand narrow to ten bits a count" {
+  layout = Layout.packed(List.filled_by(12, i => Field { name: "f{i}", kind: unsigned(32) }))
+  var bytes = List<u8>()
+  for i in 0..12 * 5000 { bytes.put_le32(u32(i % 997)) }
+  batch = Batch.narrow(View.new(layout, bytes))
+  expect batch.layout.record_size == 15 and Batch.convert(batch.view(), layout).bytes == bytes
+}
+
 test "a field gets the least width that leaves a value for each reason" {
   (column, bits, representation) = each(
     (cells([0, 1, 2, 3], [1]), 3, reserving([(7, 1)])),
