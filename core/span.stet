@@ -82,7 +82,7 @@ internal inline fn Span.load(self, bytes: [u8], start: Int) -> Int {
   claim result == @value_in(bytes, start)
   claim never panics
 
-  first = start + @at / 8
+  first = start.checked_add(@at / 8) else past_end()
   shift = @at % 8
   var word = load_word(bytes, first) >> shift
   if shift + @kind.bits > 64 {
@@ -168,8 +168,8 @@ internal inline fn load_word(bytes: [u8], at: Int) -> u64 {
 }
 
 // Reads are proved never to get here. But they're inlined into programs that import the package,
-// whose checks don't use those proofs, and would warn of a plain index.
-fn past_end() -> never { panic("a read went past the end of its records") }
+// whose checks don't use those proofs, and would warn of a plain index or sum.
+internal fn past_end() -> never { panic("a read went past the end of its records") }
 
 // Writes eight bytes, apart from those past the end.
 internal inline fn store_word(edit bytes: [u8], at: Int, word: u64) {

@@ -6,6 +6,7 @@ import ./column { Column, matching_block_has_cells, stored_in }
 import ./field { Cell, Stored }
 import ./layout { Layout, Slot }
 import ./parts { Parts }
+import ./span { past_end }
 
 // A code that its field doesn't list. Reading it as a number or as any one reason would be a guess.
 pub data UnknownCode { record: Size, field: Text, code: Int }
@@ -159,7 +160,7 @@ pub inline fn View.get(self, record: Int, field: Int) -> Cell {
   claim never panics
 
   slot = @layout.slots[field]
-  stored = load(slot, @bytes, record * @layout.record_size)
+  stored = load(slot, @bytes, record.checked_mul(@layout.record_size) else past_end())
   slot.field.decode(stored) else panic("a view's codes were checked when it was made")
 }
 

@@ -9,13 +9,21 @@ cd "$program"
 stet new . tool empty > log.txt 2>&1
 stet add "$package" local/blanks > log.txt 2>&1
 
+expect_no_warning() {
+  stet check > log.txt 2>&1
+  if grep 'could panic' log.txt; then exit 1; fi
+}
+
 expect_example() {
   awk -v wanted="$1" '/^```$/ { is_code = 0 } is_code { print } /^```stet$/ { is_code = ++n == wanted }' \
     "$package/README.md" > src/main.stet
-  stet check > log.txt 2>&1
-  if grep 'could panic' log.txt; then exit 1; fi
+  expect_no_warning
   test "$(stet run | tr '\n' ';')" = "$2"
 }
 
 expect_example 1 'number(255);number(0);blank(1);blank(2);'
 expect_example 2 '4 of 32 bits, 2 bytes;9 of 32 bits, 4 bytes;'
+
+# Which guards are left depends on the caller, and the benchmark makes nearly every call.
+sed 's|^import blanks|import local/blanks|' "$package/bench/main.stet" > src/main.stet
+expect_no_warning
