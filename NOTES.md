@@ -18,11 +18,15 @@ None.
 12. A narrowed field accepts exactly the numbers that it did before, even after its layout is saved and read back, or it's compacted or narrowed again.
 13. A write never shrinks a stored width, takes it past the declared width, or changes the declared width.
 14. No layout can be made or read back with a stored width above the declared one.
+15. A list of preferred values never changes a field's widths or the size of a record.
+16. With no list of preferred values, or an empty one, compacting and narrowing give the layout and bytes that they gave before there were lists.
 
 ## Other rules
 - A bitmap holds one reason.
-- Compacting reserves the highest unused values, and gives the highest to the lowest reason. It drops reasons that no cell has. Narrowing does the same.
-- Narrowing gives a field the least stored width that holds its numbers and leaves an unused value for each reason. If even its declared width doesn't, it gets the least that holds its numbers, with a bitmap or codes. Only the cells and the declared widths matter.
+- Compacting and narrowing drop reasons that no cell has. A field that reserves values takes the preferred entries in order, and each reason gets the first that it can. The reasons that are left take the highest unused values that are left, with the highest for the lowest reason. The layout lists them all from the lowest reason up.
+- A preferred entry is passed over in a field where a real number equals its value (rule 4), no cell has its reason, the stored width can't hold its value, or an earlier entry took its value or served its reason. An old marker, or the value beside a blank's bitmap bit or code, isn't a real number. No list is refused.
+- The list has no effect on a bitmap or codes, or on whether a field gets them. It isn't remembered, so a write moves a preferred marker as it would any other.
+- Narrowing gives a field the least stored width that holds its numbers and leaves an unused value for each reason. If even its declared width doesn't, it gets the least that holds its numbers, with a bitmap or codes. Only the cells and the declared widths decide that.
 - Surveying and compacting work within the stored width, and compacting keeps both widths.
 - Converting never widens its target. A number that the stored width can't hold is refused as out of range.
 - A number that's outside only the stored range widens its field to the least width that holds it. The field keeps its reserved values, bitmap or codes.
