@@ -10,6 +10,7 @@ import ./convert {
 import ./field { Cell, Field, Marker, Reason, Stored, full_code_is_narrow }
 import ./layout { Layout, same_first_records, span_is_its_own }
 import ./narrow { is_narrowest_layout, narrowest_layout }
+import ./prefer { with_preferred }
 import ./span { same_bits_same_value }
 import ./survey { Survey, is_smallest_layout }
 import ./usage { Usage }
@@ -157,8 +158,9 @@ pub fn Batch.convert(records: View, target: Layout) -> Batch fails UnmatchedFiel
   Batch { layout: target, bytes: converted_bytes(records, target), size: records.size }
 }
 
-// Copies records into the smallest layout that loses nothing, and keeps each field's widths.
-pub fn Batch.compact(records: View) -> Batch {
+// Copies records into the smallest layout that loses nothing, and keeps each field's widths. A
+// field that reserves values gives each reason the first of its preferred ones that it can.
+pub fn Batch.compact(records: View, preferred: [Marker] = []) -> Batch {
   claim result.size == records.size and is_smallest_layout(result.layout, records)
   claim every record in 0..records.size {
     every field in 0..records.layout.slots.size {
@@ -169,7 +171,8 @@ pub fn Batch.compact(records: View) -> Batch {
   claim never panics except [too_large]
   claim terminates
 
-  Batch.convert(records, Survey(records).smallest_layout()) catch e {
+  layout = with_preferred(Survey(records).smallest_layout(), records, preferred)
+  Batch.convert(records, layout) catch e {
     panic("the records don't fit the layout that was chosen for them: {e}")
   }
 }

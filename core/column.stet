@@ -282,6 +282,14 @@ internal fn Column.note_numbers(self, edit usage: Usage) {
   for i, value in @values { usage.note(value, is_used: reasons[i] == no_reason) }
 }
 
+// Adds each number that's one of the values to `found`.
+internal fn Column.collect_numbers(self, values: Set<Int>, edit found: Set<Int>) {
+  reasons = @reasons[..@values.size]
+  for i, value in @values {
+    if values.has(value) and reasons[i] == no_reason { found.add(value) }
+  }
+}
+
 inline fn any_without_reason(items: [Int], reasons: [Int], matches: fn(Int) -> Bool) -> Bool {
   require items.size == reasons.size
 

@@ -231,6 +231,37 @@ pub fn narrowed(field: Field, column: [Cell]) -> Field {
   stored_in(Field { ..field, representation }, kinds[0].bits)
 }
 
+// Returns what a field that holds this column has to be with a list, given what it is with none.
+pub fn preferring(field: Field, column: [Cell], preferred: [Marker]) -> Field {
+  if field.representation is not :reserved(_) { return field }
+
+  var markers = List<Marker>()
+  for entry in preferred {
+    if column.has(:blank(entry.reason))
+        and has(stored_kind(field), entry.value)
+        and not column.has(:number(entry.value))
+        and markers.all(marker => marker.reason != entry.reason and marker.value != entry.value) {
+      markers.push(entry)
+    }
+  }
+
+  for reason in reasons_in(column) {
+    if markers.any(marker => marker.reason == reason) { continue }
+    taken = markers.map(marker => Cell.number(marker.value)) + column
+    markers.push(Marker { value: unused_in(taken, stored_kind(field), 1)[0], reason })
+  }
+
+  Field { ..field, representation: :reserved(markers.sorted_by(marker => marker.reason)) }
+}
+
+// Each value suits one of the kinds, and may be too wide for the others.
+pub fn any_preferred(edit rng: Rng, kinds: [Kind]) -> List<Marker> {
+  List.filled_by(rng.below(16), _ => {
+    kind = kinds[rng.below(kinds.size)]
+    Marker { value: any_value(edit rng, kind), reason: any_reason(edit rng) }
+  })
+}
+
 pub fn added_bits(field: Field) -> Int {
   match field.representation {
     :reserved(_) => 0

@@ -1,0 +1,169 @@
+import blanks { Batch, Cell, Codes, Field, Kind, Layout, Marker, Reason, View, signed, unsigned }
+import bytes
+import random
+import ./model {
+  Format, any_format, any_kinds, any_preferred, any_records, lowest, preferring, stored_kind, write,
+}
+import ./samples { cells_of, reserving, wide_bytes, wide_cells, wide_layout }
+
+fn entries(pairs: [(Int, Reason)]) -> List<Marker> {
+  pairs.map(((value, reason)) => Marker { value, reason })
+}
+
+fn compacted_sample(pairs: [(Int, Reason)]) -> Batch {
+  layout = wide_layout()
+  Batch.compact(View.new(layout, wide_bytes), entries(pairs))
+}
+
+// Returns a batch with one field, which has a code for each of its reasons.
+fn column_of(kind: Kind, cells: [Cell]) -> Batch {
+  representation: blanks.Representation = :codes(Codes { kind: unsigned(9), markers: [] })
+  var batch = Batch(Layout.packed([Field { name: "a", kind, representation }]))
+  for cell in cells { batch.push([cell]) }
+  batch
+}
+
+// Expects the layout and the bytes that the plain version makes of a batch that had no list.
+fn expect_prefers(batch: Batch, plain: Batch, preferred: [Marker]) {
+  cells = cells_of(plain.view())
+  fields = List.filled_by(
+    plain.layout.field_count(),
+    i => preferring(plain.layout.field(i), cells.map(row => row[i]), preferred),
+  )
+  expect batch.layout == Layout.packed(fields) and cells_of(batch.view()) == cells
+
+  format = Format { record_size: plain.layout.record_size, fields: batch.layout.placed_fields() }
+  expect batch.bytes == write(format, cells)
+}
+
+fn expect_agrees(records: View, preferred: [Marker]) {
+  expect_prefers(Batch.compact(records, preferred), Batch.compact(records), preferred)
+}
+
+const familiar_bytes: [u8] = [
+  12, 0, 0, 0, 253, 255,
+  0, 0, 0, 0, 2, 0,
+  15, 39, 0, 0, 0, 0,
+  14, 39, 0, 0, 15, 39,
+]
+
+test "each field reserves the preferred values of its own reasons" {
+  batch = compacted_sample([(9999, 1), (9998, 2)])
+  expect batch.layout.field(0).representation == reserving([(9999, 1), (9998, 2)])
+  expect batch.layout.field(1).representation == reserving([(9999, 1)])
+  expect batch.bytes == familiar_bytes
+}
+
+test "a reason gets the first of its values that the field can hold" {
+  batch = compacted_sample([(-1, 1), (9999, 1)])
+  expect batch.layout.field(0).representation == reserving([(9999, 1), (4_294_967_295, 2)])
+  expect batch.layout.field(1).representation == reserving([(-1, 1)])
+  expect compacted_sample([(9999, 1), (-1, 1)]).layout.field(1).representation
+    == reserving([(9999, 1)])
+}
+
+test "a value goes to one reason, and the other reasons take the highest that are left" {
+  (preferred, first, second) = each(
+    (entries([(255, 2)]), 254, 255),
+    (entries([(99, 2), (99, 1)]), 255, 99),
+    (entries([(99, 7), (99, 1)]), 99, 255),
+  )
+
+  column = column_of(unsigned(8), [:number(5), :blank(1), :blank(2)])
+  batch = Batch.compact(column.view(), preferred)
+  expect batch.layout.field(0).representation == reserving([(first, 1), (second, 2)])
+  expect batch.bytes == [5, u8(first), u8(second)]
+}
+
+test "a value that a real number equals is passed over, in that field alone" {
+  batch = compacted_sample([(12, 1), (0, 1), (2, 1), (0, 2)])
+  expect batch.layout.field(0).representation == reserving([(2, 1), (4_294_967_295, 2)])
+  expect batch.layout.field(1).representation == reserving([(12, 1)])
+  expect cells_of(batch.view()) == wide_cells
+}
+
+test "an old marker, or the value beside a code, isn't a real number" {
+  expect compacted_sample([(9998, 1), (9999, 2)]).layout.field(0).representation
+    == reserving([(9998, 1), (9999, 2)])
+
+  column = column_of(unsigned(8), [:number(5), :blank(1)])
+  expect Batch.compact(column.view(), entries([(0, 1)])).bytes == [5, 0]
+}
+
+test "a real number is found in any part of a large batch" {
+  layout =
+    Layout.packed([Field { name: "a", kind: unsigned(8), representation: reserving([(1, 1)]) }])
+  var values = List.filled(40_000, u8(0))
+  values[1] = 1
+  values[each(0, 16_383, 16_384, 39_999)] = 99
+  batch = Batch.compact(View.new(layout, values), entries([(99, 1), (98, 1)]))
+  expect batch.layout.field(0).representation == reserving([(98, 1)])
+}
+
+test "a list has no effect on codes or a bitmap" {
+  coded = column_of(unsigned(2), [:number(0), :number(1), :blank(1), :blank(2), :blank(3)])
+  batch = Batch.compact(coded.view(), entries([(3, 1)]))
+  expect batch.layout.field(0).representation
+    == :codes(Codes { kind: unsigned(2), markers: entries([(1, 1), (2, 2), (3, 3)]) })
+  expect batch.bytes == [0, 1, 4, 8, 12] and batch == Batch.compact(coded.view())
+
+  full = column_of(unsigned(1), [:number(0), :number(1), :blank(1)])
+  expect Batch.compact(full.view(), entries([(0, 1)])) == Batch.compact(full.view())
+}
+
+test "a write doesn't remember the list" {
+  var batch = compacted_sample([(9999, 1), (9998, 2), (9997, 3)])
+  expect batch == compacted_sample([(9999, 1), (9998, 2)]) and batch.bytes == familiar_bytes
+
+  batch.set(1, 0, :blank(3))
+  expect batch.layout.field(0).representation
+    == reserving([(9999, 1), (9998, 2), (4_294_967_295, 3)])
+
+  // A real 9999 moves that marker, like any other.
+  expect batch.set(0, 0, :number(9999)) == :layout_changed
+  expect batch.get(0, 0) == :number(9999) and batch.get(2, 0) == :blank(1)
+}
+
+test "a saved layout keeps its preferred values, until it's compacted with no list" {
+  saved = bytes.encode(compacted_sample([(9999, 1), (9998, 2)]).layout)
+  layout = try bytes.try_decode<Layout>(saved)
+  records = View.new(layout, familiar_bytes)
+  expect cells_of(records) == wide_cells
+
+  batch = Batch.compact(records)
+  expect batch.layout.field(0).representation == reserving([(4_294_967_295, 1), (4_294_967_294, 2)])
+  expect batch.layout.field(1).representation == reserving([(32_767, 1)])
+  expect compacted_sample([]) == batch
+}
+
+test "every list of three entries, for every mix of a two-bit field's numbers" {
+  kind = Kind { bits: 2, is_signed: each(false, true) }
+  mix = each(0..16)
+  numbers = List.filled_by(4, i => i).filter(i => (mix >> i) & 1 == 1)
+  reasons = List.filled_by(each(2, 3), i => Cell.blank(u8(i)))
+  column = column_of(kind, numbers.map(i => Cell.number(lowest(kind) + i)) + reasons)
+  all = List.filled_by(12, i => Marker { value: lowest(kind) + i % 4, reason: u8(i / 4) })
+  for i in 0..12 * 12 * 12 {
+    expect_agrees(column.view(), [all[i % 12], all[i / 12 % 12], all[i / 144]])
+  }
+}
+
+test "every reason there is can have a preferred value, at either end of the range" {
+  kind = each(unsigned(8), signed(64))
+  column = column_of(kind, List.filled_by(256, i => :blank(u8(i))))
+  step = each(1, 2)
+  ends = entries([(Int.max_value(), 9), (Int.min_value(), 7)])
+  expect_agrees(
+    column.view(),
+    ends + List.filled_by(256 / step, i => Marker { value: 255 - i, reason: u8(255 - step * i) }),
+  )
+}
+
+test "any records take any list as the plain version says" (seed: u32) {
+  var rng = random.new(seed)
+  format = any_format(edit rng, any_kinds(edit rng))
+  layout = Layout.new(format.record_size, format.fields)
+  stored = write(format, any_records(edit rng, [format]), filler: u8.wrap(rng.next()))
+  kinds = format.fields.map(placed => stored_kind(placed.field))
+  expect_agrees(View.new(layout, stored), any_preferred(edit rng, kinds))
+}
