@@ -178,8 +178,9 @@ pub fn Batch.compact(records: View, preferred: [Marker] = []) -> Batch {
 }
 
 // Copies records into a layout whose fields have only the bits that their cells need. Each still
-// accepts every number of its declared kind, and widens when a write needs it to.
-pub fn Batch.narrow(records: View) -> Batch {
+// accepts every number of its declared kind, and widens when a write needs it to. Preferred values
+// are used as in compacting, where they fit those bits.
+pub fn Batch.narrow(records: View, preferred: [Marker] = []) -> Batch {
   claim result.size == records.size and is_narrowest_layout(result.layout, records)
   claim every record in 0..records.size {
     every field in 0..records.layout.slots.size {
@@ -190,7 +191,8 @@ pub fn Batch.narrow(records: View) -> Batch {
   claim never panics except [too_large]
   claim terminates
 
-  Batch.convert(records, narrowest_layout(records)) catch e {
+  layout = with_preferred(narrowest_layout(records), records, preferred)
+  Batch.convert(records, layout) catch e {
     panic("the records don't fit the layout that they were narrowed to: {e}")
   }
 }

@@ -4,7 +4,7 @@ import random
 import ./model {
   Format, any_format, any_kinds, any_preferred, any_records, lowest, preferring, stored_kind, write,
 }
-import ./samples { cells_of, reserving, wide_bytes, wide_cells, wide_layout }
+import ./samples { cells_of, narrow_bytes, reserving, wide_bytes, wide_cells, wide_layout }
 
 fn entries(pairs: [(Int, Reason)]) -> List<Marker> {
   pairs.map(((value, reason)) => Marker { value, reason })
@@ -38,6 +38,7 @@ fn expect_prefers(batch: Batch, plain: Batch, preferred: [Marker]) {
 
 fn expect_agrees(records: View, preferred: [Marker]) {
   expect_prefers(Batch.compact(records, preferred), Batch.compact(records), preferred)
+  expect_prefers(Batch.narrow(records, preferred), Batch.narrow(records), preferred)
 }
 
 const familiar_bytes: [u8] = [
@@ -60,6 +61,26 @@ test "a reason gets the first of its values that the field can hold" {
   expect batch.layout.field(1).representation == reserving([(-1, 1)])
   expect compacted_sample([(9999, 1), (-1, 1)]).layout.field(1).representation
     == reserving([(9999, 1)])
+}
+
+test "narrowing passes over a value that its widths can't hold" {
+  layout = wide_layout()
+  records = View.new(layout, wide_bytes)
+  batch = Batch.narrow(records, entries([(9999, 1), (9, 1)]))
+  expect batch.layout == Layout.packed([
+    Field { ..layout.field(0), stored_bits: 4, representation: reserving([(9, 1), (15, 2)]) },
+    Field { ..layout.field(1), stored_bits: 3, representation: reserving([(3, 1)]) },
+  ])
+  expect batch.bytes == [92, 32, 9, 63]
+  expect Batch.narrow(records, []).bytes == narrow_bytes
+}
+
+test "a field keeps its preferred values as it widens" {
+  layout = wide_layout()
+  var batch = Batch.narrow(View.new(layout, wide_bytes), entries([(9999, 1), (9, 1)]))
+  batch.set(0, 0, :number(70_000))
+  expect batch.layout.field(0).representation == reserving([(9, 1), (15, 2)])
+  expect cells_of(batch.view())[1..] == wide_cells[1..]
 }
 
 test "a value goes to one reason, and the other reasons take the highest that are left" {
@@ -164,6 +185,7 @@ test "any records take any list as the plain version says" (seed: u32) {
   format = any_format(edit rng, any_kinds(edit rng))
   layout = Layout.new(format.record_size, format.fields)
   stored = write(format, any_records(edit rng, [format]), filler: u8.wrap(rng.next()))
-  kinds = format.fields.map(placed => stored_kind(placed.field))
-  expect_agrees(View.new(layout, stored), any_preferred(edit rng, kinds))
+  records = View.new(layout, stored)
+  fields = format.fields + Batch.narrow(records).layout.placed_fields()
+  expect_agrees(records, any_preferred(edit rng, fields.map(placed => stored_kind(placed.field))))
 }
