@@ -74,6 +74,29 @@ fn time_narrowing(records: View, expected: Int) {
   )
 }
 
+fn time_preferring(records: View, expected: Int) {
+  cells = records.size * widths.size
+  short = [
+    Marker { value: 9999, reason: 1 },
+    Marker { value: 9998, reason: 2 },
+    Marker { value: -9, reason: 1 },
+    Marker { value: -8, reason: 2 },
+  ]
+
+  // In a large batch, real numbers rule out the start of this list.
+  long = List.filled_by(1_000_000, i => Marker { value: i, reason: u8(1 + i % 2) })
+  for preferred in [short[..], long[..]] {
+    compact =
+      timed("compact, {preferred.size} entries", cells, () => Batch.compact(records, preferred))
+    narrow =
+      timed("narrow, {preferred.size} entries", cells, () => Batch.narrow(records, preferred))
+    for batch in [compact.view(), narrow.view()] {
+      check("a list", digest(batch) == expected)
+      Console.print("the first field has {batch.layout.field(0).representation}")
+    }
+  }
+}
+
 fn main() -> u8 {
   count = Size.of(Env.args().first()?.to_int() else 0) else 0
   if count == 0 {
@@ -120,5 +143,6 @@ fn main() -> u8 {
   check("set", digest(narrow.view()) == expected)
   Console.print("{layout.record_size} bytes a record became {narrow.layout.record_size}")
   time_narrowing(records, expected)
+  time_preferring(records, expected)
   0
 }

@@ -18,6 +18,9 @@ fn expect_every_call_works(fields: [Field], records: [List<Cell>]) {
   expect cells_of(view) == records and Survey(view).fields.size == fields.size
   expect Batch.convert(Batch.compact(view).view(), batch.layout) == batch
   expect Batch.convert(Batch.narrow(view).view(), batch.layout) == batch
+
+  preferred = [Marker { value: 7, reason: 1 }, Marker { value: 7, reason: 3 }]
+  expect Batch.convert(Batch.narrow(view, preferred).view(), batch.layout) == batch
 }
 
 test "every call copes with a field that has very many markers" {
@@ -52,4 +55,16 @@ test "very many fields widen at once" {
     [Cell.number(0), :number(-1), :blank(1), :number(9)].map(cell => List.filled(count, cell))
   for cells in records { batch.push(cells) }
   expect cells_of(batch.view()) == records and 8 * batch.layout.record_size == 5 * count
+}
+
+test "a very long list isn't compared with each record" {
+  count = 200_000
+  var batch = Batch(Layout.packed([Field { name: "a", kind: unsigned(32) }]))
+  batch.push([:blank(1)])
+  for value in 0..count { batch.push([:number(value)]) }
+
+  // Real numbers rule out every entry but the last.
+  preferred = List.filled_by(count + 1, value => Marker { value, reason: 1 })
+  expect Batch.compact(batch.view(), preferred).layout.field(0).representation
+    == :reserved([preferred[count]])
 }
