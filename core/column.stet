@@ -284,6 +284,11 @@ internal fn Column.note_numbers(self, edit usage: Usage) {
 
 // Adds each number that's one of the values to `found`.
 internal fn Column.collect_numbers(self, values: Set<Int>, edit found: Set<Int>) {
+  claim every value: Int {
+    found.has(value)
+      == ((old found).has(value) or (values.has(value) and @cells().has(:number(value))))
+  }
+
   reasons = @reasons[..@values.size]
   for i, value in @values {
     if values.has(value) and reasons[i] == no_reason { found.add(value) }

@@ -1,27 +1,109 @@
 // Gives reasons the reserved values that a caller prefers, once a layout has been chosen. Doing
 // that last is what keeps the list from changing any width.
 
+part proofs/prefer
+
 import parallel
 import ./column { Column }
-import ./field { Field, Kind, Marker }
+import ./field { Cell, Field, Kind, Marker }
 import ./layout { Layout }
 import ./parts { Parts }
-import ./survey { read_column }
+import ./survey { can_store_all, is_unused, read_column }
 import ./view { View }
+
+// Whether two layouts have everything in the same place, and differ only in which values they
+// reserve.
+internal spec fn has_shape_of(layout: Layout, plain: Layout) -> Bool {
+  layout.has_places_of(plain)
+    and every i, slot in plain.slots { differs_only_in_values(layout.slots[i].field, slot.field) }
+}
+
+spec fn differs_only_in_values(field: Field, plain: Field) -> Bool {
+  field.name == plain.name
+    and field.kind == plain.kind
+    and field.stored_bits == plain.stored_bits
+    and if plain.representation is :reserved(was) {
+      field.representation is :reserved(markers) and has_reasons_of(markers, was)
+    } else {
+      field.representation == plain.representation
+    }
+}
+
+spec fn has_reasons_of(markers: [Marker], others: [Marker]) -> Bool {
+  markers.size == others.size and every i, other in others { markers[i].reason == other.reason }
+}
+
+// Whether each field that reserves values has the entries that it can.
+internal spec fn follows_list(layout: Layout, records: View, preferred: [Marker]) -> Bool {
+  every i, slot in layout.slots { field_follows_list(slot.field, records.column(i), preferred) }
+}
+
+spec fn field_follows_list(field: Field, cells: [Cell], preferred: [Marker]) -> Bool {
+  if field.representation is :reserved(markers) {
+    every j, entry in preferred {
+      if cells.has(:blank(entry.reason)) and is_unused(entry.value, field.stored_kind(), cells) {
+        is_settled(j, preferred, markers)
+      }
+    }
+  }
+}
+
+// Whether the markers have this entry, or an earlier one with its value or its reason.
+spec fn is_settled(j: Int, preferred: [Marker], markers: [Marker]) -> Bool {
+  0 <= j < preferred.size and any i in 0..=j {
+    markers.has(preferred[i])
+      and (preferred[i].value == preferred[j].value or preferred[i].reason == preferred[j].reason)
+  }
+}
 
 // Takes the layout that compacting or narrowing chose for the records.
 internal fn with_preferred(take layout: Layout, records: View, preferred: [Marker]) -> Layout {
+  proved require layout.has_fields_of(records.layout) and stores_columns(layout, records)
+  claim has_shape_of(result, old layout) and stores_columns(result, records)
+  claim follows_list(result, records, preferred)
+  claim if preferred.is_empty() { result == old layout }
+  claim never panics
+
   if preferred.is_empty() { return layout }
 
   values = Set.of(preferred.map(entry => entry.value))
   for index, used in numbers_among(values, layout, records) {
-    field = layout.field(index)
-    :reserved(markers) = field.representation else continue
-    chosen = preferred_markers(markers, field.stored_kind(), used, preferred)
-    layout.set_reserved(index, chosen)
+    invariant has_shape_of(layout, old layout) and stores_columns(layout, records)
+    invariant every i, slot in layout.slots {
+      if i < index {
+        field_follows_list(slot.field, records.column(i), preferred)
+      } else {
+        slot == (old layout).slots[i]
+      }
+    }
+
+    prefer_in_field(edit layout, index, used, preferred, proof_only(records.column(index)))
   }
 
   layout
+}
+
+fn prefer_in_field(
+  edit layout: Layout,
+  index: Int,
+  used: Set<Int>,
+  preferred: [Marker],
+  cells: ProofOnly<List<Cell>>,
+) {
+  proved require 0 <= index < layout.slots.size and can_store_all(layout.slots[index].field, cells)
+  proved require if reserves_values(layout.slots[index].field) {
+    every entry in preferred { used.has(entry.value) == cells.has(:number(entry.value)) }
+  }
+
+  claim layout.only_differs_in_markers(old layout, index)
+  claim differs_only_in_values(layout.slots[index].field, (old layout).slots[index].field)
+  claim can_store_all(layout.slots[index].field, cells)
+  claim field_follows_list(layout.slots[index].field, cells, preferred)
+  claim never panics
+
+  field = layout.field(index)
+  :reserved(markers) = field.representation else return
+  layout.set_reserved(index, preferred_markers(markers, field.stored_kind(), used, preferred))
 }
 
 // Takes the markers that a field has with no list, and the preferred values that its numbers equal.
@@ -32,8 +114,49 @@ fn preferred_markers(
   used: Set<Int>,
   preferred: [Marker],
 ) -> List<Marker> {
+  proved require markers.all_distinct(marker => marker.value)
+  claim has_reasons_of(result, markers) and result.all_distinct(marker => marker.value)
+  claim every marker in result {
+    markers.any(each => each.value == marker.value)
+      or (preferred.has(marker) and kind.has(marker.value) and not used.has(marker.value))
+  }
+
+  claim every j, entry in preferred {
+    if markers.any(marker => marker.reason == entry.reason)
+        and kind.has(entry.value)
+        and not used.has(entry.value) {
+      is_settled(j, preferred, result)
+    }
+  }
+
+  claim never panics
+
   var granted = List<Int?>.filled(markers.size, none), spare = markers.map(marker => marker.value)
-  for entry in preferred {
+  for done, entry in preferred {
+    invariant granted.size == markers.size and can_fill(granted, spare)
+    invariant every value in spare { markers.any(marker => marker.value == value) }
+    invariant every at, each in granted {
+      if each is some(value) {
+        preferred.has(Marker { value, reason: markers[at].reason })
+          and kind.has(value)
+          and not used.has(value)
+      }
+    }
+
+    invariant every at, each in granted {
+      if each is some(value) {
+        any i in 0..done { preferred[i] == Marker { value, reason: markers[at].reason } }
+      }
+    }
+
+    invariant every j in 0..done {
+      if markers.any(marker => marker.reason == preferred[j].reason)
+          and kind.has(preferred[j].value)
+          and not used.has(preferred[j].value) {
+        is_granted_by(j, preferred, markers, granted)
+      }
+    }
+
     at = markers.find_where(marker => marker.reason == entry.reason) else continue
     if granted[at] is not none or granted.has(entry.value) { continue }
     if not kind.has(entry.value) or used.has(entry.value) { continue }
@@ -42,9 +165,26 @@ fn preferred_markers(
     if spare.find(entry.value) is some(i) { _ = spare.remove(i) }
   }
 
-  var chosen = List<Marker>()
+  with_values(markers, granted, spare)
+}
+
+// Gives each marker its granted value, or else the next spare one.
+fn with_values(markers: [Marker], granted: [Int?], spare: [Int]) -> List<Marker> {
+  proved require granted.size == markers.size and can_fill(granted, spare)
+  claim has_reasons_of(result, markers) and result.all_distinct(marker => marker.value)
+  claim every at, marker in result { has_value_from(marker, granted[at], spare) }
+  claim never panics
+
+  var chosen = List<Marker>(), next = 0
   for at, marker in markers {
-    chosen.push(Marker { value: granted[at] else spare.remove(0), reason: marker.reason })
+    invariant chosen.size == at and next == granted[..at].count(each => each is none)
+    invariant chosen.all_distinct(each => each.value)
+    invariant every i, each in chosen {
+      each.reason == markers[i].reason and has_value_from(each, granted[i], spare[..next])
+    }
+
+    chosen.push(Marker { value: granted[at] else spare[next], reason: marker.reason })
+    next += Int(granted[at] is none)
   }
 
   chosen
@@ -53,12 +193,30 @@ fn preferred_markers(
 // Returns those of the values that each field's numbers equal. It only looks at the fields that
 // reserve values in the layout.
 fn numbers_among(values: Set<Int>, layout: Layout, records: View) -> List<Set<Int>> {
+  proved require layout.slots.size == records.layout.slots.size
+  claim are_found(result, values, layout, records, 0, records.size)
+  claim never panics
+
   parts = records.parts()
   var found = List.filled(records.layout.field_count(), Set<Int>())
   by_part =
     parallel.filled_by(parts.count, part => numbers_of_part(values, layout, records, parts, part))
-  for others in by_part {
-    for index, other in others { found[index].add_all(other) }
+  for part, others in by_part {
+    invariant are_found(found, values, layout, records, 0, parts.start(part))
+
+    spec (from, to) = (parts.start(part), parts.start(part + 1))
+    prove are_found(others, values, layout, records, from, to)
+    for index, other in others {
+      invariant found.size == others.size and every j, each in found {
+        if reserves_values(layout.slots[j].field) {
+          is_found(each, values, records.column(j)[..if j < index { to } else { from }])
+        }
+      }
+
+      found[index].add_all(other)
+      spec cells = records.column(index)
+      prove cells[..to] == cells[..from] + cells[from..to]
+    }
   }
 
   found
@@ -71,12 +229,30 @@ fn numbers_of_part(
   parts: Parts,
   part: Int,
 ) -> List<Set<Int>> {
+  proved require parts.are_of(records.layout, records.bytes)
+    and parts.record_count == records.size
+    and 0 <= part < parts.count
+  proved require layout.slots.size == records.layout.slots.size
+  claim are_found(result, values, layout, records, parts.start(part), parts.start(part + 1))
+  claim never panics
+
+  spec from = parts.start(part)
   var found = List.filled(records.layout.field_count(), Set<Int>()), column = Column.new()
   parts.each_block(part, (first, block) => {
+    invariant are_found(found, values, layout, records, from, first)
+
+    spec to = first + block.size
     for index in 0..found.size {
+      invariant found.size == layout.slots.size and every j, each in found {
+        if reserves_values(layout.slots[j].field) {
+          is_found(each, values, records.column(j)[from..if j < index { to } else { first }])
+        }
+      }
+
       if not reserves_values(layout.field(index)) { continue }
       read_column(records, index, first, block, edit column)
       column.collect_numbers(values, edit found[index])
+      prove records.column(index)[from..to] == records.column(index)[from..first] + column.cells()
     }
   })
 

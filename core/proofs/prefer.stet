@@ -1,0 +1,55 @@
+// Says how far the search for numbers and the walk through the list have got.
+
+part of prefer
+
+spec fn stores_columns(layout: Layout, records: View) -> Bool {
+  every i, slot in layout.slots { can_store_all(slot.field, records.column(i)) }
+}
+
+// Whether it has just those of the values that one of the cells' numbers equals.
+spec fn is_found(found: Set<Int>, values: Set<Int>, cells: [Cell]) -> Bool {
+  every value: Int {
+    found.has(value) == (values.has(value) and cells.has(:number(value)))
+  }
+}
+
+// Whether the records `from..to` have been searched, in each field that reserves values.
+spec fn are_found(
+  found: [Set<Int>],
+  values: Set<Int>,
+  layout: Layout,
+  records: View,
+  from: Int,
+  to: Int,
+) -> Bool {
+  0 <= from <= to <= records.size and found.size == layout.slots.size and every i, each in found {
+    if reserves_values(layout.slots[i].field) {
+      is_found(each, values, records.column(i)[from..to])
+    }
+  }
+}
+
+// Whether there's a spare value for each marker that wasn't granted one, and all are different.
+spec fn can_fill(granted: [Int?], spare: [Int]) -> Bool {
+  spare.size >= granted.count(each => each is none)
+    and spare.all_distinct(value => value)
+    and every j, each in granted {
+      if each is some(value) {
+        not spare.has(value) and every i in 0..j { granted[i] != each }
+      }
+    }
+}
+
+spec fn has_value_from(marker: Marker, granted: Int?, spare: [Int]) -> Bool {
+  if granted is some(value) { marker.value == value } else { spare.has(marker.value) }
+}
+
+// Whether this entry was granted, or an earlier one with its value or its reason.
+spec fn is_granted_by(j: Int, preferred: [Marker], markers: [Marker], granted: [Int?]) -> Bool {
+  0 <= j < preferred.size and granted.size == markers.size and any i in 0..=j {
+    (preferred[i].value == preferred[j].value or preferred[i].reason == preferred[j].reason)
+      and any at, marker in markers {
+        marker.reason == preferred[i].reason and granted[at] == preferred[i].value
+      }
+  }
+}
