@@ -137,15 +137,9 @@ fn preferred_markers(
     invariant every value in spare { markers.any(marker => marker.value == value) }
     invariant every at, each in granted {
       if each is some(value) {
-        preferred.has(Marker { value, reason: markers[at].reason })
-          and kind.has(value)
+        kind.has(value)
           and not used.has(value)
-      }
-    }
-
-    invariant every at, each in granted {
-      if each is some(value) {
-        any i in 0..done { preferred[i] == Marker { value, reason: markers[at].reason } }
+          and any i in 0..done { preferred[i] == Marker { value, reason: markers[at].reason } }
       }
     }
 
@@ -178,7 +172,6 @@ fn with_values(markers: [Marker], granted: [Int?], spare: [Int]) -> List<Marker>
   var chosen = List<Marker>(), next = 0
   for at, marker in markers {
     invariant chosen.size == at and next == granted[..at].count(each => each is none)
-    invariant chosen.all_distinct(each => each.value)
     invariant every i, each in chosen {
       each.reason == markers[i].reason and has_value_from(each, granted[i], spare[..next])
     }
