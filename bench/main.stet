@@ -92,7 +92,8 @@ fn time_preferring(records: View, expected: Int) {
       timed("narrow, {preferred.size} entries", cells, () => Batch.narrow(records, preferred))
     for batch in [compact.view(), narrow.view()] {
       check("a list", digest(batch) == expected)
-      Console.print("the first field has {batch.layout.field(0).representation}")
+      :reserved(markers) = batch.layout.field(0).representation else panic("it needs no tag")
+      Console.print("the first field reserves {markers.map(marker => marker.value)}")
     }
   }
 }

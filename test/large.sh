@@ -10,5 +10,5 @@ grep -qx '32 bytes a record narrowed to 12' tmp/large.txt
 
 # Real numbers take 0 to 9999 in the first field, whether it's compacted or narrowed.
 for value in -9 10000; do
-  test "$(grep -c "^the first field has .*value: $value, reason: 1 " tmp/large.txt)" = 2
+  test "$(grep -cxF "the first field reserves [$value]" tmp/large.txt)" = 2
 done
