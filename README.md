@@ -42,6 +42,7 @@ That prints `number(255)`, `number(0)`, `blank(1)` and `blank(2)`. demo/main.ste
 | `Survey(view)` | Counts each field's numbers and reasons, and finds its unused values. It has `smallest_layout()`. |
 | `Batch.compact(view)` | Copies records into that smallest layout. |
 | `Batch.narrow(view)` | Copies them into a layout whose fields have only the bits that they need (see below). |
+| `Batch.compact(view, preferred)`, `Batch.narrow(view, preferred)` | Do the same, and reserve the values that you'd like where they can (see below). |
 | `Batch.convert(view, layout)` | Copies them into any layout with the same field names, or fails at the first cell that would be lost. |
 | `Batch(layout)`, `batch.push(cells)`, `batch.set(record, field, cell)` | Start a batch and write to it. A write changes the representation or widens a field if it has to, and then returns `:layout_changed`. |
 | `batch.get(record, field)`, `batch.view()`, `batch.bytes`, `batch.layout` | Read a batch. |
@@ -82,10 +83,43 @@ That prints `4 of 32 bits, 2 bytes`, and then `9 of 32 bits, 4 bytes`.
 - Surveying and compacting work within the stored width. Converting never widens its target, and refuses a number that the stored width can't hold.
 - To describe a narrowed field by hand, give it `stored_bits`. A layout is refused if that's above the declared width.
 
+## Preferred values
+To keep familiar numbers, give compacting or narrowing a list of values and their reasons. The one list serves every field.
+
+```stet
+import local/blanks { Batch, Field, Layout, Marker, unsigned }
+
+const not_counted = 1
+
+fn main() {
+  boxes = Field { name: "boxes", kind: unsigned(16) }
+  crates = Field { name: "crates", kind: unsigned(8) }
+  var reports = Batch(Layout.packed([boxes, crates]))
+  reports.push([:blank(not_counted), :blank(not_counted)])
+
+  // 9999 doesn't fit in a byte, so crates takes the next entry.
+  preferred = [
+    Marker { value: 9999, reason: not_counted },
+    Marker { value: 99, reason: not_counted },
+  ]
+  batch = Batch.compact(reports.view(), preferred)
+  Console.print("{batch.bytes.map(byte => Int(byte))}")
+}
+```
+That prints `[15, 39, 99]`, which is 9999 in two bytes and then 99.
+
+- Each field that reserves values takes the entries in order. A reason gets the first of its entries that it can, and a value goes to one reason at most.
+- A field passes over an entry if none of its cells has the reason, if its stored width can't hold the value, or **if one of its real numbers equals the value.** So 9999 may still be a count in some field, and only the layout says for certain. No list is refused.
+- The reasons that are left take the highest values that are left, with the highest for the lowest reason.
+- A list never changes a width or the size of a record, and has no effect on a bitmap or codes. Narrowing won't keep extra bits to make room for 9999.
+- The list isn't remembered, so give it each time that you compact or narrow. Writing a real 9999 moves that marker, as it would any other.
+
 ## Speed
 bench/main.stet times 10 million records of eight fields. On four cores, in nanoseconds a cell, a survey took 0.8, a conversion 1.2 and compacting 2.0. On one core they take about four times as long. `get` took 11, and `set` and `push` about 20.
 
 Narrowing the same records took 3.5 ns a cell, or 0.3 s in all, and took each from 32 bytes to 12. A narrowed cell is read as fast as any other. Widening a field took 0.08 s, and each widening adds at least one bit, so a field can only do it as many times as it has bits to gain.
+
+A list of preferred values takes one more pass over the records, and an empty one takes none. Four entries added about 1.5 ns a cell to compacting or narrowing, and a million about 8. Each field goes through the whole list.
 
 A write that changes the layout visits every record, unless it only takes free codes. Moving a marker took 0.1 s in that batch. **That can happen on every write,** if a few cells keep cycling through all the values that the other records leave unused. In a million records, 3,000 such writes to a 2-bit field took 23 s. Give a field like that a bitmap or codes from the start, which no write takes away.
 
@@ -101,6 +135,7 @@ These hold for every layout and any number of records, from the calls above down
 - **Converting.** Every number stays the same number, and every blank keeps its reason. Records are refused exactly when the field names differ, or the target can't store one of the cells.
 - **Compacting.** Every cell is kept in the same way, so no reserved value equals a real one. Both widths are kept. At that stored width, no other representation could store a field's cells with fewer added bits, and a record has no byte to spare.
 - **Narrowing.** Every cell is kept, and so are each field's name, index and declared kind. No field of that kind could store its cells in fewer bits, counting its value and its bitmap bit or code together. It only has a bitmap or codes if no width could do without them, and a record has no byte to spare.
+- **Preferred values.** All that's said of compacting and narrowing holds with any list. The record's size and each field's place, widths, reasons, bitmap and codes are the same as with no list, and an empty list changes nothing. If a field reserves values, has a cell with an entry's reason, and can hold its value and has no number that equals it, then it reserves that entry, or an earlier one with the same value or reason.
 - **Writing.** After `set` or `push`, what was written reads back and every other cell is as it was, even if a marker moved or the batch was laid out again. They fail exactly for a number that's outside the declared range, and then change nothing.
 - **What a write does to the layout.** It returns `:in_place` exactly when the layout could already store its cells, and then the layout is the same. If each cell fits or is a blank whose field has a free code, no field moves and no other record's bytes change. Nor does any field move if each number is in its stored range, and the fields that are short of room reserve values, and each has one that no record or marker uses. A field never loses a reason, a stored bit or a bit for marking blanks, and keeps its name, its declared kind and its index.
 - **Widening.** A number that's outside the stored range gives its field the least width that holds it, with the same reserved values, bitmap or codes. A narrowed field that reserves values goes on doing so, and gains one bit if it needs another value and has none. No other write changes a width, and a field that could already store its cell keeps its markers too.
@@ -114,10 +149,10 @@ Most of these are compared, on random layouts, with a plain version that works a
 - That a saved description survives being turned into bytes and back, and that one from before narrowing reads back with no field narrowed. Any layout that's read back has all that's proved of layouts.
 - Which flaw, cell or code a refusal names, and that it's the first.
 - That padding, and the value beside a blank's bitmap bit or code, are written as 0, and that the first of a reason's markers is the one that's written.
-- Which of the possible markers is chosen: which reason gets which unused value, which code a write takes, that only the marker which collided moves, and that counting once through a field's values seldom collides. The search for a free code is proved to find the one that NOTES.md describes.
+- Which of the possible markers is chosen: which unused value goes to a reason that gets no preferred one, that a field's reserved values are listed from its lowest reason up, which code a write takes, that only the marker which collided moves, and that counting once through a field's values seldom collides. The search for a free code is proved to find the one that NOTES.md describes.
 - Where `Layout.packed` puts each field, that it's little-endian, and that a write which lays the batch out again gives a bitmap or codes no more bits than they need or had.
 - That narrowing gives the same layout and bytes for the same cells and declared widths, however they were stored.
-- That no call's work grows with the square of a layout's markers or fields (tests/growth.tests).
+- That no call's work grows with the square of a layout's markers or fields, or with a list's entries times the records (tests/growth.tests).
 
 ## What's checked at run time
 An index that's out of range panics, as do `unsigned(64)` and a `push` with the wrong number of cells. So does converting, compacting, narrowing or laying a batch out again, if the result would have more bytes than an Int can count.
