@@ -39,7 +39,7 @@ That prints `number(255)`, `number(0)`, `blank(1)` and `blank(2)`. demo/main.ste
 | `layout.find(name)`, `layout.field(index)` | Give a field's index, and its current description. |
 | `View.new(layout, bytes)` | Borrows records without copying them. It refuses a partial record or an unknown code. |
 | `view.get(record, field)`, `view.record(record)` | Read in place. A cell is `:number(n)` or `:blank(reason)`. |
-| `Survey(view)` | Counts each field's numbers and reasons, and finds its unused values. It has `smallest_layout()`. |
+| `Survey(view)` | Counts each field's numbers and reasons, and finds an unused value for each reason. `Survey(view, unused_wanted)` finds more. It has `smallest_layout()`. |
 | `Batch.compact(view)` | Copies records into that smallest layout. |
 | `Batch.narrow(view)` | Copies them into a layout whose fields have only the bits that they need (see below). |
 | `Batch.compact(view, preferred)`, `Batch.narrow(view, preferred)` | Do the same, and reserve the values that you'd like where they can (see below). |
@@ -126,22 +126,23 @@ A write that changes the layout visits every record, unless it only takes free c
 A cell's cost also grows with its field's number of markers. Compacting took about 100 ns a cell with 256 of them, and 6,000 with 32,768.
 
 ## What's proved
-These hold for every layout and any number of records, from the calls above down to the bits, and through the vector code and the work on several cores.
+These hold for every layout and any number of records, from the calls above down to the bits, and through the vector code and the work on several cores. They go by the layout that you give. Nothing checks that it's the one that the bytes were written with, and bits that it doesn't describe aren't kept.
 
 - **Layouts.** No marker has two meanings, and each fits its bits. No stored width is above the declared one. Each field has its own name, and no two values, bitmap bits or codes share a bit or go past the record's end. `Layout.new` puts each field where it was asked to, and it and `Layout.packed` only refuse a description that has a flaw. `layout.find` gives the field that has a name, exactly when there is one.
 - **Saving.** The description that's saved, which is `record_size` and `placed_fields()`, always makes the same layout again.
 - **Reading.** `View.new` refuses exactly the bytes that have a partial record or an unknown code. A cell is read as a blank exactly where its bits hold a marker, and has that marker's reason. Otherwise it's the number in its bits, in its byte order.
-- **Surveying.** The counts of numbers and of each reason are exact. The unused values are the highest in the stored width that no number equals, and a list is only short if there are no more.
+- **Surveying.** The counts of numbers and of each reason are exact. The unused values are the highest in the stored width that no number equals. A field lists one for each of its reasons, or `unused_wanted` if that's more, and only lists fewer if it has no more. So by default a field with no blanks lists none, however many it has.
 - **Converting.** Every number stays the same number, and every blank keeps its reason. Records are refused exactly when the field names differ, or the target can't store one of the cells.
 - **Compacting.** Every cell is kept in the same way, so no reserved value equals a real one. Both widths are kept. At that stored width, no other representation could store a field's cells with fewer added bits, and a record has no byte to spare.
 - **Narrowing.** Every cell is kept, and so are each field's name, index and declared kind. No field of that kind could store its cells in fewer bits, counting its value and its bitmap bit or code together. It only has a bitmap or codes if no width could do without them, and a record has no byte to spare.
-- **Preferred values.** All that's said of compacting and narrowing holds with any list. The record's size and each field's place, widths, reasons, bitmap and codes are the same as with no list, and an empty list changes nothing. If a field reserves values, has a cell with an entry's reason, and can hold its value and has no number that equals it, then it reserves that entry, or an earlier one with the same value or reason.
+- **Preferred values.** All that's said of compacting and narrowing holds with any list. A list only changes which values are reserved, and an empty one changes nothing. A field that reserves values takes every entry that it can use, unless an earlier entry took that value or served that reason. It can use an entry if one of its cells has the reason, its stored width holds the value, and none of its numbers equals the value.
 - **Writing.** After `set` or `push`, what was written reads back and every other cell is as it was, even if a marker moved or the batch was laid out again. They fail exactly for a number that's outside the declared range, and then change nothing.
-- **What a write does to the layout.** It returns `:in_place` exactly when the layout could already store its cells, and then the layout is the same. If each cell fits or is a blank whose field has a free code, no field moves and no other record's bytes change. Nor does any field move if each number is in its stored range, and the fields that are short of room reserve values, and each has one that no record or marker uses. A field never loses a reason, a stored bit or a bit for marking blanks, and keeps its name, its declared kind and its index.
-- **Widening.** A number that's outside the stored range gives its field the least width that holds it, with the same reserved values, bitmap or codes. A narrowed field that reserves values goes on doing so, and gains one bit if it needs another value and has none. No other write changes a width, and a field that could already store its cell keeps its markers too.
-- **Panics.** Making a layout or a view, reading, surveying, converting, compacting, narrowing and writing never panic, apart from the mistakes below. Making a view, surveying, converting, compacting, narrowing and writing always come to an end.
+- **What a write does to the layout.** It returns `:in_place` exactly when the layout could already store its cells, and then the layout is the same. A field never loses a reason, a stored bit or a bit for marking blanks, and keeps its name, its declared kind and its index. A field that could already store its cell keeps its width and its markers.
+- **When fields stay in their places.** If all that a write needs is free codes, no field moves and no other record's bytes change. Nor does a field move if the write also needs values to reserve, and each field that needs one has a value that no record or marker uses. But then a marker may be rewritten in other records.
+- **Widening.** A number that's outside the stored range gives its field the least width that holds it, with the same reserved values, bitmap or codes. A field that reserves values and is below its declared width gains one bit if it needs another value and has none, and takes no bitmap or codes. No other write changes a stored width.
+- **Panics.** Making a layout or a view, reading, surveying, converting, compacting, narrowing and writing never panic, apart from the mistakes under "What's checked at run time". Making a view, surveying, converting, compacting, narrowing and writing always come to an end.
 
-The proofs take the claims of Stet's own libraries as given, and don't cover running out of memory. `stet prove --list-claims` lists them. Lemmas are in core/proofs/.
+The proofs take the claims of Stet's own libraries as given, and don't cover running out of memory or how long a call takes. `stet prove --list-claims` lists the package's claims. Lemmas are in core/proofs/.
 
 ## What's only tested
 Most of these are compared, on random layouts, with a plain version that works a bit at a time (tests/model.tests).
@@ -151,6 +152,7 @@ Most of these are compared, on random layouts, with a plain version that works a
 - That padding, and the value beside a blank's bitmap bit or code, are written as 0, and that the first of a reason's markers is the one that's written.
 - Which of the possible markers is chosen: which unused value goes to a reason that gets no preferred one, that a field's reserved values are listed from its lowest reason up, which code a write takes, that only the marker which collided moves, and that counting once through a field's values seldom collides. The search for a free code is proved to find the one that NOTES.md describes.
 - Where `Layout.packed` puts each field, that it's little-endian, and that a write which lays the batch out again gives a bitmap or codes no more bits than they need or had.
+- That compacting and narrowing drop the reasons that no cell has.
 - That narrowing gives the same layout and bytes for the same cells and declared widths, however they were stored.
 - That no call's work grows with the square of a layout's markers or fields, or with a list's entries times the records (tests/growth.tests).
 
