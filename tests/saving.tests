@@ -1,10 +1,21 @@
-import blanks { Batch, Field, Layout, View, unsigned }
+import blanks { Batch, Bitmap, Codes, Field, Layout, Marker, Placed, View, unsigned }
 import bytes
 import random
 import ./model { any_format, any_kinds }
 import ./samples {
   cells_of, narrow_bytes, narrow_layout, report_bytes, report_cells, report_layout, reserving,
   wide_cells,
+}
+
+fn boxes_layout() -> Layout {
+  Layout.packed([
+    Field { name: "boxes", kind: unsigned(16), representation: reserving([(9999, 1)]) },
+  ])
+}
+
+fn with_bit_changed(take saved: List<u8>, bit: Int) -> List<u8> {
+  saved[bit / 8] ^= u8(1) << (bit % 8)
+  saved
 }
 
 test "a compacted batch is read again from its saved layout and its bytes" {
@@ -53,10 +64,38 @@ test "any layout reads back the same" (seed: u32) {
 test "a damaged layout is refused, or is still safe to use" {
   saved = bytes.encode(report_layout())
   for bit in 0..8 * saved.size {
-    var damaged = copy saved
-    damaged[bit / 8] ^= u8(1) << (bit % 8)
-    layout = bytes.try_decode<Layout>(damaged) else continue
+    layout = bytes.try_decode<Layout>(with_bit_changed(saved, bit)) else continue
     records = View.new(layout, report_bytes) catch _ { continue }
     expect cells_of(Batch.compact(records).view()) == cells_of(records)
   }
+}
+
+test "a layout with any one bit changed is refused, or reads back equal" {
+  boxes = Field { name: "boxes", kind: unsigned(16) }
+  codes = Codes { kind: unsigned(16), markers: [Marker { value: 300, reason: 1 }] }
+  coded = Field { ..boxes, representation: :codes(codes) }
+  layout = each(
+    boxes_layout(),
+    Layout.packed([Field { ..boxes, representation: :bitmap(Bitmap { reason: 1 }) }]),
+    Layout.new(4, [Placed { field: coded, at: 0, tag_at: 16, order: :big }]),
+    narrow_layout(),
+  )
+
+  saved = bytes.encode(layout)
+  expect bytes.try_decode<Layout>(saved) == layout
+  for bit in 0..8 * saved.size {
+    if bytes.try_decode<Layout>(with_bit_changed(saved, bit)) is some(other) {
+      expect other == layout
+    }
+  }
+}
+
+test "a layout that was saved before checksums reads back" {
+  saved: List<u8> = [
+    130, 60, 99, 101, 167, 161, 4, 229, 5, 173, 66, 187, 99, 204, 200, 132, 117, 32, 223, 48, 80,
+    59, 168, 202, 224, 69, 98, 111, 120, 101, 115, 130, 27, 141, 242, 165, 16, 0, 193, 72, 30, 161,
+    2, 148, 145, 186, 166, 25, 15, 39, 1, 0, 192, 160, 121, 224, 2,
+  ]
+
+  expect bytes.try_decode<Layout>(saved) == boxes_layout()
 }
