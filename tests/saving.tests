@@ -1,6 +1,6 @@
 import blanks { Batch, Bitmap, Codes, Field, Layout, Marker, Placed, View, unsigned }
 import bytes
-import random
+import random { Rng }
 import ./model { any_format, any_kinds }
 import ./samples {
   cells_of, narrow_bytes, narrow_layout, report_bytes, report_cells, report_layout, reserving,
@@ -98,4 +98,51 @@ test "a layout that was saved before checksums reads back" {
   ]
 
   expect bytes.try_decode<Layout>(saved) == boxes_layout()
+}
+
+// Changes a bit, or else overwrites, removes, inserts or repeats a run of bytes.
+fn with_any_damage(edit rng: Rng, saved: [u8]) -> List<u8> {
+  from = rng.below(saved.size)
+  to = min(from + 1 + rng.below(8), saved.size)
+  (head, run, tail) = (saved[..from], saved[from..to], saved[to..])
+  match rng.below(6) {
+    0 => with_bit_changed(saved, 8 * from + rng.below(8))
+    1 => head + rng.bytes(run.size) + tail
+    2 => head + List.filled(run.size, u8(0)) + tail
+    3 => head + tail
+    4 => head + rng.bytes(run.size) + run + tail
+    else => head + run + run + tail
+  }
+}
+
+// A layout that's one value among several can't count on leftover bytes to give damage away.
+fn expect_no_other_layout(damaged: [u8], layout: Layout) {
+  var at = 0
+  if bytes.try_decode_at<Layout>(damaged, edit at) is some(other) { expect other == layout }
+}
+
+test "any layout with any damage is refused, or reads back equal" (seed: u32) {
+  var rng = random.new(seed)
+  format = any_format(edit rng, any_kinds(edit rng))
+  layout = Layout.new(format.record_size, format.fields)
+  for _ in 0..100 {
+    var damaged = bytes.encode(layout)
+    for _ in 0..3 {
+      damaged = with_any_damage(edit rng, damaged)
+      expect_no_other_layout(damaged, layout)
+    }
+  }
+}
+
+test "no second fault lets a changed marker through, as if the layout had been saved unchecked" {
+  layout = boxes_layout()
+  var saved = bytes.encode(layout)
+  saved[try saved.find_bytes(u16(9999).le_bytes())] -= 1
+  for at in 0..saved.size {
+    for byte in 0..256 {
+      expect_no_other_layout(saved[..at] + [u8(byte)] + saved[at + 1..], layout)
+    }
+
+    for end in at..=saved.size { expect_no_other_layout(saved[..at] + saved[end..], layout) }
+  }
 }
