@@ -20,6 +20,7 @@ None.
 14. No layout can be made or read back with a stored width above the declared one.
 15. A list of preferred values never changes a field's widths or the size of a record.
 16. With no list of preferred values, or an empty one, compacting and narrowing give the layout and bytes that they gave before there were lists.
+17. An undamaged layout always reads back as itself, whichever version saved it.
 
 ## Other rules
 - A bitmap holds one reason.
@@ -41,5 +42,6 @@ None.
 - The value beside a blank's bitmap bit or code is ignored when it's read, and is written as 0. So is padding.
 - A marker is a single value, and never a range. Several markers may stand for one reason. All of them are read, and the first is written.
 - A big-endian value or code has to lie within one byte, or fill whole bytes.
+- Inside a caller's JSON, a layout is written as base64 with its checksum. One that an earlier version wrote field by field reads back, unchecked.
 - A layout that was saved before fields could be narrowed reads back with none narrowed.
 - A field whose `stored_bits` is given as its declared width isn't narrowed. A layout keeps it as given, so it isn't `==` to one that leaves it out. Narrowing and widening leave it out.

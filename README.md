@@ -48,11 +48,25 @@ That prints `number(255)`, `number(0)`, `blank(1)` and `blank(2)`. demo/main.ste
 | `batch.get(record, field)`, `batch.view()`, `batch.bytes`, `batch.layout` | Read a batch. |
 
 - A field is a whole number, signed in 1 to 64 bits or unsigned in 1 to 63. A reason is a number from 0 to 255.
-- **Keep a batch's layout with its bytes,** since its markers depend on its data. Save it with `bytes.encode(batch.layout)`, and read it with `bytes.try_decode<Layout>(saved)`. For a program that expects one fixed layout, convert to that layout last.
-- Layouts that were saved before narrowing was added still read back. But those earlier versions of the package refuse any layout that this one saves, narrowed or not, so upgrade the programs that read layouts first.
-- A saved layout has no checksum, so a damaged one may read back as a different layout. If it comes from outside, check its `record_size` before you convert to it or push, since that decides how much is allocated.
+- **Keep a batch's layout with its bytes,** since its markers depend on its data. For a program that expects one fixed layout, convert to that layout last.
 - A new reason takes a free code if its field has one, and nothing moves. If a field has run out of codes or unused values, or its bitmap gets a second reason, the whole batch is laid out again.
 - Bits that no field describes are padding, and aren't copied. Describe every field that you want to keep.
+
+## Saving a layout
+Save it with `bytes.encode(batch.layout)`, and read it with `bytes.try_decode<Layout>(saved)`. It's saved with a CRC-32, so a damaged one gives none, unless it still reads as the same layout. That has limits:
+
+- About one damaged layout in four billion gets through.
+- **Layouts that were saved before the checksum was added read back unchecked,** so a damaged one may read as a different layout. Saving one again protects it from then on.
+- **Records' bytes have no check.** Damage to them can change a cell with no error.
+- Anyone can forge a checksum. If a layout comes from outside, check its `record_size` before you convert to it or push, since that decides how much is allocated.
+- Earlier versions of the package refuse any layout that this one saves, so upgrade the programs that read layouts first.
+
+**If upgrading stops your program building,** with `old-bytes` errors about `Layout`, that's because Stet can't tell that your saved layouts still read back. They do, even those from before narrowing. So run the command that ends in `Layout:same`, as the errors print it, and commit your saved/ folder:
+
+```sh
+stet accept src/main.stet from_deps/local_blanks/core/layout.Layout:same
+```
+Don't choose `:lost`, which says that nothing has to read the old layouts.
 
 ## Narrowing
 A field's **declared width** says which numbers it accepts, and its **stored width** is what its value takes in a record. They're `field.kind.bits` and `field.stored_kind().bits`, and are equal unless the field has been narrowed.
@@ -129,7 +143,7 @@ A cell's cost also grows with its field's number of markers. Compacting took abo
 These hold for every layout and any number of records, from the calls above down to the bits, and through the vector code and the work on several cores. They go by the layout that you give. Nothing checks that it's the one that the bytes were written with, and bits that it doesn't describe aren't kept.
 
 - **Layouts.** No marker has two meanings, and each fits its bits. No stored width is above the declared one. Each field has its own name, and no two values, bitmap bits or codes share a bit or go past the record's end. `Layout.new` puts each field where it was asked to, and it and `Layout.packed` only refuse a description that has a flaw. `layout.find` gives the field that has a name, exactly when there is one.
-- **Saving.** The description that's saved, which is `record_size` and `placed_fields()`, always makes the same layout again.
+- **Saving.** The bytes that this version saves for a layout read back as the same layout.
 - **Reading.** `View.new` refuses exactly the bytes that have a partial record or an unknown code. A cell is read as a blank exactly where its bits hold a marker, and has that marker's reason. Otherwise it's the number in its bits, in its byte order.
 - **Surveying.** The counts of numbers and of each reason are exact. The unused values are the highest in the stored width that no number equals. A field lists one for each of its reasons, or `unused_wanted` if that's more, and only lists fewer if it has no more. So by default a field with no blanks lists none, however many it has.
 - **Converting.** Every number stays the same number, and every blank keeps its reason. Records are refused exactly when the field names differ, or the target can't store one of the cells.
@@ -147,7 +161,7 @@ The proofs take the claims of Stet's own libraries as given, and don't cover run
 ## What's only tested
 Most of these are compared, on random layouts, with a plain version that works a bit at a time (tests/model.tests).
 
-- That a saved description survives being turned into bytes and back, and that one from before narrowing reads back with no field narrowed. Any layout that's read back has all that's proved of layouts.
+- That a damaged layout is refused, that one from an earlier version reads back, and that one from before narrowing has no field narrowed. Any layout that's read back has all that's proved of layouts.
 - Which flaw, cell or code a refusal names, and that it's the first.
 - That padding, and the value beside a blank's bitmap bit or code, are written as 0, and that the first of a reason's markers is the one that's written.
 - Which of the possible markers is chosen: which unused value goes to a reason that gets no preferred one, that a field's reserved values are listed from its lowest reason up, which code a write takes, that only the marker which collided moves, and that counting once through a field's values seldom collides. The search for a free code is proved to find the one that NOTES.md describes.

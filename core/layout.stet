@@ -3,6 +3,7 @@
 part proofs/layout
 
 import bytes { Bytes }
+import crc
 import cursor/low_bits { bit_at }
 import ./field { Cell, Field, Kind, Marker, Reason, Stored }
 import ./span { ByteOrder, Span, differ_only_in, same_bits_same_byte, same_bits_same_value }
@@ -166,23 +167,48 @@ Layout is Equal
 
 // A batch's markers depend on its data, so its layout has to be kept with its bytes. One that's
 // read back goes through Layout.new, like any other.
-pub data SavedLayout is Bytes { record_size: Size, fields: List<Placed> }
+pub data SavedLayout is Bytes {
+  checked: Checked? = none,
+
+  // Earlier versions saved these instead. The two forms share no field, so a layout that loses its
+  // checksum can't pass for one that never had any.
+  record_size: Size? = none,
+  fields: List<Placed>? = none,
+}
+
+// A Description's bytes, and their CRC-32. It's of the very bytes that were saved, since a later
+// version may encode the same description differently.
+pub data Checked { description: List<u8>, checksum: u32 }
+
+data Description is Bytes { record_size: Size, placed_fields: List<Placed> }
 
 pub Layout is StandIn {
   rejection = "must be a valid layout"
 
   fn stand_in(self) -> SavedLayout {
-    SavedLayout { record_size: @record_size, fields: @placed_fields() }
+    description =
+      bytes.encode(Description { record_size: @record_size, placed_fields: @placed_fields() })
+    checksum = crc.crc32(0, description)
+    SavedLayout { checked: Checked { description, checksum } }
   }
 
   fn from_stand_in(take saved: SavedLayout) -> Layout? {
-    Layout.new(saved.record_size, saved.fields) catch _ { return none }
+    description = try saved.description()
+    Layout.new(description.record_size, description.placed_fields) catch _ { return none }
   }
+}
+
+// Returns none if it's seen to be damaged.
+fn SavedLayout.description(take self) -> Description? {
+  checked = @checked
+    else return Description { record_size: try @record_size, placed_fields: try @fields }
+  if crc.crc32(0, checked.description) != checked.checksum { return none }
+  bytes.try_decode<Description>(checked.description)
 }
 
 // With any other layout, a batch's blanks could be read as numbers.
 pub proof fn saved_layout_reads_back(layout: Layout) {
-  claim Layout.from_stand_in(layout.stand_in()) == layout
+  claim bytes.try_decode<Layout>(bytes.encode(layout)) == layout
 }
 
 // Describes records whose fields are in given places, such as those of another program.

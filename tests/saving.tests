@@ -1,10 +1,18 @@
 import blanks { Batch, Bitmap, Codes, Field, Layout, Marker, Placed, View, unsigned }
-import bytes
+import bytes { Bytes }
+import json { Json }
 import random { Rng }
 import ./model { any_format, any_kinds }
 import ./samples {
   cells_of, narrow_bytes, narrow_layout, report_bytes, report_cells, report_layout, reserving,
   wide_cells,
+}
+
+// This is how a layout was saved before there were checksums.
+data Unchecked is Bytes { record_size: Size, fields: List<Placed> }
+
+fn saved_unchecked(layout: Layout) -> List<u8> {
+  bytes.encode(Unchecked { record_size: layout.record_size, fields: layout.placed_fields() })
 }
 
 fn boxes_layout() -> Layout {
@@ -46,7 +54,7 @@ test "a layout that was saved before narrowing has no field narrowed" {
 
 test "a stored width above the declared one isn't read back" {
   field = Field { name: "a", kind: unsigned(12), stored_bits: 11 }
-  var saved = bytes.encode(Layout.packed([field]))
+  var saved = saved_unchecked(Layout.packed([field]))
   bits = each(0..=16)
   expect saved.count(byte => byte == 11) == 1
   saved[try saved.find(11)] = u8(bits)
@@ -59,10 +67,11 @@ test "any layout reads back the same" (seed: u32) {
   format = any_format(edit rng, any_kinds(edit rng))
   layout = Layout.new(format.record_size, format.fields)
   expect bytes.try_decode<Layout>(bytes.encode(layout)) == layout
+  expect bytes.try_decode<Layout>(saved_unchecked(layout)) == layout
 }
 
 test "a damaged layout is refused, or is still safe to use" {
-  saved = bytes.encode(report_layout())
+  saved = each(bytes.encode(report_layout()), saved_unchecked(report_layout()))
   for bit in 0..8 * saved.size {
     layout = bytes.try_decode<Layout>(with_bit_changed(saved, bit)) else continue
     records = View.new(layout, report_bytes) catch _ { continue }
@@ -98,6 +107,28 @@ test "a layout that was saved before checksums reads back" {
   ]
 
   expect bytes.try_decode<Layout>(saved) == boxes_layout()
+  expect saved == saved_unchecked(boxes_layout())
+}
+
+test "a layout that was saved with a checksum goes on reading back" {
+  saved: List<u8> = [
+    131, 60, 99, 215, 111, 101, 167, 224, 130, 6, 15, 135, 171, 88, 57, 130, 101, 167, 255, 204, 2,
+    161, 4, 229, 5, 173, 66, 187, 99, 204, 200, 132, 117, 32, 223, 48, 80, 59, 168, 202, 224, 69,
+    98, 111, 120, 101, 115, 130, 27, 141, 242, 165, 16, 0, 193, 72, 30, 161, 2, 148, 145, 186, 166,
+    25, 15, 39, 1, 0, 192, 160, 121, 224, 27, 182, 138, 125, 134, 224,
+  ]
+
+  expect bytes.try_decode<Layout>(saved) == boxes_layout()
+}
+
+data Report is Json { layout: Layout }
+
+test "a layout in a caller's JSON reads back, whichever version saved it" {
+  report = Report { layout: boxes_layout() }
+  earlier = `{"layout":{"record_size":2,"fields":[{"field":{"name":"boxes",`
+    + `"kind":{"bits":16,"is_signed":false},`
+    + `"representation":{"reserved":[{"value":9999,"reason":1}]}},"at":0,"order":"little"}]}}`
+  expect json.try_decode<Report>(each(json.encode(report), earlier)) == report
 }
 
 // Changes a bit, or else overwrites, removes, inserts or repeats a run of bytes.
