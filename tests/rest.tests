@@ -1,7 +1,10 @@
 // Each move of a marker visits every record, so it has to stop moving if it can.
-import blanks { Batch, Field, Kind, Layout, unsigned }
+import blanks { Batch, Cell, Field, Kind, Layout, Marker, View, unsigned }
+import random
+import ./model { any_kind, any_value }
+import ./samples { cells_of }
 
-// Returns a batch of one-byte records, with blank 1 and then zeros.
+// Returns a batch with one field, which has blank 1 and then zeros.
 fn blank_then_zeros(kind: Kind, size: Size) -> Batch {
   var batch = Batch(Layout.packed([Field { name: "a", kind }]))
   batch.push([:blank(1)])
@@ -9,8 +12,13 @@ fn blank_then_zeros(kind: Kind, size: Size) -> Batch {
   batch
 }
 
+fn markers_of(batch: Batch) -> List<Marker> {
+  :reserved(markers) = batch.layout.field(0).representation else panic("it took a tag")
+  markers
+}
+
 fn reserved_value(batch: Batch) -> Int {
-  :reserved([marker]) = batch.layout.field(0).representation else panic("it took a tag")
+  [marker] = markers_of(batch) else panic("it should have one marker")
   expect marker.reason == 1
   marker.value
 }
@@ -37,4 +45,63 @@ test "a cell that goes round the six highest numbers lets the marker rest, at an
   }
 
   expect changes <= 100 and 1 <= reserved_value(batch) < lowest
+}
+
+test "while a value stays unused, no marker leaves the same value twice" (seed: u32) {
+  var rng = random.new(seed)
+  drawn = any_kind(edit rng)
+  kind = Kind { ..drawn, bits: max(drawn.bits, 3) }
+  declared = Kind { ..kind, bits: max(kind.bits, rng.below(16)) }
+  var batch = Batch(Layout.packed([Field { name: "a", kind: declared, stored_bits: kind.bits }]))
+
+  reason_count = 1 + rng.below(3)
+  number_count = 1 + rng.below(if rng.chance(0.5) { 4 } else { 300 })
+  var cells = List.filled_by(reason_count, i => Cell.blank(u8(i)))
+    + List.filled(number_count, Cell.number(any_value(edit rng, kind)))
+  for cell in cells { batch.push([cell]) }
+
+  // The round leaves a value for each marker, one for the other records, and one that stays unused.
+  round_size = 1 + rng.below((1 << min(kind.bits, 5)) - reason_count - 2)
+  var round = List<Int>(), left = List<Marker>()
+  is_growing = rng.chance(0.3)
+  for i in 0..20 * round_size {
+    // The first time round, each number is aimed at a marker.
+    markers = markers_of(batch)
+    if i < round_size { round.push(markers[rng.below(reason_count)].value) }
+
+    number = round[i % round_size]
+    if markers.first_where(marker => marker.value == number) is some(marker) {
+      expect not left.has(marker)
+      left.push(marker)
+    }
+
+    if is_growing and rng.chance(0.5) {
+      batch.push([:number(number)])
+      cells.push(:number(number))
+    } else {
+      batch.set(reason_count, 0, :number(number))
+      cells[reason_count] = :number(number)
+    }
+
+    // A program may keep nothing but the layout and the bytes between writes.
+    if rng.chance(0.2) {
+      batch = Batch.convert(View.new(batch.layout, batch.bytes), batch.layout)
+    }
+  }
+
+  expect cells_of(batch.view()).flatten() == cells and batch.layout.field(0).stored_kind() == kind
+}
+
+test "a counter with any step seldom collides" {
+  kind = Kind { bits: each(6..=9), is_signed: each(false, true) }
+  count = 1 << kind.bits
+  for step in 1..count {
+    var batch = blank_then_zeros(kind, 2), changes = 0
+    for i in 0..2 * count {
+      value = kind.lowest() + i * step % count
+      if batch.set(1, 0, :number(value)) == :layout_changed { changes += 1 }
+    }
+
+    expect changes <= 12
+  }
 }
