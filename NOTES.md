@@ -21,6 +21,7 @@ None.
 15. A list of preferred values never changes a field's widths or the size of a record.
 16. With no list of preferred values, or an empty one, compacting and narrowing give the layout and bytes that they gave before there were lists.
 17. An undamaged layout always reads back as itself, whichever version saved it.
+18. Moving a marker changes no cell.
 
 ## Other rules
 - A bitmap holds one reason.
@@ -31,7 +32,7 @@ None.
 - Surveying and compacting work within the stored width, and compacting keeps both widths.
 - Converting never widens its target. A number that the stored width can't hold is refused as out of range.
 - A number that's outside only the stored range widens its field to the least width that holds it. The field keeps its reserved values, bitmap or codes.
-- When a number collides with a marker, only that marker moves, to an unused value that's picked pseudo-randomly, so that a counter doesn't collide at each step. One that wraps around still collides about twice each time around. The marker goes on moving for as long as a value is unused. The same writes always give the same bytes.
+- When a number collides with a marker, only that marker moves, to the next unused value on a circle of all the values in the stored width. The circle depends only on that width and the sign, and is shuffled so that a counter doesn't collide at each step. One that wraps around still collides about twice each time around. The marker goes on moving for as long as a value is unused. The same writes always give the same bytes.
 - If a field that reserves values has no unused one left, it widens by one bit and then reserves one. Only at its declared width does it take a bitmap or codes instead.
 - When a field widens or takes a bitmap or codes, the whole batch is laid out as `Layout.packed` would, in little-endian order. Fields that need no room keep their widths and markers.
 - A new reason in a field with codes takes the lowest free code that's 0 or more, or else the free negative code nearest 0. The code that means a number is never free. Nothing moves, but the write still returns `:layout_changed`.

@@ -135,7 +135,12 @@ Narrowing the same records took 3.5 ns a cell, or 0.3 s in all, and took each fr
 
 A list of preferred values takes one more pass over the records, and an empty one takes none. Four entries added about 1.5 ns a cell to compacting or narrowing, and a million about 8. Each field goes through the whole list.
 
-A write that changes the layout visits every record, unless it only takes free codes. Moving a marker took 0.1 s in that batch. **That can happen on every write,** if a few cells keep cycling through all the values that the other records leave unused. In a million records, 3,000 such writes to a 2-bit field took 23 s. Give a field like that a bitmap or codes from the start, which no write takes away.
+A write that changes the layout visits every record, unless it only takes free codes. Moving a marker took 0.1 s in that batch.
+
+When writes go round the same few numbers, a marker soon comes to rest, whatever the number of records. While some value in the stored width stays unused, by numbers and by other markers, it never leaves the same value twice. So six numbers move it six times at most. That leaves two limits:
+
+- **A marker can move on every write,** if a few cells keep cycling through all the values that the other records and markers leave unused. In a million records, 3,000 such writes to a 2-bit field took 23 s. Give a field like that a bitmap or codes from the start, which no write takes away.
+- Numbers that are always new can go on colliding. That's rare, unless they're aimed at the marker, whose moves are no secret.
 
 A cell's cost also grows with its field's number of markers. Compacting took about 100 ns a cell with 256 of them, and 6,000 with 32,768.
 
@@ -164,7 +169,7 @@ Most of these are compared, on random layouts, with a plain version that works a
 - That a damaged layout is refused, that one from an earlier version reads back, and that one from before narrowing has no field narrowed. Any layout that's read back has all that's proved of layouts.
 - Which flaw, cell or code a refusal names, and that it's the first.
 - That padding, and the value beside a blank's bitmap bit or code, are written as 0, and that the first of a reason's markers is the one that's written.
-- Which of the possible markers is chosen: which unused value goes to a reason that gets no preferred one, that a field's reserved values are listed from its lowest reason up, which code a write takes, that only the marker which collided moves, and that counting once through a field's values seldom collides. The search for a free code is proved to find the one that NOTES.md describes.
+- Which of the possible markers is chosen: which unused value goes to a reason that gets no preferred one, that a field's reserved values are listed from its lowest reason up, which code a write takes, that only the marker which collided moves, that it comes to rest, and that a counter seldom collides. The searches for a free code and for a marker's next value are proved to find the ones that NOTES.md describes.
 - Where `Layout.packed` puts each field, that it's little-endian, and that a write which lays the batch out again gives a bitmap or codes no more bits than they need or had.
 - That compacting and narrowing drop the reasons that no cell has.
 - That narrowing gives the same layout and bytes for the same cells and declared widths, however they were stored.

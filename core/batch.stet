@@ -2,8 +2,8 @@
 
 part proofs/batch
 
-import random
 import ./choice { smallest_tag }
+import ./circle { circle_has_unused, first_on_circle, steps_between }
 import ./convert {
   CantStore, UnmatchedField, can_convert, converted_bytes, is_converted, too_large,
 }
@@ -597,23 +597,70 @@ fn Batch.reserve_another_value(edit self, field: Int, cell: Cell) -> Bool {
 
   claim never panics
 
-  usage = @usage(field)
-  proof window_has_spare(self, field, usage)
   match cell {
     :blank(reason) => {
+      usage = @usage(field)
+      proof window_has_spare(self, field, usage)
       value = usage.unused(1).first() else return false
       @add_marker(field, Marker { value, reason })
     }
     :number(collided) => {
-      // If the marker moved to the next value along, a counter would collide with it on every
-      // write.
-      var rng = random.stream(collided, @size)
-      value = usage.any_unused(edit rng) else return false
+      value = @next_spare(field, collided) else return false
       @move_marker(field, collided, value)
     }
   }
 
   true
+}
+
+// Returns the first spare value that a marker comes to, on its way round the circle.
+fn Batch.next_spare(self, field: Int, from: Int) -> Int? {
+  proved require is_misfit(@layout, field, :number(from))
+  claim @is_next_spare(field, from, result)
+  claim never panics
+
+  slot = @layout.slots[field]
+  (kind, most_used) = (slot.value.kind, @size + slot.markers.size)
+  if i128(1) << kind.bits <= 2 * (most_used + 1) {
+    usage = @usage(field)
+    return first_on_circle(kind, from, 1 << kind.bits, value => usage.is_unused(value))
+  }
+
+  // The kind has more values than a usage tracks. But then most are spare, so few need a scan.
+  first_on_circle(kind, from, min(most_used + 1, max_scans), value => @scan_for_spare(field, value))
+    else @next_spare_by_set(field, from)
+}
+
+// With no limit, numbers that follow the circle would each cost a scan of the records.
+const max_scans = 16
+
+fn Batch.scan_for_spare(self, field: Int, value: Int) -> Bool {
+  require 0 <= field < @layout.slots.size, @layout.field(field).representation is :reserved(_)
+  claim result == @is_spare(field, value)
+  claim never panics
+
+  slot = @layout.slots[field]
+  slot.field.encode(:number(value)) is not none
+    and @size.all_below(record => slot.value.load(@bytes, record * @layout.record_size) != value)
+}
+
+// This is slower than a few scans, but takes no longer however many values it has to pass.
+fn Batch.next_spare_by_set(self, field: Int, from: Int) -> Int? {
+  proved require is_misfit(@layout, field, :number(from))
+    and @size + @layout.slots[field].markers.size < 1 << @layout.slots[field].value.kind.bits
+  claim @is_next_spare(field, from, result)
+  claim never panics
+
+  slot = @layout.slots[field]
+  values = List.filled_by(@size, record => slot.value.load(@bytes, record * @layout.record_size))
+    + slot.markers.map(marker => marker.value)
+  used = Set.of(values)
+  prove every value: Int {
+    @is_spare(field, value) == (slot.value.kind.has(value) and not used.has(value))
+  }
+
+  proof circle_has_unused(slot.value.kind, from, values)
+  first_on_circle(slot.value.kind, from, values.size + 1, value => not used.has(value))
 }
 
 fn Batch.add_marker(edit self, field: Int, marker: Marker) {

@@ -3,7 +3,6 @@
 // Among any n + k values, n numbers leave at least k unused. So however wide a field is, it's
 // enough to keep track of a window of that many at the top of its range.
 
-import random { Rng }
 import ./field { Cell, Kind }
 
 // seen[d] is about the value d below the top. One last entry takes all that's outside the window.
@@ -11,8 +10,8 @@ internal type Usage { top: Int, seen: List<Bool> } where seen.size >= 1
   claim @top >= 0
 
 // Whether a value is in the window, and hasn't been noted.
-internal spec fn Usage.is_unused(self, value: Int) -> Bool {
-  0 <= @top - value < @seen.size - 1 and not @seen[@top - value]
+internal fn Usage.is_unused(self, value: Int) -> Bool {
+  @top - (@seen.size - 1) < value <= @top and not @seen[@top - value]
 }
 
 internal spec fn Usage.has_window_of(self, other: Usage) -> Bool {
@@ -83,26 +82,4 @@ internal fn Usage.unused(self, count: Int) -> List<Int> {
   }
 
   values
-}
-
-// Returns one of the window's unused values, each with the same chance.
-internal fn Usage.any_unused(self, edit rng: Rng) -> Int? {
-  claim match result {
-    some(value) => @is_unused(value)
-    none => every value: Int { not @is_unused(value) }
-  }
-
-  window = @seen[..@seen.size - 1]
-  count = window.count(is_seen => not is_seen)
-  if count == 0 { return none }
-
-  var left = rng.below(count)
-  for depth, is_seen in window {
-    invariant 0 <= left < window[depth..].count(each => not each)
-
-    left -= Int(not is_seen)
-    if left < 0 { return @top - depth }
-  }
-
-  panic("the window has fewer unused values than were counted")
 }

@@ -1,5 +1,5 @@
 // Each move of a marker visits every record, so it has to stop moving if it can.
-import blanks { Batch, Cell, Field, Kind, Layout, Marker, View, unsigned }
+import blanks { Batch, Cell, Field, Kind, Layout, Marker, View, signed, unsigned }
 import random
 import ./model { any_kind, any_value }
 import ./samples { cells_of }
@@ -104,4 +104,29 @@ test "a counter with any step seldom collides" {
 
     expect changes <= 12
   }
+}
+
+// Returns the values that a marker has in turn, if each is written as soon as it's reserved.
+fn trail(kind: Kind, count: Size) -> List<Int> {
+  var batch = blank_then_zeros(kind, 2), values = List<Int>()
+  for _ in 0..count {
+    value = reserved_value(batch)
+    batch.set(1, 0, :number(value))
+    batch.set(1, 0, :number(0))
+    values.push(value)
+  }
+
+  values
+}
+
+// The longest run would use up the test's steps, if the records were scanned for each of its
+// numbers.
+test "a marker passes over a run of used values to the same place, in any number of records" {
+  kind = each(unsigned(8), signed(64), unsigned(32))
+  run = if kind.bits == 32 { 200_000 } else { each(0..40) }
+  values = trail(kind, run + 2)
+  var batch = blank_then_zeros(kind, each(2, 200))
+  for value in values[1..run + 1] { batch.push([:number(value)]) }
+  batch.push([:number(values[0])])
+  expect reserved_value(batch) == values[run + 1] and batch.get(0, 0) == :blank(1)
 }

@@ -87,6 +87,19 @@ spec fn Batch.is_spare(self, field: Int, value: Int) -> Bool {
     and every record in 0..@size { @layout.value_in(@bytes, record, field) != value }
 }
 
+// Whether a marker has found a spare value if there is one, and passed no other on its way.
+spec fn Batch.is_next_spare(self, field: Int, from: Int, found: Int?) -> Bool {
+  @layout.slots.get(field) is some(slot)
+    and (if found is some(value) { @is_spare(field, value) })
+    and every other: Int {
+      if @is_spare(field, other) {
+        found is some(value)
+          and steps_between(slot.value.kind, from, value)
+            <= steps_between(slot.value.kind, from, other)
+      }
+    }
+}
+
 // Making room in other fields doesn't change this one's spare values.
 proof fn stays_spare(was: Batch, now: Batch, field: Int) {
   require now.size == was.size and keeps_cells(was, now) and now.layout.has_places_of(was.layout)
