@@ -189,3 +189,27 @@ test "any records take any list as the plain version says" (seed: u32) {
   fields = format.fields + Batch.narrow(records).layout.placed_fields()
   expect_agrees(records, any_preferred(edit rng, fields.map(placed => stored_kind(placed.field))))
 }
+
+test "a reason with no entry avoids the list's values, even those that were passed over" {
+  lone = column_of(unsigned(8), [:blank(2)])
+  expect Batch.compact(lone.view(), entries([(255, 1)])).bytes == [254]
+  expect Batch.compact(lone.view()).bytes == [255]
+
+  both = column_of(unsigned(8), [:number(5), :blank(1), :blank(2)])
+  expect Batch.compact(both.view(), entries([(99, 1), (255, 1)])).bytes == [5, 99, 254]
+
+  small = column_of(unsigned(8), [:number(12), :blank(2)])
+  batch = Batch.narrow(small.view(), entries([(15, 1)]))
+  expect batch.layout.field(0).stored_bits == 4 and batch.bytes == [12, 14]
+}
+
+test "a reason takes another's value if no other is left, and the field gains no bits" {
+  full = column_of(unsigned(2), [:number(0), :number(1), :blank(2), :blank(3)])
+  compact = Batch.compact(full.view(), entries([(3, 1)]))
+  expect compact.layout.field(0).representation == reserving([(2, 2), (3, 3)])
+  expect compact.bytes == [0, 1, 2, 3]
+
+  small = column_of(unsigned(8), [:number(0), :number(1), :number(2), :blank(2)])
+  field = Batch.narrow(small.view(), entries([(3, 1)])).layout.field(0)
+  expect field.stored_bits == 2 and field.representation == reserving([(3, 2)])
+}
