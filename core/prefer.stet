@@ -56,11 +56,34 @@ spec fn is_settled(j: Int, preferred: [Marker], markers: [Marker]) -> Bool {
   }
 }
 
+// Whether a listed value only stands for another reason in a field with no unlisted one left.
+internal spec fn spares_listed_values(layout: Layout, records: View, preferred: [Marker]) -> Bool {
+  every i, slot in layout.slots {
+    field_spares_listed(slot.field, records.column(i), preferred)
+  }
+}
+
+spec fn field_spares_listed(field: Field, cells: [Cell], preferred: [Marker]) -> Bool {
+  if field.representation is :reserved(markers)
+      and markers.any(marker => is_listed(marker.value, preferred) and not preferred.has(marker)) {
+    every value: Int {
+      if is_unused(value, field.stored_kind(), cells) and not is_listed(value, preferred) {
+        markers.any(marker => marker.value == value)
+      }
+    }
+  }
+}
+
+spec fn is_listed(value: Int, preferred: [Marker]) -> Bool {
+  preferred.any(entry => entry.value == value)
+}
+
 // Takes the layout that compacting or narrowing chose for the records.
 internal fn with_preferred(take layout: Layout, records: View, preferred: [Marker]) -> Layout {
   proved require layout.has_fields_of(records.layout) and stores_columns(layout, records)
   claim has_shape_of(result, old layout) and stores_columns(result, records)
   claim follows_list(result, records, preferred)
+  claim spares_listed_values(result, records, preferred)
   claim if preferred.is_empty() { result == old layout }
   claim never panics
 

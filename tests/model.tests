@@ -248,7 +248,10 @@ pub fn preferring(field: Field, column: [Cell], preferred: [Marker]) -> Field {
   for reason in reasons_in(column) {
     if markers.any(marker => marker.reason == reason) { continue }
     taken = markers.map(marker => Cell.number(marker.value)) + column
-    markers.push(Marker { value: unused_in(taken, stored_kind(field), 1)[0], reason })
+    listed = preferred.map(entry => Cell.number(entry.value))
+    value = unused_in(taken + listed, stored_kind(field), 1).first()
+      else unused_in(taken, stored_kind(field), 1)[0]
+    markers.push(Marker { value, reason })
   }
 
   Field { ..field, representation: :reserved(markers.sorted_by(marker => marker.reason)) }
