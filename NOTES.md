@@ -22,10 +22,11 @@ None.
 16. With no list of preferred values, or an empty one, compacting and narrowing give the layout and bytes that they gave before there were lists.
 17. An undamaged layout always reads back as itself, whichever version saved it.
 18. Moving a marker changes no cell.
+19. Compacting and narrowing never give a listed value to a reason that it isn't listed for, while the field has an unused, unlisted value left.
 
 ## Other rules
 - A bitmap holds one reason.
-- Compacting and narrowing drop reasons that no cell has. A field that reserves values takes the preferred entries in order, and each reason gets the first that it can. The reasons that are left take the highest unused values that are left, with the highest for the lowest reason. The layout lists them all from the lowest reason up.
+- Compacting and narrowing drop reasons that no cell has. A field that reserves values takes the preferred entries in order, and each reason gets the first that it can. The reasons that are left choose from the lowest up. Each takes the highest unused value left that no entry has, or if there's none, the highest unused value left. The layout lists them all from the lowest reason up.
 - A preferred entry is passed over in a field where a real number equals its value (rule 4), no cell has its reason, the stored width can't hold its value, or an earlier entry took its value or served its reason. An old marker, or the value beside a blank's bitmap bit or code, isn't a real number. No list is refused.
 - The list has no effect on a bitmap or codes, or on whether a field gets them. It isn't remembered, so a write moves a preferred marker as it would any other.
 - Narrowing gives a field the least stored width that holds its numbers and leaves an unused value for each reason. If even its declared width doesn't, it gets the least that holds its numbers, with a bitmap or codes. Only the cells and the declared widths decide that.

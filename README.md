@@ -124,7 +124,7 @@ That prints `[15, 39, 99]`, which is 9999 in two bytes and then 99.
 
 - Each field that reserves values takes the entries in order. A reason gets the first of its entries that it can, and a value goes to one reason at most.
 - A field passes over an entry if none of its cells has the reason, if its stored width can't hold the value, or **if one of its real numbers equals the value.** So 9999 may still be a count in some field, and only the layout says for certain. No list is refused.
-- The reasons that are left take the highest values that are left, with the highest for the lowest reason.
+- The reasons that are left choose from the lowest up. Each takes the highest unused value left that no entry has, counting entries that were passed over. Only if there's none does it take the highest unused value left, so in a field that's nearly full, a listed value may still stand for another reason.
 - A list never changes a width or the size of a record, and has no effect on a bitmap or codes. Narrowing won't keep extra bits to make room for 9999.
 - The list isn't remembered, so give it each time that you compact or narrow. Writing a real 9999 moves that marker, as it would any other.
 
@@ -133,7 +133,7 @@ bench/main.stet times 10 million records of eight fields. On four cores, in nano
 
 Narrowing the same records took 3.5 ns a cell, or 0.3 s in all, and took each from 32 bytes to 12. A narrowed cell is read as fast as any other. Widening a field took 0.08 s, and each widening adds at least one bit, so a field can only do it as many times as it has bits to gain.
 
-A list of preferred values takes one more pass over the records, and an empty one takes none. Four entries added about 1.5 ns a cell to compacting or narrowing, and a million about 8. Each field goes through the whole list.
+A list of preferred values takes one more pass over the records, and an empty one takes none. Four entries added about 1.5 ns a cell to compacting or narrowing, and a million about 8. Each field goes through the whole list. If the reasons that are left have to avoid listed values, that can take one more pass. It takes two if a field's top 256 values are nearly all used or listed, and such a field then needs up to ten bytes for each record and each entry.
 
 A write that changes the layout visits every record, unless it only takes free codes. Moving a marker took 0.1 s in that batch.
 
@@ -154,7 +154,7 @@ These hold for every layout and any number of records, from the calls above down
 - **Converting.** Every number stays the same number, and every blank keeps its reason. Records are refused exactly when the field names differ, or the target can't store one of the cells.
 - **Compacting.** Every cell is kept in the same way, so no reserved value equals a real one. Both widths are kept. At that stored width, no other representation could store a field's cells with fewer added bits, and a record has no byte to spare.
 - **Narrowing.** Every cell is kept, and so are each field's name, index and declared kind. No field of that kind could store its cells in fewer bits, counting its value and its bitmap bit or code together. It only has a bitmap or codes if no width could do without them, and a record has no byte to spare.
-- **Preferred values.** All that's said of compacting and narrowing holds with any list. A list only changes which values are reserved, and an empty one changes nothing. A field that reserves values takes every entry that it can use, unless an earlier entry took that value or served that reason. It can use an entry if one of its cells has the reason, its stored width holds the value, and none of its numbers equals the value.
+- **Preferred values.** All that's said of compacting and narrowing holds with any list. A list only changes which values are reserved, and an empty one changes nothing. A field that reserves values takes every entry that it can use, unless an earlier entry took that value or served that reason. It can use an entry if one of its cells has the reason, its stored width holds the value, and none of its numbers equals the value. A listed value only goes to a reason that it isn't listed for if the field reserves every unused value that isn't listed.
 - **Writing.** After `set` or `push`, what was written reads back and every other cell is as it was, even if a marker moved or the batch was laid out again. They fail exactly for a number that's outside the declared range, and then change nothing.
 - **What a write does to the layout.** It returns `:in_place` exactly when the layout could already store its cells, and then the layout is the same. A field never loses a reason, a stored bit or a bit for marking blanks, and keeps its name, its declared kind and its index. A field that could already store its cell keeps its width and its markers.
 - **When fields stay in their places.** If all that a write needs is free codes, no field moves and no other record's bytes change. Nor does a field move if the write also needs values to reserve, and each field that needs one has a value that no record or marker uses. But then a marker may be rewritten in other records.
@@ -169,7 +169,7 @@ Most of these are compared, on random layouts, with a plain version that works a
 - That a damaged layout is refused, that one from an earlier version reads back, and that one from before narrowing has no field narrowed. Any layout that's read back has all that's proved of layouts.
 - Which flaw, cell or code a refusal names, and that it's the first.
 - That padding, and the value beside a blank's bitmap bit or code, are written as 0, and that the first of a reason's markers is the one that's written.
-- Which of the possible markers is chosen: which unused value goes to a reason that gets no preferred one, that a field's reserved values are listed from its lowest reason up, which code a write takes, that only the marker which collided moves, that it comes to rest, and that a counter seldom collides. The searches for a free code and for a marker's next value are proved to find the ones that NOTES.md describes.
+- Which of the possible markers is chosen: that the reasons with no preferred value take the highest that they may, in order, that a field's reserved values are listed from its lowest reason up, which code a write takes, that only the marker which collided moves, that it comes to rest, and that a counter seldom collides. The searches for a free code and for a marker's next value are proved to find the ones that NOTES.md describes.
 - Where `Layout.packed` puts each field, that it's little-endian, and that a write which lays the batch out again gives a bitmap or codes no more bits than they need or had.
 - That compacting and narrowing drop the reasons that no cell has.
 - That narrowing gives the same layout and bytes for the same cells and declared widths, however they were stored.

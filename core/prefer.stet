@@ -9,6 +9,7 @@ import ./field { Cell, Field, Kind, Marker }
 import ./layout { Layout }
 import ./parts { Parts }
 import ./survey { can_store_all, is_unused, read_column }
+import ./unlisted { are_enough, are_unlisted, unlisted_values }
 import ./view { View }
 
 // Whether two layouts have everything in the same place, and differ only in which values they
@@ -89,71 +90,120 @@ internal fn with_preferred(take layout: Layout, records: View, preferred: [Marke
 
   if preferred.is_empty() { return layout }
 
-  values = Set.of(preferred.map(entry => entry.value))
-  for index, used in numbers_among(values, layout, records) {
+  listed = Set.of(preferred.map(entry => entry.value))
+  var grants = List<Grants>()
+  for index, used in numbers_among(listed, layout, records) {
+    invariant grants.size == index and every i, each in grants {
+      are_grants_for(each, layout.slots[i].field, records.column(i), preferred)
+    }
+
+    grants.push(grants_for(layout.field(index), used, preferred, proof_only(records.column(index))))
+  }
+
+  wanted = grants.map(each => each.missing())
+  for index, unlisted in unlisted_values(listed, wanted, layout, records) {
     invariant has_shape_of(layout, old layout) and stores_columns(layout, records)
     invariant every i, slot in layout.slots {
       if i < index {
         field_follows_list(slot.field, records.column(i), preferred)
+          and field_spares_listed(slot.field, records.column(i), preferred)
       } else {
         slot == (old layout).slots[i]
       }
     }
 
-    prefer_in_field(edit layout, index, used, preferred, proof_only(records.column(index)))
+    prefer_in_field(
+      edit layout,
+      index,
+      grants[index],
+      unlisted,
+      proof_only(Inputs { cells: records.column(index), preferred, listed }),
+    )
   }
 
   layout
 }
 
+// The value that the list gives each of a field's markers, if any, and those of the markers' own
+// values that it gives to none.
+data Grants { granted: List<Int?>, spare: List<Int> }
+
+fn Grants.missing(self) -> Size { @granted.count(each => each is none) }
+
+// Gives the markers that weren't granted a value the unlisted ones, for as long as those last.
 fn prefer_in_field(
   edit layout: Layout,
   index: Int,
-  used: Set<Int>,
-  preferred: [Marker],
-  cells: ProofOnly<List<Cell>>,
+  grants: Grants,
+  unlisted: [Int],
+  given: ProofOnly<Inputs>,
 ) {
-  proved require 0 <= index < layout.slots.size and can_store_all(layout.slots[index].field, cells)
-  proved require if reserves_values(layout.slots[index].field) {
-    every entry in preferred { used.has(entry.value) == cells.has(:number(entry.value)) }
-  }
+  proved require 0 <= index < layout.slots.size
+    and can_store_all(layout.slots[index].field, given.cells)
+  proved require are_grants_for(grants, layout.slots[index].field, given.cells, given.preferred)
+  proved require every value: Int { given.listed.has(value) == is_listed(value, given.preferred) }
+  proved require are_unlisted(
+    unlisted,
+    given.listed,
+    layout.slots[index].field.stored_kind(),
+    given.cells,
+  )
+    and are_enough(
+      unlisted,
+      grants.missing(),
+      given.listed,
+      layout.slots[index].field.stored_kind(),
+      given.cells,
+    )
 
   claim layout.only_differs_in_markers(old layout, index)
   claim differs_only_in_values(layout.slots[index].field, (old layout).slots[index].field)
-  claim can_store_all(layout.slots[index].field, cells)
-  claim field_follows_list(layout.slots[index].field, cells, preferred)
+  claim can_store_all(layout.slots[index].field, given.cells)
+  claim field_follows_list(layout.slots[index].field, given.cells, given.preferred)
+  claim field_spares_listed(layout.slots[index].field, given.cells, given.preferred)
   claim never panics
 
-  field = layout.field(index)
-  :reserved(markers) = field.representation else return
-  layout.set_reserved(index, preferred_markers(markers, field.stored_kind(), used, preferred))
-}
-
-// Takes the markers that a field has with no list, and the preferred values that its numbers equal.
-// The reasons that get no entry share the markers' other values, in the same order.
-fn preferred_markers(
-  markers: [Marker],
-  kind: Kind,
-  used: Set<Int>,
-  preferred: [Marker],
-) -> List<Marker> {
-  proved require markers.all_distinct(marker => marker.value)
-  claim has_reasons_of(result, markers) and result.all_distinct(marker => marker.value)
-  claim every marker in result {
-    markers.any(each => each.value == marker.value)
-      or (preferred.has(marker) and kind.has(marker.value) and not used.has(marker.value))
-  }
-
-  claim every j, entry in preferred {
-    if markers.any(marker => marker.reason == entry.reason)
-        and kind.has(entry.value)
-        and not used.has(entry.value) {
-      is_settled(j, preferred, result)
+  :reserved(markers) = layout.field(index).representation else return
+  chosen = with_values(markers, grants.granted, followed_by(unlisted, grants.spare))
+  prove every j in 0..given.preferred.size {
+    if is_granted_by(j, given.preferred, markers, grants.granted) {
+      is_settled(j, given.preferred, chosen)
     }
   }
 
+  layout.set_reserved(index, chosen)
+}
+
+// Returns the first values, and then the others that aren't among them.
+fn followed_by(first: [Int], others: [Int]) -> List<Int> {
+  proved require first.all_distinct(value => value) and others.all_distinct(value => value)
+  claim first.is_prefix_of(result)
+    and result.size >= others.size
+    and result.all_distinct(value => value)
+  claim every value in result { first.has(value) or others.has(value) }
+
+  values = first + others.filter(value => not first.has(value))
+  proof pigeonhole(others, value => value, values)
+  values
+}
+
+// Takes a field as it is with no list, and the preferred values that its numbers equal.
+fn grants_for(
+  field: Field,
+  used: Set<Int>,
+  preferred: [Marker],
+  cells: ProofOnly<List<Cell>>,
+) -> Grants {
+  proved require field.is_valid() and can_store_all(field, cells)
+  proved require if reserves_values(field) {
+    every entry in preferred { used.has(entry.value) == cells.has(:number(entry.value)) }
+  }
+
+  claim are_grants_for(result, field, cells, preferred)
   claim never panics
 
+  :reserved(markers) = field.representation else return Grants { granted: [], spare: [] }
+  kind = field.stored_kind()
   var granted = List<Int?>.filled(markers.size, none), spare = markers.map(marker => marker.value)
   for done, entry in preferred {
     invariant granted.size == markers.size and can_fill(granted, spare)
@@ -182,14 +232,17 @@ fn preferred_markers(
     if spare.find(entry.value) is some(i) { _ = spare.remove(i) }
   }
 
-  with_values(markers, granted, spare)
+  Grants { granted, spare }
 }
 
 // Gives each marker its granted value, or else the next spare one.
 fn with_values(markers: [Marker], granted: [Int?], spare: [Int]) -> List<Marker> {
   proved require granted.size == markers.size and can_fill(granted, spare)
+  spec taken = spare[..granted.count(each => each is none)]
+
   claim has_reasons_of(result, markers) and result.all_distinct(marker => marker.value)
-  claim every at, marker in result { has_value_from(marker, granted[at], spare) }
+  claim every at, marker in result { has_value_from(marker, granted[at], taken) }
+  claim every value in taken { result.any(marker => marker.value == value) }
   claim never panics
 
   var chosen = List<Marker>(), next = 0
@@ -198,6 +251,8 @@ fn with_values(markers: [Marker], granted: [Int?], spare: [Int]) -> List<Marker>
     invariant every i, each in chosen {
       each.reason == markers[i].reason and has_value_from(each, granted[i], spare[..next])
     }
+
+    invariant every value in spare[..next] { chosen.any(each => each.value == value) }
 
     chosen.push(Marker { value: granted[at] else spare[next], reason: marker.reason })
     next += Int(granted[at] is none)

@@ -412,10 +412,10 @@ internal fn read_column(records: View, index: Int, first: Int, block: Block, edi
 }
 
 // A search for gaps among one field's numbers. Its usage has noted none of them.
-type Search { index: Size, wanted: Size, usage: Usage }
+internal data Search { index: Size, wanted: Size, usage: Usage }
 
 // Returns each search's usage, with each number of its field noted.
-fn with_numbers(records: View, searches: [Search]) -> List<Usage> {
+internal fn with_numbers(records: View, searches: [Search]) -> List<Usage> {
   proved require every search in searches { search.index < records.layout.slots.size }
   claim result.size == searches.size and every i, search in searches {
     result[i].has_noted(search.usage, records.column(search.index))

@@ -68,3 +68,14 @@ test "a very long list isn't compared with each record" {
   expect Batch.compact(batch.view(), preferred).layout.field(0).representation
     == :reserved([preferred[count]])
 }
+
+test "an unlisted value is found below very many numbers and entries" {
+  (count, top) = (200_000, unsigned(32).highest())
+  var batch = Batch(Layout.packed([Field { name: "a", kind: unsigned(32) }]))
+  for i in 0..count { batch.push([:number(top - 2 * i - 1)]) }
+  batch.push([:blank(2)])
+
+  preferred = List.filled_by(count, i => Marker { value: top - 2 * i, reason: 1 })
+  expect Batch.compact(batch.view(), preferred).layout.field(0).representation
+    == :reserved([Marker { value: top - 2 * count, reason: 2 }])
+}

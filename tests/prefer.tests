@@ -213,3 +213,31 @@ test "a reason takes another's value if no other is left, and the field gains no
   field = Batch.narrow(small.view(), entries([(3, 1)])).layout.field(0)
   expect field.stored_bits == 2 and field.representation == reserving([(3, 2)])
 }
+
+test "an unlisted value is found below any run of used and listed ones, if there is one" {
+  kind = each(unsigned(8), signed(9), unsigned(10), signed(64))
+  run = each(1, 254, 255, 256, 257, 258, 259, 510, 511, 512, 700)
+  period = each(1, 2, 1000)
+  var cells: List<Cell> = [:blank(2), :blank(3)], preferred = List<Marker>()
+  for depth in 0..min(run, 1 << min(kind.bits, 10)) {
+    value = kind.highest() - depth
+    if depth % period == 0 {
+      preferred.push(Marker { value, reason: 1 })
+    } else {
+      cells.push(:number(value))
+    }
+  }
+
+  column = column_of(kind, cells)
+  expect_agrees(column.view(), preferred)
+}
+
+test "a number in any part of a large batch rules an unlisted value out" {
+  layout =
+    Layout.packed([Field { name: "a", kind: unsigned(8), representation: reserving([(1, 2)]) }])
+  var values = List.filled(40_000, u8(0))
+  values[1] = 1
+  values[each(0, 16_383, 16_384, 39_999)] = 254
+  batch = Batch.compact(View.new(layout, values), entries([(255, 1)]))
+  expect batch.layout.field(0).representation == reserving([(253, 2)])
+}

@@ -40,6 +40,29 @@ spec fn can_fill(granted: [Int?], spare: [Int]) -> Bool {
     }
 }
 
+// Whether a field was granted just entries that it can use, and each such entry is settled.
+spec fn are_grants_for(grants: Grants, field: Field, cells: [Cell], preferred: [Marker]) -> Bool {
+  if field.representation is :reserved(markers) {
+    grants.granted.size == markers.size
+      and can_fill(grants.granted, grants.spare)
+      and (every value in grants.spare { markers.any(marker => marker.value == value) })
+      and (every at, each in grants.granted {
+        if each is some(value) {
+          is_unused(value, field.stored_kind(), cells)
+            and preferred.has(Marker { value, reason: markers[at].reason })
+        }
+      })
+      and every j, entry in preferred {
+        if cells.has(:blank(entry.reason)) and is_unused(entry.value, field.stored_kind(), cells) {
+          is_granted_by(j, preferred, markers, grants.granted)
+        }
+      }
+  }
+}
+
+// A field's cells, a list, and the list's values.
+data Inputs { cells: List<Cell>, preferred: List<Marker>, listed: Set<Int> }
+
 spec fn has_value_from(marker: Marker, granted: Int?, spare: [Int]) -> Bool {
   if granted is some(value) { marker.value == value } else { spare.has(marker.value) }
 }

@@ -90,7 +90,7 @@ proof fn top_is_unused(values: [Int], kind: Kind, highest: Int, cells: [Cell]) {
 }
 
 // Among any n + k values, n numbers leave at least k unused.
-proof fn window_is_enough(values: [Int], wanted: Int, kind: Kind, cells: [Cell]) {
+internal proof fn window_is_enough(values: [Int], wanted: Int, kind: Kind, cells: [Cell]) {
   spec window = cells.count(cell => cell is :number(_)) + wanted
 
   require values.size < wanted

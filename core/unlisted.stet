@@ -1,0 +1,162 @@
+// Finds a field's highest unused values that aren't in a list of preferred ones.
+
+import ./field { Cell, Field, Kind }
+import ./layout { Layout }
+import ./survey { Search, can_store_all, is_unused, window_is_enough, with_numbers }
+import ./usage { Usage }
+import ./view { View }
+
+// Most searches end this near the top. One that has to go further needs a byte for each record.
+const short_reach = 256
+
+internal spec fn are_unlisted(values: [Int], listed: Set<Int>, kind: Kind, cells: [Cell]) -> Bool {
+  values.all_distinct(value => value)
+    and every value in values { is_unused(value, kind, cells) and not listed.has(value) }
+}
+
+// Whether it has as many as are wanted, or else all that there are.
+internal spec fn are_enough(
+  values: [Int],
+  wanted: Int,
+  listed: Set<Int>,
+  kind: Kind,
+  cells: [Cell],
+) -> Bool {
+  values.size >= wanted or every value: Int {
+    if is_unused(value, kind, cells) and not listed.has(value) { values.has(value) }
+  }
+}
+
+// Takes the layout that the records have with no list, and how many values each field wants.
+// Returns each field's values, highest first.
+internal fn unlisted_values(
+  listed: Set<Int>,
+  wanted: [Size],
+  layout: Layout,
+  records: View,
+) -> List<List<Int>> {
+  proved require wanted.size == layout.slots.size and layout.slots.size == records.layout.slots.size
+  proved require every i, slot in layout.slots { can_store_all(slot.field, records.column(i)) }
+  claim result.size == wanted.size and every i, slot in layout.slots {
+    are_unlisted(result[i], listed, slot.field.stored_kind(), records.column(i))
+      and are_enough(result[i], wanted[i], listed, slot.field.stored_kind(), records.column(i))
+  }
+
+  claim never panics
+
+  // The layout already reserves the highest unused values, and those are usually enough.
+  var found = layout.slots.map(slot => unlisted_reserved(slot.field, listed))
+  search_further(edit found, short_reach, listed, wanted, layout, records)
+  search_further(edit found, records.size + listed.size, listed, wanted, layout, records)
+  found
+}
+
+fn unlisted_reserved(field: Field, listed: Set<Int>) -> List<Int> {
+  claim every cells: List<Cell> {
+    if field.is_valid() and can_store_all(field, cells) {
+      are_unlisted(result, listed, field.stored_kind(), cells)
+    }
+  }
+
+  :reserved(markers) = field.representation else return []
+  markers.map(marker => marker.value).filter(value => not listed.has(value))
+}
+
+// Searches the fields that have too few, in one pass. Each gets past `reach` values that are used
+// or listed.
+fn search_further(
+  edit found: [List<Int>],
+  reach: Int,
+  listed: Set<Int>,
+  wanted: [Size],
+  layout: Layout,
+  records: View,
+) {
+  proved require found.size == wanted.size
+    and wanted.size == layout.slots.size
+    and layout.slots.size == records.layout.slots.size
+    and 0 <= reach <= max(short_reach, records.size + listed.size)
+  proved require are_all_unlisted(found, listed, layout, records)
+  claim are_all_unlisted(found, listed, layout, records)
+  claim if reach >= records.size + listed.size {
+    every i, slot in layout.slots {
+      are_enough(found[i], wanted[i], listed, slot.field.stored_kind(), records.column(i))
+    }
+  }
+
+  claim never panics
+
+  var searches = List<Search>()
+  for index, slot in layout.slots {
+    invariant every search in searches {
+      search.index < index
+        and search.wanted == wanted[search.index]
+        and is_window(
+          search.usage,
+          layout.slots[search.index].field.stored_kind(),
+          reach + search.wanted,
+          listed,
+        )
+    }
+
+    invariant every i in 0..index {
+      found[i].size >= wanted[i] or searches.any(search => search.index == i)
+    }
+
+    if found[index].size >= wanted[index] { continue }
+    usage = usage_without(listed, slot.field.stored_kind(), reach + wanted[index])
+    searches.push(Search { index, wanted: wanted[index], usage })
+  }
+
+  usages = with_numbers(records, searches)
+  for done, search in searches {
+    invariant are_all_unlisted(found, listed, layout, records)
+    invariant if reach >= records.size + listed.size {
+      every i, slot in layout.slots {
+        are_enough(found[i], wanted[i], listed, slot.field.stored_kind(), records.column(i))
+          or any j in done..searches.size { searches[j].index == i }
+      }
+    }
+
+    values = usages[done].unused(search.wanted)
+    spec (kind, cells) =
+      (layout.slots[search.index].field.stored_kind(), records.column(search.index))
+    prove are_unlisted(values, listed, kind, cells)
+    prove if reach >= records.size + listed.size {
+      are_enough(values, search.wanted, listed, kind, cells)
+    } by {
+      if values.size < search.wanted {
+        window_is_enough(values + listed.keys(), search.wanted + listed.size, kind, cells)
+      }
+    }
+
+    found[search.index] = values
+  }
+}
+
+fn usage_without(listed: Set<Int>, kind: Kind, window: Int) -> Usage {
+  claim is_window(result, kind, window, listed)
+
+  var usage = Usage(kind, window)
+  for value in listed { usage.note(value, is_used: kind.has(value)) }
+  usage
+}
+
+// Whether it tracks this many of the kind's highest values, and has noted just the listed ones.
+spec fn is_window(usage: Usage, kind: Kind, window: Int, listed: Set<Int>) -> Bool {
+  every value: Int {
+    usage.is_unused(value)
+      == (kind.has(value) and kind.highest() - value < window and not listed.has(value))
+  }
+}
+
+spec fn are_all_unlisted(
+  found: [List<Int>],
+  listed: Set<Int>,
+  layout: Layout,
+  records: View,
+) -> Bool {
+  found.size == layout.slots.size and every i, slot in layout.slots {
+    are_unlisted(found[i], listed, slot.field.stored_kind(), records.column(i))
+  }
+}
