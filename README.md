@@ -128,6 +128,36 @@ That prints `[15, 39, 99]`, which is 9999 in two bytes and then 99.
 - A list never changes a width or the size of a record, and has no effect on a bitmap or codes. Narrowing won't keep extra bits to make room for 9999.
 - The list isn't remembered, so give it each time that you compact or narrow. Writing a real 9999 moves that marker, as it would any other.
 
+## Joining batches
+**Two batches' bytes can only be put end to end if their layouts are equal** (`==`). The same fields and record size aren't enough, since each batch chooses its own widths and markers. Bytes can't say which layout wrote them, so reading them with another turns numbers into blanks, and blanks into numbers, with no error.
+
+To join batches safely, read each with its own layout, and push its records:
+
+```stet
+import local/blanks { Batch, Cell, Field, Layout, unsigned }
+
+fn district(layout: Layout, cells: [Cell]) -> Batch {
+  var batch = Batch(layout)
+  for cell in cells { batch.push([cell]) }
+  Batch.narrow(batch.view())
+}
+
+fn main() {
+  layout = Layout.packed([Field { name: "boxes", kind: unsigned(32) }])
+  north = district(layout, [:number(12), :blank(1)])
+  south = district(layout, [:number(15), :number(31), :blank(2)])
+
+  var joined = Batch(layout)
+  for records in [north.view(), south.view()] {
+    for record in 0..records.size { joined.push(records.record(record)) }
+  }
+
+  joined = Batch.narrow(joined.view())  // Narrow last, so that no push has to widen a field.
+  for record in 0..joined.size { Console.print("{joined.get(record, 0)}") }
+}
+```
+That prints `number(12)`, `blank(1)`, `number(15)`, `number(31)` and `blank(2)`. `push` goes by position and not by name, so the batches need the same fields in the same order.
+
 ## Speed
 bench/main.stet times 10 million records of eight fields. On four cores, in nanoseconds a cell, a survey took 0.8, a conversion 1.2 and compacting 2.0. On one core they take about four times as long. `get` took 11, and `set` and `push` about 20.
 

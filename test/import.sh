@@ -24,6 +24,7 @@ expect_example() {
 expect_example 1 'number(255);number(0);blank(1);blank(2);'
 expect_example 2 '4 of 32 bits, 2 bytes;9 of 32 bits, 4 bytes;'
 expect_example 3 '[15, 39, 99];'
+expect_example 4 'number(12);blank(1);number(15);number(31);blank(2);'
 
 # Which guards are left depends on the caller, and the benchmark makes nearly every call.
 sed 's|^import blanks|import local/blanks|' "$package/bench/main.stet" > src/main.stet
