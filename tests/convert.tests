@@ -25,6 +25,19 @@ test "fields are matched by name" {
   expect "{UnmatchedField { name: "gauze" }}" == "only one of the two layouts has the field gauze"
 }
 
+fn byte_fields(names: [Text]) -> Layout {
+  Layout.packed(names.map(name => Field { name, kind: unsigned(8) }))
+}
+
+test "a refusal names the first source field that's unmatched, or else the first target field" {
+  (from, to, name) =
+    each(("a", "a b c", "b"), ("a b c", "a", "b"), ("a b", "a c", "b"), ("a b", "a d b c", "d"))
+
+  source = byte_fields(from.words().map(word => "{word}"))
+  target = byte_fields(to.words().map(word => "{word}"))
+  expect Batch.convert(View.new(source, []), target) fails UnmatchedField { name: "{name}" }
+}
+
 test "a conversion that would lose something says what, and where" {
   layout = report_layout()
   records = View.new(layout, report_bytes)
