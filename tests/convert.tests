@@ -38,6 +38,20 @@ test "a refusal names the first source field that's unmatched, or else the first
   expect Batch.convert(View.new(source, []), target) fails UnmatchedField { name: "{name}" }
 }
 
+test "the first unmatched field is named, whatever the names and their order" (seed: u32) {
+  var rng = random.new(seed)
+  names = List.filled_by(8, i => "f{i}")
+  to = rng.sample(names, 1 + rng.below(names.size))
+  pool = if rng.chance(0.5) { to } else { names }
+  from = rng.sample(pool, 1 + rng.below(pool.size))
+  (source, target) = (byte_fields(from), byte_fields(to))
+
+  match (from + to).first_where(name => from.has(name) != to.has(name)) {
+    some(name) => expect Batch.convert(View.new(source, []), target) fails UnmatchedField { name }
+    none => expect Batch.convert(View.new(source, []), target) == Batch(target)
+  }
+}
+
 test "a conversion that would lose something says what, and where" {
   layout = report_layout()
   records = View.new(layout, report_bytes)
