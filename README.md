@@ -52,6 +52,11 @@ That prints `number(255)`, `number(0)`, `blank(1)` and `blank(2)`. demo/main.ste
 - A new reason takes a free code if its field has one, and nothing moves. If a field has run out of codes or unused values, or its bitmap gets a second reason, the whole batch is laid out again.
 - Bits that no field describes are padding, and aren't copied. Describe every field that you want to keep.
 
+## Which fault is named
+If there are several, a refusal names the first in this order.
+
+- **Converting** names the first source field that the target lacks, or else the first target field that the source lacks. After those comes the first cell that would be lost, by record and then by source field.
+
 ## Saving a layout
 Save it with `bytes.encode(batch.layout)`, and read it with `bytes.try_decode<Layout>(saved)`. It's saved with a CRC-32, so a damaged one gives none, unless it still reads as the same layout. That has limits:
 

@@ -298,7 +298,11 @@ fn match_fields(source: Layout, target: Layout) -> List<Transfer> fails Unmatche
     transfers.push(Transfer(slot, unmatched.swap_remove(name) else fail UnmatchedField { name }))
   }
 
-  if unmatched.keys().first() is some(name) { fail UnmatchedField { name } }
+  // Removing entries has reordered the map, so this goes by the target's order.
+  if target.slots.first_where(slot => unmatched.has(slot.field.name)) is some(slot) {
+    fail UnmatchedField { name: slot.field.name }
+  }
+
   transfers
 }
 
