@@ -56,6 +56,9 @@ That prints `number(255)`, `number(0)`, `blank(1)` and `blank(2)`. demo/main.ste
 If there are several, a refusal names the first in this order.
 
 - **Converting** names the first source field that the target lacks, or else the first target field that the source lacks. After those comes the first cell that would be lost, by record and then by source field.
+- **`View.new`** names a partial record, or else the first unknown code.
+- **A layout** with no fields gets `:no_fields`. Otherwise each field is checked in turn, for `:repeated_name`, `:stored_too_wide`, `:ambiguous_marker`, `:marker_out_of_range`, and `:missing_tag_position` or `:needless_tag_position`, and then for `:outside_record` and `:partial_byte`, first in its bitmap bit or code and then in its value.
+- **`:overlap` comes last,** once every field has passed those. It goes by the lowest bit that's shared, and names the field that starts later there, or is listed later if they start together. So in a 3-byte record with 8-bit fields a, b and c at bits 0, 4 and 20, c is named for going past the end, and not b for overlapping.
 
 ## Saving a layout
 Save it with `bytes.encode(batch.layout)`, and read it with `bytes.try_decode<Layout>(saved)`. It's saved with a CRC-32, so a damaged one gives none, unless it still reads as the same layout. That has limits:
@@ -202,7 +205,7 @@ The proofs take the claims of Stet's own libraries as given, and don't cover run
 Most of these are compared, on random layouts, with a plain version that works a bit at a time (tests/model.tests).
 
 - That a damaged layout is refused, that one from an earlier version reads back, and that one from before narrowing has no field narrowed. Any layout that's read back has all that's proved of layouts.
-- Which flaw, cell or code a refusal names, and that it's the first.
+- Which flaw, field, cell or code a refusal names.
 - That padding, and the value beside a blank's bitmap bit or code, are written as 0, and that the first of a reason's markers is the one that's written.
 - Which of the possible markers is chosen: that the reasons with no preferred value take the highest that they may, in order, that a field's reserved values are listed from its lowest reason up, which code a write takes, that only the marker which collided moves, that it comes to rest, and that a counter seldom collides. The searches for a free code and for a marker's next value are proved to find the ones that NOTES.md describes.
 - Where `Layout.packed` puts each field, that it's little-endian, and that a write which lays the batch out again gives a bitmap or codes no more bits than they need or had.

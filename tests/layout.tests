@@ -89,6 +89,55 @@ test "places that don't work are refused" {
   expect Layout.new(2, crossing) fails :bad_field("a", :overlap)
 }
 
+test "an overlap is only named if no field has another flaw" {
+  fields =
+    [("a", 0), ("b", 4), ("c", 20)].map(((name, at)) => Placed { field: byte_field(name), at })
+  expect Layout.new(3, fields) fails :bad_field("c", :outside_record)
+  expect Layout.new(4, fields) fails :bad_field("b", :overlap)
+}
+
+test "flaws are named in the order that README.md gives, as each is mended" {
+  wide = Marker { value: 4096, reason: 1 }
+  var tag = Codes { kind: unsigned(12), markers: [wide, wide] }
+  field = Field { ..byte_field("a", :codes(tag)), stored_bits: 9 }
+  var fields: List<Placed> = [
+    Placed { field: byte_field("a"), at: 32 },
+    Placed { field, at: 99, order: :big },
+    Placed { field: byte_field("a"), at: 0 },
+  ]
+
+  expect Layout.new(5, fields) fails :bad_field("a", :repeated_name)
+  fields[1].field.name = "b"
+  expect Layout.new(5, fields) fails :bad_field("b", :stored_too_wide)
+  fields[1].field.stored_bits = none
+  expect Layout.new(5, fields) fails :bad_field("b", :ambiguous_marker)
+  tag.markers = [wide]
+  fields[1].field.representation = :codes(tag)
+  expect Layout.new(5, fields) fails :bad_field("b", :marker_out_of_range)
+  tag.kind = unsigned(16)
+  fields[1].field.representation = :codes(tag)
+  expect Layout.new(5, fields) fails :bad_field("b", :missing_tag_position)
+
+  // The code's place comes before the value's.
+  fields[1].tag_at = 99
+  expect Layout.new(5, fields) fails :bad_field("b", :outside_record)
+  fields[1].tag_at = 1
+  expect Layout.new(5, fields) fails :bad_field("b", :partial_byte)
+  fields[1].tag_at = 24
+  expect Layout.new(5, fields) fails :bad_field("b", :outside_record)
+  fields[1].at = 1
+  expect Layout.new(5, fields) fails :bad_field("b", :partial_byte)
+  fields[1].at = 0
+
+  expect Layout.new(5, fields) fails :bad_field("a", :repeated_name)
+  fields[2].field.name = "c"
+
+  // b and c start together at bit 0, and a starts inside b's code.
+  expect Layout.new(5, fields) fails :bad_field("c", :overlap)
+  fields[2].at = 8
+  expect Layout.new(5, fields) fails :bad_field("a", :overlap)
+}
+
 test "a refusal says what's wrong, and with which field" {
   expect "{BadLayout.no_fields}" == "a layout needs at least one field"
   expect "{BadLayout.bad_field("a", :overlap)}" == "the field a uses a bit that's already in use"
