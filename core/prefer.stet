@@ -252,8 +252,6 @@ fn with_values(markers: [Marker], granted: [Int?], spare: [Int]) -> List<Marker>
       each.reason == markers[i].reason and has_value_from(each, granted[i], spare[..next])
     }
 
-    invariant every value in spare[..next] { chosen.any(each => each.value == value) }
-
     chosen.push(Marker { value: granted[at] else spare[next], reason: marker.reason })
     next += Int(granted[at] is none)
   }

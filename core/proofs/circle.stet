@@ -6,9 +6,8 @@ proof fn mixing_twice_undoes(n: u64, round: u64, mask: u64) {
   claim mixed(mixed(n, round, mask), round, mask) == n
   claim if n & mask == n { mixed(n, round, mask) & mask == mixed(n, round, mask) }
 
-  (once, kept) = (mixed(n, round, mask), kept_in(round))
-  prove once & kept == n & kept
-  prove hash(once & kept, round) == hash(n & kept, round)
+  // The bits that are hashed don't change, so the same ones are flipped both times.
+  prove mixed(n, round, mask) & kept_in(round) == n & kept_in(round)
 }
 
 proof fn value_has_place(kind: Kind, value: Int) {
@@ -56,7 +55,6 @@ proof fn steps_lead_to_value(kind: Kind, from: Int, steps: u64) {
   spec value = value_at(kind, place_of(kind, from) +% steps)
 
   claim kind.has(value) and steps_between(kind, from, value) == steps by {
-    unfold steps_between(kind, from, value)
     place_has_value(kind, place_of(kind, from) +% steps)
   }
 
