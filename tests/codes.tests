@@ -1,14 +1,9 @@
 // What happens when a field with codes is given a new reason.
 import blanks {
-  Batch, Bitmap, CantStore, Cell, Codes, Field, Kind, Layout, Marker, Placed, Reason, View, signed,
-  unsigned,
+  Batch, Bitmap, CantStore, Cell, Codes, Field, Kind, Layout, Placed, Reason, signed, unsigned,
 }
+import ./helpers { batch_from_bytes, cells_of, markers }
 import ./model { added_bits, lowest }
-import ./samples { cells_of }
-
-fn markers(pairs: [(Int, Reason)]) -> List<Marker> {
-  pairs.map(((value, reason)) => Marker { value, reason })
-}
 
 fn coded(codes: Codes) -> Field {
   Field { name: "count", kind: unsigned(16), representation: :codes(codes) }
@@ -20,10 +15,8 @@ fn count_with(more: [(Int, Reason)]) -> Placed {
   Placed { field: coded(codes), at: 0, tag_at: 16, order: :big }
 }
 
-fn batch_of(layout: Layout, bytes: [u8]) -> Batch { Batch.convert(View.new(layout, bytes), layout) }
-
 fn three_reports() -> Batch {
-  batch_of(Layout.new(3, [count_with([])]), [0, 120, 0, 0, 0, 67, 0, 0, 83])
+  batch_from_bytes(Layout.new(3, [count_with([])]), [0, 120, 0, 0, 0, 67, 0, 0, 83])
 }
 
 test "a new reason takes a free code, and nothing moves until the batch is compacted" {
@@ -71,7 +64,7 @@ test "negative codes are taken last, and then the code grows" {
 test "a free code is still taken if another field forces a new layout, but not if it's refused" {
   flag = Field { name: "flag", kind: unsigned(1) }
   layout = Layout.new(4, [count_with([]), Placed { field: flag, at: 24 }])
-  before = batch_of(layout, [0, 120, 0, 0, 0, 0, 67, 1])
+  before = batch_from_bytes(layout, [0, 120, 0, 0, 0, 0, 67, 1])
   var batch = copy before
   expect batch.push([:blank(3), :number(2)]) fails CantStore { obstacle: :out_of_range, .. }
   expect batch == before

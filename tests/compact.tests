@@ -1,14 +1,14 @@
-import blanks { Batch, Bitmap, Cell, Codes, Field, Kind, Layout, Marker, Placed, View, unsigned }
+import blanks { Batch, Bitmap, Cell, Codes, Field, Kind, Marker, Placed, View, unsigned }
 import random
+import ./helpers { cells_of, format_with_every_code, layout_of }
 import ./model {
   Format, added_bits, any_format, any_kinds, any_records, fewest_added_bits, reasons_in,
   stored_kind, unused_in, write,
 }
-import ./samples { cells_of }
 
 // Compacts records, and expects that it lost nothing and that nothing smaller would have done.
 fn compacted(format: Format, cells: [List<Cell>]) -> Batch {
-  layout = Layout.new(format.record_size, format.fields)
+  layout = layout_of(format)
   bytes = write(format, cells, filler: 0xff)
   batch = Batch.compact(View.new(layout, bytes))
   expect cells_of(batch.view()) == cells
@@ -36,12 +36,8 @@ fn compacted(format: Format, cells: [List<Cell>]) -> Batch {
   batch
 }
 
-// Compacts one field, which starts out with a code for every reason.
 fn compacted_field(kind: Kind, cells: [Cell]) -> Field {
-  markers = List.filled_by(256, i => Marker { value: i + 1, reason: u8(i) })
-  field = Field { name: "a", kind, representation: :codes(Codes { kind: unsigned(9), markers }) }
-  format = Format { record_size: 4, fields: [Placed { field, at: 0, tag_at: 16 }] }
-  compacted(format, cells.map(cell => [cell])).layout.field(0)
+  compacted(format_with_every_code(kind), cells.map(cell => [cell])).layout.field(0)
 }
 
 fn numbers(count: Size) -> List<Cell> { List.filled_by(count, i => :number(i)) }
@@ -89,7 +85,6 @@ test "any records are compacted without loss, and convert back to the same bytes
   format = any_format(edit rng, any_kinds(edit rng))
   cells = any_records(edit rng, [format])
   batch = compacted(format, cells)
-  expect Batch.convert(batch.view(), Layout.new(format.record_size, format.fields)).bytes
-    == write(format, cells)
+  expect Batch.convert(batch.view(), layout_of(format)).bytes == write(format, cells)
   expect Batch.compact(batch.view()) == batch
 }

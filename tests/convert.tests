@@ -3,8 +3,9 @@ import blanks {
   signed, unsigned,
 }
 import random
+import ./helpers { cells_of, layout_of }
 import ./model { any_format, any_kind, any_kinds, any_records, can_store, write }
-import ./samples { cells_of, not_counted, not_stocked, report_bytes, report_cells, report_layout }
+import ./samples { not_counted, not_stocked, report_bytes, report_cells, report_layout }
 
 test "fields are matched by name" {
   layout = report_layout()
@@ -96,12 +97,12 @@ test "reading and converting agree with the plain version, byte for byte" (seed:
   target =
     any_format(edit rng, kinds.map(kind => if rng.chance(0.3) { any_kind(edit rng) } else { kind }))
   cells = any_records(edit rng, [source, target])
-  layout = Layout.new(source.record_size, source.fields)
+  layout = layout_of(source)
   bytes = write(source, cells, filler: u8.wrap(rng.next()))
 
   records = View.new(layout, bytes)
   expect cells_of(records) == cells
-  converted = Batch.convert(records, Layout.new(target.record_size, target.fields))
+  converted = Batch.convert(records, layout_of(target))
   expect converted.bytes == write(target, cells)
   expect cells_of(converted.view()) == cells
 }
@@ -113,10 +114,10 @@ test "the first cell that doesn't fit is refused, wherever it is" (seed: u32) {
   target =
     any_format(edit rng, kinds.map(kind => if rng.chance(0.3) { any_kind(edit rng) } else { kind }))
   cells = any_records(edit rng, [source, target]) + any_records(edit rng, [source]).first_items(2)
-  layout = Layout.new(source.record_size, source.fields)
+  layout = layout_of(source)
   bytes = write(source, cells, filler: 0xff)
   records = View.new(layout, bytes)
-  target_layout = Layout.new(target.record_size, target.fields)
+  target_layout = layout_of(target)
 
   for record, row in cells {
     for i, cell in row {

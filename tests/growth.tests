@@ -5,7 +5,7 @@ import blanks {
 }
 import bytes
 import random
-import ./samples { cells_of }
+import ./helpers { cells_of }
 
 // Writes the records, and takes them through each of the package's other calls.
 fn expect_every_call_works(fields: [Field], records: [List<Cell>]) {

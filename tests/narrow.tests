@@ -1,13 +1,12 @@
-import blanks {
-  Batch, Bitmap, Cell, Codes, Field, Kind, Layout, Marker, Placed, View, signed, unsigned,
-}
+import blanks { Batch, Bitmap, Cell, Field, Kind, Layout, View, signed, unsigned }
 import random
+import ./helpers { cells_of, format_of, format_with_every_code, layout_of, reserving }
 import ./model { Format, any_format, any_kinds, any_records, highest, lowest, narrowed, write }
-import ./samples { cells_of, narrow_bytes, narrow_layout, reserving, wide_bytes, wide_layout }
+import ./samples { narrow_bytes, narrow_layout, wide_bytes, wide_layout }
 
 // Narrows records, and expects the layout and the bytes that the plain version gives.
 fn narrowed_batch(format: Format, cells: [List<Cell>]) -> Batch {
-  layout = Layout.new(format.record_size, format.fields)
+  layout = layout_of(format)
   bytes = write(format, cells, filler: 0xff)
   batch = Batch.narrow(View.new(layout, bytes))
   fields = List.filled_by(
@@ -15,18 +14,12 @@ fn narrowed_batch(format: Format, cells: [List<Cell>]) -> Batch {
     i => narrowed(format.fields[i].field, cells.map(row => row[i])),
   )
   expect batch.layout == Layout.packed(fields) and cells_of(batch.view()) == cells
-
-  now = Format { record_size: batch.layout.record_size, fields: batch.layout.placed_fields() }
-  expect batch.bytes == write(now, cells)
+  expect batch.bytes == write(format_of(batch.layout), cells)
   batch
 }
 
-// Narrows one field, which starts out with a code for every reason.
 fn narrowed_column(kind: Kind, cells: [Cell]) -> Batch {
-  markers = List.filled_by(256, i => Marker { value: i + 1, reason: u8(i) })
-  field = Field { name: "a", kind, representation: :codes(Codes { kind: unsigned(9), markers }) }
-  format = Format { record_size: 10, fields: [Placed { field, at: 0, tag_at: 64 }] }
-  narrowed_batch(format, cells.map(cell => [cell]))
+  narrowed_batch(format_with_every_code(kind), cells.map(cell => [cell]))
 }
 
 fn cells(numbers: [Int], reasons: [u8] = []) -> List<Cell> {

@@ -1,26 +1,20 @@
-import blanks { Batch, Cell, Codes, Field, Kind, Layout, Marker, Reason, View, signed, unsigned }
+import blanks {
+  Batch, Cell, Codes, Field, Kind, Layout, Marker, Reason, Representation, View, signed, unsigned,
+}
 import bytes
 import random
+import ./helpers { cells_of, format_of, layout_of, markers, one_field, reserving }
 import ./model {
-  Format, any_format, any_kinds, any_preferred, any_records, lowest, preferring, stored_kind, write,
+  any_format, any_kinds, any_preferred, any_records, lowest, preferring, stored_kind, write,
 }
-import ./samples { cells_of, narrow_bytes, reserving, wide_bytes, wide_cells, wide_layout }
+import ./samples { narrow_bytes, wide_bytes, wide_cells, wide_layout }
 
-fn entries(pairs: [(Int, Reason)]) -> List<Marker> {
-  pairs.map(((value, reason)) => Marker { value, reason })
-}
+// A field that starts with these takes a code for each reason, and so reserves no value.
+const free_codes: Representation = :codes(Codes { kind: unsigned(9), markers: [] })
 
 fn compacted_sample(pairs: [(Int, Reason)]) -> Batch {
   layout = wide_layout()
-  Batch.compact(View.new(layout, wide_bytes), entries(pairs))
-}
-
-// Returns a batch with one field, which has a code for each of its reasons.
-fn column_of(kind: Kind, cells: [Cell]) -> Batch {
-  representation: blanks.Representation = :codes(Codes { kind: unsigned(9), markers: [] })
-  var batch = Batch(Layout.packed([Field { name: "a", kind, representation }]))
-  for cell in cells { batch.push([cell]) }
-  batch
+  Batch.compact(View.new(layout, wide_bytes), markers(pairs))
 }
 
 // Expects the layout and the bytes that the plain version makes of a batch that had no list.
@@ -31,9 +25,7 @@ fn expect_prefers(batch: Batch, plain: Batch, preferred: [Marker]) {
     i => preferring(plain.layout.field(i), cells.map(row => row[i]), preferred),
   )
   expect batch.layout == Layout.packed(fields) and cells_of(batch.view()) == cells
-
-  format = Format { record_size: plain.layout.record_size, fields: batch.layout.placed_fields() }
-  expect batch.bytes == write(format, cells)
+  expect batch.bytes == write(format_of(batch.layout), cells)
 }
 
 fn expect_agrees(records: View, preferred: [Marker]) {
@@ -66,7 +58,7 @@ test "a reason gets the first of its values that the field can hold" {
 test "narrowing passes over a value that its widths can't hold" {
   layout = wide_layout()
   records = View.new(layout, wide_bytes)
-  batch = Batch.narrow(records, entries([(9999, 1), (9, 1)]))
+  batch = Batch.narrow(records, markers([(9999, 1), (9, 1)]))
   expect batch.layout == Layout.packed([
     Field { ..layout.field(0), stored_bits: 4, representation: reserving([(9, 1), (15, 2)]) },
     Field { ..layout.field(1), stored_bits: 3, representation: reserving([(3, 1)]) },
@@ -77,7 +69,7 @@ test "narrowing passes over a value that its widths can't hold" {
 
 test "a field keeps its preferred values as it widens" {
   layout = wide_layout()
-  var batch = Batch.narrow(View.new(layout, wide_bytes), entries([(9999, 1), (9, 1)]))
+  var batch = Batch.narrow(View.new(layout, wide_bytes), markers([(9999, 1), (9, 1)]))
   batch.set(0, 0, :number(70_000))
   expect batch.layout.field(0).representation == reserving([(9, 1), (15, 2)])
   expect cells_of(batch.view())[1..] == wide_cells[1..]
@@ -85,12 +77,12 @@ test "a field keeps its preferred values as it widens" {
 
 test "a value goes to one reason, and the other reasons take the highest that are left" {
   (preferred, first, second) = each(
-    (entries([(255, 2)]), 254, 255),
-    (entries([(99, 2), (99, 1)]), 255, 99),
-    (entries([(99, 7), (99, 1)]), 99, 255),
+    (markers([(255, 2)]), 254, 255),
+    (markers([(99, 2), (99, 1)]), 255, 99),
+    (markers([(99, 7), (99, 1)]), 99, 255),
   )
 
-  column = column_of(unsigned(8), [:number(5), :blank(1), :blank(2)])
+  column = one_field(unsigned(8), [:number(5), :blank(1), :blank(2)], free_codes)
   batch = Batch.compact(column.view(), preferred)
   expect batch.layout.field(0).representation == reserving([(first, 1), (second, 2)])
   expect batch.bytes == [5, u8(first), u8(second)]
@@ -107,8 +99,8 @@ test "an old marker, or the value beside a code, isn't a real number" {
   expect compacted_sample([(9998, 1), (9999, 2)]).layout.field(0).representation
     == reserving([(9998, 1), (9999, 2)])
 
-  column = column_of(unsigned(8), [:number(5), :blank(1)])
-  expect Batch.compact(column.view(), entries([(0, 1)])).bytes == [5, 0]
+  column = one_field(unsigned(8), [:number(5), :blank(1)], free_codes)
+  expect Batch.compact(column.view(), markers([(0, 1)])).bytes == [5, 0]
 }
 
 test "a real number is found in any part of a large batch" {
@@ -117,19 +109,20 @@ test "a real number is found in any part of a large batch" {
   var values = List.filled(40_000, u8(0))
   values[1] = 1
   values[each(0, 16_383, 16_384, 39_999)] = 99
-  batch = Batch.compact(View.new(layout, values), entries([(99, 1), (98, 1)]))
+  batch = Batch.compact(View.new(layout, values), markers([(99, 1), (98, 1)]))
   expect batch.layout.field(0).representation == reserving([(98, 1)])
 }
 
 test "a list has no effect on codes or a bitmap" {
-  coded = column_of(unsigned(2), [:number(0), :number(1), :blank(1), :blank(2), :blank(3)])
-  batch = Batch.compact(coded.view(), entries([(3, 1)]))
+  coded =
+    one_field(unsigned(2), [:number(0), :number(1), :blank(1), :blank(2), :blank(3)], free_codes)
+  batch = Batch.compact(coded.view(), markers([(3, 1)]))
   expect batch.layout.field(0).representation
-    == :codes(Codes { kind: unsigned(2), markers: entries([(1, 1), (2, 2), (3, 3)]) })
+    == :codes(Codes { kind: unsigned(2), markers: markers([(1, 1), (2, 2), (3, 3)]) })
   expect batch.bytes == [0, 1, 4, 8, 12] and batch == Batch.compact(coded.view())
 
-  full = column_of(unsigned(1), [:number(0), :number(1), :blank(1)])
-  expect Batch.compact(full.view(), entries([(0, 1)])) == Batch.compact(full.view())
+  full = one_field(unsigned(1), [:number(0), :number(1), :blank(1)], free_codes)
+  expect Batch.compact(full.view(), markers([(0, 1)])) == Batch.compact(full.view())
 }
 
 test "a write doesn't remember the list" {
@@ -162,7 +155,7 @@ test "every list of three entries, for every mix of a two-bit field's numbers" {
   mix = each(0..16)
   numbers = List.filled_by(4, i => i).filter(i => (mix >> i) & 1 == 1)
   reasons = List.filled_by(each(2, 3), i => Cell.blank(u8(i)))
-  column = column_of(kind, numbers.map(i => Cell.number(lowest(kind) + i)) + reasons)
+  column = one_field(kind, numbers.map(i => Cell.number(lowest(kind) + i)) + reasons, free_codes)
   all = List.filled_by(12, i => Marker { value: lowest(kind) + i % 4, reason: u8(i / 4) })
   for i in 0..12 * 12 * 12 {
     expect_agrees(column.view(), [all[i % 12], all[i / 12 % 12], all[i / 144]])
@@ -171,9 +164,9 @@ test "every list of three entries, for every mix of a two-bit field's numbers" {
 
 test "every reason there is can have a preferred value, at either end of the range" {
   kind = each(unsigned(8), signed(64))
-  column = column_of(kind, List.filled_by(256, i => :blank(u8(i))))
+  column = one_field(kind, List.filled_by(256, i => :blank(u8(i))), free_codes)
   step = each(1, 2)
-  ends = entries([(Int.max_value(), 9), (Int.min_value(), 7)])
+  ends = markers([(Int.max_value(), 9), (Int.min_value(), 7)])
   expect_agrees(
     column.view(),
     ends + List.filled_by(256 / step, i => Marker { value: 255 - i, reason: u8(255 - step * i) }),
@@ -183,7 +176,7 @@ test "every reason there is can have a preferred value, at either end of the ran
 test "any records take any list as the plain version says" (seed: u32) {
   var rng = random.new(seed)
   format = any_format(edit rng, any_kinds(edit rng))
-  layout = Layout.new(format.record_size, format.fields)
+  layout = layout_of(format)
   stored = write(format, any_records(edit rng, [format]), filler: u8.wrap(rng.next()))
   records = View.new(layout, stored)
   fields = format.fields + Batch.narrow(records).layout.placed_fields()
@@ -191,26 +184,26 @@ test "any records take any list as the plain version says" (seed: u32) {
 }
 
 test "a reason with no entry avoids the list's values, even those that were passed over" {
-  lone = column_of(unsigned(8), [:blank(2)])
-  expect Batch.compact(lone.view(), entries([(255, 1)])).bytes == [254]
+  lone = one_field(unsigned(8), [:blank(2)], free_codes)
+  expect Batch.compact(lone.view(), markers([(255, 1)])).bytes == [254]
   expect Batch.compact(lone.view()).bytes == [255]
 
-  both = column_of(unsigned(8), [:number(5), :blank(1), :blank(2)])
-  expect Batch.compact(both.view(), entries([(99, 1), (255, 1)])).bytes == [5, 99, 254]
+  both = one_field(unsigned(8), [:number(5), :blank(1), :blank(2)], free_codes)
+  expect Batch.compact(both.view(), markers([(99, 1), (255, 1)])).bytes == [5, 99, 254]
 
-  small = column_of(unsigned(8), [:number(12), :blank(2)])
-  batch = Batch.narrow(small.view(), entries([(15, 1)]))
+  small = one_field(unsigned(8), [:number(12), :blank(2)], free_codes)
+  batch = Batch.narrow(small.view(), markers([(15, 1)]))
   expect batch.layout.field(0).stored_bits == 4 and batch.bytes == [12, 14]
 }
 
 test "a reason takes another's value if no other is left, and the field gains no bits" {
-  full = column_of(unsigned(2), [:number(0), :number(1), :blank(2), :blank(3)])
-  compact = Batch.compact(full.view(), entries([(3, 1)]))
+  full = one_field(unsigned(2), [:number(0), :number(1), :blank(2), :blank(3)], free_codes)
+  compact = Batch.compact(full.view(), markers([(3, 1)]))
   expect compact.layout.field(0).representation == reserving([(2, 2), (3, 3)])
   expect compact.bytes == [0, 1, 2, 3]
 
-  small = column_of(unsigned(8), [:number(0), :number(1), :number(2), :blank(2)])
-  field = Batch.narrow(small.view(), entries([(3, 1)])).layout.field(0)
+  small = one_field(unsigned(8), [:number(0), :number(1), :number(2), :blank(2)], free_codes)
+  field = Batch.narrow(small.view(), markers([(3, 1)])).layout.field(0)
   expect field.stored_bits == 2 and field.representation == reserving([(3, 2)])
 }
 
@@ -228,7 +221,7 @@ test "an unlisted value is found below any run of used and listed ones, if there
     }
   }
 
-  column = column_of(kind, cells)
+  column = one_field(kind, cells, free_codes)
   expect_agrees(column.view(), preferred)
 }
 
@@ -238,6 +231,6 @@ test "a number in any part of a large batch rules an unlisted value out" {
   var values = List.filled(40_000, u8(0))
   values[1] = 1
   values[each(0, 16_383, 16_384, 39_999)] = 254
-  batch = Batch.compact(View.new(layout, values), entries([(255, 1)]))
+  batch = Batch.compact(View.new(layout, values), markers([(255, 1)]))
   expect batch.layout.field(0).representation == reserving([(253, 2)])
 }

@@ -1,15 +1,11 @@
 // Each move of a marker visits every record, so it has to stop moving if it can.
-import blanks { Batch, Cell, Field, Kind, Layout, Marker, View, signed, unsigned }
+import blanks { Batch, Cell, Kind, Marker, signed, unsigned }
 import random
+import ./helpers { batch_from_bytes, cells_of, one_field }
 import ./model { any_kind, any_value }
-import ./samples { cells_of }
 
-// Returns a batch with one field, which has blank 1 and then zeros.
-fn blank_then_zeros(kind: Kind, size: Size) -> Batch {
-  var batch = Batch(Layout.packed([Field { name: "a", kind }]))
-  batch.push([:blank(1)])
-  for _ in 1..size { batch.push([:number(0)]) }
-  batch
+fn blank_then_zeros(size: Size) -> List<Cell> {
+  [Cell.blank(1)] + List.filled(size - 1, Cell.number(0))
 }
 
 fn markers_of(batch: Batch) -> List<Marker> {
@@ -24,7 +20,7 @@ fn reserved_value(batch: Batch) -> Int {
 }
 
 test "jobs that go through three stages let the marker rest, in a million records" {
-  var batch = blank_then_zeros(unsigned(3), 1_000_015), changes = 0
+  var batch = one_field(unsigned(3), blank_then_zeros(1_000_015)), changes = 0
   for record in 1..=10_000 {
     for stage in [5, 6, 7, 0] {
       if batch.set(record, 0, :number(stage)) == :layout_changed { changes += 1 }
@@ -39,7 +35,7 @@ test "jobs that go through three stages let the marker rest, in a million record
 test "a cell that goes round the six highest numbers lets the marker rest, at any size" {
   kind = each(unsigned(3), unsigned(4))
   lowest = kind.highest() - 5
-  var batch = blank_then_zeros(kind, each(1000..1400)), changes = 0
+  var batch = one_field(kind, blank_then_zeros(each(1000..1400))), changes = 0
   for i in 0..6000 {
     if batch.set(1, 0, :number(lowest + i % 6)) == :layout_changed { changes += 1 }
   }
@@ -52,13 +48,12 @@ test "while a value stays unused, no marker leaves the same value twice" (seed: 
   drawn = any_kind(edit rng)
   kind = Kind { ..drawn, bits: max(drawn.bits, 3) }
   declared = Kind { ..kind, bits: max(kind.bits, rng.below(16)) }
-  var batch = Batch(Layout.packed([Field { name: "a", kind: declared, stored_bits: kind.bits }]))
 
   reason_count = 1 + rng.below(3)
   number_count = 1 + rng.below(if rng.chance(0.5) { 4 } else { 300 })
   var cells = List.filled_by(reason_count, i => Cell.blank(u8(i)))
     + List.filled(number_count, Cell.number(any_value(edit rng, kind)))
-  for cell in cells { batch.push([cell]) }
+  var batch = one_field(declared, cells, stored_bits: kind.bits)
 
   // The round leaves a value for each marker, one for the other records, and one that stays unused.
   round_size = 1 + rng.below((1 << min(kind.bits, 5)) - reason_count - 2)
@@ -84,9 +79,7 @@ test "while a value stays unused, no marker leaves the same value twice" (seed: 
     }
 
     // A program may keep nothing but the layout and the bytes between writes.
-    if rng.chance(0.2) {
-      batch = Batch.convert(View.new(batch.layout, batch.bytes), batch.layout)
-    }
+    if rng.chance(0.2) { batch = batch_from_bytes(batch.layout, batch.bytes) }
   }
 
   expect cells_of(batch.view()).flatten() == cells and batch.layout.field(0).stored_kind() == kind
@@ -96,7 +89,7 @@ test "a counter with any step seldom collides" {
   kind = Kind { bits: each(6..=9), is_signed: each(false, true) }
   count = 1 << kind.bits
   for step in 1..count {
-    var batch = blank_then_zeros(kind, 2), changes = 0
+    var batch = one_field(kind, blank_then_zeros(2)), changes = 0
     for i in 0..2 * count {
       value = kind.lowest() + i * step % count
       if batch.set(1, 0, :number(value)) == :layout_changed { changes += 1 }
@@ -108,7 +101,7 @@ test "a counter with any step seldom collides" {
 
 // Returns the values that a marker has in turn, if each is written as soon as it's reserved.
 fn trail(kind: Kind, count: Size) -> List<Int> {
-  var batch = blank_then_zeros(kind, 2), values = List<Int>()
+  var batch = one_field(kind, blank_then_zeros(2)), values = List<Int>()
   for _ in 0..count {
     value = reserved_value(batch)
     batch.set(1, 0, :number(value))
@@ -125,7 +118,7 @@ test "a marker passes over a run of used values to the same place, in any number
   kind = each(unsigned(8), signed(64), unsigned(32))
   run = if kind.bits == 32 { 200_000 } else { each(0..40) }
   values = trail(kind, run + 2)
-  var batch = blank_then_zeros(kind, each(2, 200))
+  var batch = one_field(kind, blank_then_zeros(each(2, 200)))
   for value in values[1..run + 1] { batch.push([:number(value)]) }
   batch.push([:number(values[0])])
   expect reserved_value(batch) == values[run + 1] and batch.get(0, 0) == :blank(1)

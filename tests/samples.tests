@@ -1,5 +1,6 @@
 // Records that were worked out by hand.
 import blanks { Bitmap, Cell, Codes, Field, Layout, Marker, Placed, Reason, signed, unsigned }
+import ./helpers { reserving }
 
 pub const not_counted: Reason = 1
 pub const not_stocked: Reason = 2
@@ -43,10 +44,6 @@ pub const report_cells: List<List<Cell>> = [
   [:number(258), :number(3), :number(4)],
 ]
 
-pub fn reserving(pairs: [(Int, Reason)]) -> blanks.Representation {
-  :reserved(pairs.map(((value, reason)) => Marker { value, reason }))
-}
-
 // An old layout whose fields are far wider than their answers.
 pub fn wide_layout() -> Layout {
   Layout.packed([
@@ -79,7 +76,3 @@ pub fn narrow_layout() -> Layout {
 }
 
 pub const narrow_bytes: [u8] = [92, 32, 15, 62]
-
-pub fn cells_of(view: blanks.View) -> List<List<Cell>> {
-  List.filled_by(view.size, i => view.record(i))
-}

@@ -2,10 +2,10 @@ import blanks { Batch, Bitmap, Codes, Field, Layout, Marker, Placed, View, unsig
 import bytes { Bytes }
 import json { Json }
 import random { Rng }
+import ./helpers { cells_of, layout_of, reserving }
 import ./model { any_format, any_kinds }
 import ./samples {
-  cells_of, narrow_bytes, narrow_layout, report_bytes, report_cells, report_layout, reserving,
-  wide_cells,
+  narrow_bytes, narrow_layout, report_bytes, report_cells, report_layout, wide_cells,
 }
 
 // This is how a layout was saved before there were checksums.
@@ -65,7 +65,7 @@ test "a stored width above the declared one isn't read back" {
 test "any layout reads back the same" (seed: u32) {
   var rng = random.new(seed)
   format = any_format(edit rng, any_kinds(edit rng))
-  layout = Layout.new(format.record_size, format.fields)
+  layout = layout_of(format)
   expect bytes.try_decode<Layout>(bytes.encode(layout)) == layout
   expect bytes.try_decode<Layout>(saved_unchecked(layout)) == layout
 }
@@ -155,7 +155,7 @@ fn expect_no_other_layout(damaged: [u8], layout: Layout) {
 test "any layout with any damage is refused, or reads back equal" (seed: u32) {
   var rng = random.new(seed)
   format = any_format(edit rng, any_kinds(edit rng))
-  layout = Layout.new(format.record_size, format.fields)
+  layout = layout_of(format)
   for _ in 0..100 {
     var damaged = bytes.encode(layout)
     for _ in 0..3 {

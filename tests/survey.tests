@@ -1,5 +1,6 @@
 import blanks { Field, FieldSurvey, Layout, Survey, Tally, View, signed, unsigned }
 import random
+import ./helpers { layout_of }
 import ./model { any_format, any_kinds, any_records, reasons_in, stored_kind, unused_in, write }
 import ./samples { not_counted, not_stocked, report_bytes, report_layout }
 
@@ -34,7 +35,7 @@ test "a survey agrees with the plain version" (seed: u32, unused_wanted: u8) {
   var rng = random.new(seed)
   format = any_format(edit rng, any_kinds(edit rng))
   cells = any_records(edit rng, [format])
-  layout = Layout.new(format.record_size, format.fields)
+  layout = layout_of(format)
   bytes = write(format, cells, filler: u8.wrap(rng.next()))
 
   survey = Survey(View.new(layout, bytes), unused_wanted)

@@ -2,7 +2,8 @@ import blanks {
   BadRecords, Batch, Codes, Field, Layout, Placed, Representation, UnknownCode, View, signed,
   unsigned,
 }
-import ./samples { cells_of, report_bytes, report_cells, report_layout }
+import ./helpers { cells_of }
+import ./samples { report_bytes, report_cells, report_layout }
 
 test "all three representations are read in place" {
   layout = report_layout()

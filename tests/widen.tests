@@ -1,25 +1,24 @@
 // What happens when a narrowed field is given a cell that it has no room for.
 import blanks {
-  Batch, Bitmap, CantStore, Cell, Codes, Field, Kind, Layout, Marker, View, signed, unsigned,
+  Batch, Bitmap, CantStore, Cell, Codes, Field, Kind, Layout, Representation, View, signed,
+  unsigned,
 }
 import bytes
-import ./samples { cells_of, narrow_layout, reserving, wide_bytes, wide_cells, wide_layout }
+import ./helpers { cells_of, markers, one_field, reserving }
+import ./samples { narrow_layout, wide_bytes, wide_cells, wide_layout }
 
 fn narrow_sample() -> Batch {
   layout = wide_layout()
   Batch.narrow(View.new(layout, wide_bytes))
 }
 
-fn batch_of(field: Field, cells: [Cell]) -> Batch {
-  var batch = Batch(Layout.packed([field]))
-  for cell in cells { expect batch.push([cell]) == :in_place }
-  batch
-}
-
 // A field of two stored bits, whose values are all in use.
 fn full_field(kind: Kind) -> Batch {
-  field = Field { name: "a", kind, stored_bits: 2, representation: reserving([(3, 1)]) }
-  batch_of(field, [:number(0), :number(1), :number(2), :blank(1)])
+  representation = reserving([(3, 1)])
+  cells = [Cell.number(0), :number(1), :number(2), :blank(1)]
+  batch = one_field(kind, cells, representation, stored_bits: 2)
+  expect batch.layout == Layout.packed([Field { name: "a", kind, representation, stored_bits: 2 }])
+  batch
 }
 
 test "a larger number widens its field to the least width that holds it" {
@@ -94,10 +93,13 @@ test "a field takes a bitmap at its declared width" {
 }
 
 test "a field keeps its codes as it widens" {
-  markers = List.filled_by(3, i => Marker { value: i + 1, reason: u8(i + 1) })
-  representation = blanks.Representation.codes(Codes { kind: unsigned(2), markers })
+  representation =
+    Representation.codes(Codes { kind: unsigned(2), markers: markers([(1, 1), (2, 2), (3, 3)]) })
   field = Field { name: "a", kind: unsigned(2), representation, stored_bits: 1 }
-  var batch = batch_of(field, [:number(0), :number(1), :blank(1), :blank(2), :blank(3)])
+  cells = [Cell.number(0), :number(1), :blank(1), :blank(2), :blank(3)]
+  var batch = one_field(field.kind, cells, representation, field.stored_bits)
+  expect batch.layout == Layout.packed([field])
+
   expect batch.push([:number(3)]) == :layout_changed
   expect batch.layout.field(0) == Field { ..field, stored_bits: none }
   expect batch.bytes == [0, 1, 4, 8, 12, 3]

@@ -1,8 +1,7 @@
 // What the calls that don't write make of a field whose stored width is below its declared one.
 import blanks { Batch, CantStore, Field, Layout, Obstacle, Placed, Survey, View, signed, unsigned }
-import ./samples {
-  cells_of, narrow_bytes, narrow_layout, reserving, wide_bytes, wide_cells, wide_layout,
-}
+import ./helpers { cells_of, reserving }
+import ./samples { narrow_bytes, narrow_layout, wide_bytes, wide_cells, wide_layout }
 
 test "a layout tells both widths, and only the stored one takes room" {
   (wide, narrow) = (wide_layout(), narrow_layout())

@@ -1,18 +1,11 @@
-import blanks {
-  Batch, Bitmap, CantStore, Cell, Field, Kind, Layout, Marker, Placed, View, signed, unsigned,
-}
+import blanks { Batch, Bitmap, CantStore, Cell, Field, Layout, Marker, Placed, signed, unsigned }
 import random
+import ./helpers { batch_from_bytes, cells_of, format_of, layout_of, one_field }
 import ./model {
-  Format, added_bits, any_cell_for, any_format, any_kinds, any_records, can_store, field_after,
+  added_bits, any_cell_for, any_format, any_kinds, any_records, can_store, field_after,
   is_out_of_room, reasons_in, widened, write,
 }
-import ./samples { cells_of, not_counted, not_stocked, report_bytes, report_cells, report_layout }
-
-fn one_field(kind: Kind, cells: [Cell]) -> Batch {
-  var batch = Batch(Layout.packed([Field { name: "a", kind }]))
-  for cell in cells { batch.push([cell]) }
-  batch
-}
+import ./samples { not_counted, not_stocked, report_bytes, report_cells, report_layout }
 
 test "a field moves its marker, then takes a bitmap, and then codes" {
   var batch =
@@ -43,7 +36,7 @@ test "a field moves its marker, then takes a bitmap, and then codes" {
 
 test "a marker moves without moving any field" {
   layout = report_layout()
-  var batch = Batch.convert(View.new(layout, report_bytes), layout), cells = copy report_cells
+  var batch = batch_from_bytes(layout, report_bytes), cells = copy report_cells
   batch.set(0, 0, :number(9999))
   cells[0][0] = :number(9999)
   expect cells_of(batch.view()) == cells
@@ -53,7 +46,7 @@ test "a marker moves without moving any field" {
 
 test "a write that's refused changes nothing, even if its other cells needed room" {
   layout = report_layout()
-  before = Batch.convert(View.new(layout, report_bytes), layout)
+  before = batch_from_bytes(layout, report_bytes)
   var batch = copy before
   bad = Cell.number(each(-1, 256, Int.min_value(), Int.max_value()))
   expect batch.set(1, 2, bad) fails CantStore { record: 1, obstacle: :out_of_range, .. }
@@ -120,9 +113,9 @@ test "any writes agree with a plain list of cells" (seed: u32) {
   kinds = any_kinds(edit rng)
   format = any_format(edit rng, kinds)
   var cells = any_records(edit rng, [format]).first_items(12).list()
-  layout = Layout.new(format.record_size, format.fields)
+  layout = layout_of(format)
   bytes = write(format, cells, filler: 0xff)
-  var batch = Batch.convert(View.new(layout, bytes), layout)
+  var batch = batch_from_bytes(layout, bytes)
 
   for _ in 0..30 {
     before = copy batch.layout
@@ -140,8 +133,7 @@ test "any writes agree with a plain list of cells" (seed: u32) {
     expect (outcome == :in_place) == did_fit and (batch.layout == before) == did_fit
   }
 
-  now = Format { record_size: batch.layout.record_size, fields: batch.layout.placed_fields() }
-  expect batch.bytes == write(now, cells)
+  expect batch.bytes == write(format_of(batch.layout), cells)
 }
 
 // Takes a field before and after it reserved another value for this cell.
@@ -219,9 +211,9 @@ test "any write changes no more of a layout, or of other records, than it has to
   var rng = random.new(seed)
   kinds = any_kinds(edit rng)
   format = any_format(edit rng, kinds)
-  layout = Layout.new(format.record_size, format.fields)
+  layout = layout_of(format)
   bytes = write(format, any_records(edit rng, [format]).first_items(12))
-  var batch = Batch.convert(View.new(layout, bytes), layout)
+  var batch = batch_from_bytes(layout, bytes)
 
   for _ in 0..30 {
     before = copy batch
