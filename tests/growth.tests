@@ -36,6 +36,14 @@ test "every call copes with a field that has very many markers" {
   expect_every_call_works([Field { name: "a", kind, representation }], cells.map(cell => [cell]))
 }
 
+// Some formats mark a blank with any negative number. This is very slow if each marker is compared
+// with all the others.
+test "a field can reserve a quarter of a million values" {
+  markers = List.filled_by(1 << 18, i => Marker { value: -1 - i, reason: 1 })
+  field = Field { name: "a", kind: signed(19), representation: :reserved(markers) }
+  expect Layout.packed([field]).field(0) == field
+}
+
 test "every call copes with very many fields" {
   count = 100_000
   fields = List.filled_by(count, i => Field { name: "f{i}", kind: signed(1) })
@@ -43,6 +51,20 @@ test "every call copes with very many fields" {
   // Each field reserves a value, moves it, takes a bitmap, and then takes codes.
   cells = [Cell.blank(1), :number(0), :number(-1), :blank(2)]
   expect_every_call_works(fields, cells.map(cell => List.filled(count, cell)))
+}
+
+// This is very slow if the layout is made again for each field that changes.
+test "a push can change thousands of fields at once" {
+  field_count = 3000
+  var batch = Batch(Layout.packed(List.filled_by(field_count, i => Field {
+    name: "f{i}",
+    kind: unsigned(1),
+  })))
+
+  cells =
+    [Cell.blank(1), :number(1), :number(0), :blank(2)].map(cell => List.filled(field_count, cell))
+  for row in cells { expect batch.push(row) == :layout_changed }
+  expect cells_of(batch.view()) == cells
 }
 
 test "very many fields widen at once" {

@@ -142,11 +142,3 @@ test "a refusal says what's wrong, and with which field" {
   expect "{BadLayout.no_fields}" == "a layout needs at least one field"
   expect "{BadLayout.bad_field("a", :overlap)}" == "the field a uses a bit that's already in use"
 }
-
-// Some formats mark a blank with any negative number. This is very slow if each marker is compared
-// with all the others.
-test "a field can reserve a quarter of a million values" {
-  markers = List.filled_by(1 << 18, i => Marker { value: -1 - i, reason: 1 })
-  field = Field { name: "a", kind: signed(19), representation: :reserved(markers) }
-  expect Layout.packed([field]).field(0) == field
-}

@@ -1,48 +1,13 @@
-import blanks { Batch, Bitmap, CantStore, Cell, Field, Layout, Marker, Placed, signed, unsigned }
+// What holds for any write. moving_markers.tests, codes.tests and widen.tests each cover one way of
+// making room.
+import blanks { Batch, Bitmap, CantStore, Cell, Field, Layout, Placed, unsigned }
 import random
 import ./helpers { batch_from_bytes, cells_of, format_of, layout_of, one_field }
 import ./model {
   added_bits, any_cell_for, any_format, any_kinds, any_records, can_store, field_after,
   is_out_of_room, reasons_in, widened, write,
 }
-import ./samples { not_counted, not_stocked, report_bytes, report_cells, report_layout }
-
-test "a field moves its marker, then takes a bitmap, and then codes" {
-  var batch =
-    one_field(unsigned(2), [:number(0), :number(1), :blank(not_counted), :number(0), :number(0)])
-  expect batch.layout.field(0).representation
-    == :reserved([Marker { value: 3, reason: not_counted }])
-
-  expect batch.set(3, 0, :number(3)) == :layout_changed
-  expect batch.layout.field(0).representation
-    == :reserved([Marker { value: 2, reason: not_counted }])
-
-  expect batch.set(4, 0, :number(2)) == :layout_changed
-  expect batch.layout.field(0).representation == :bitmap(Bitmap { reason: not_counted })
-
-  expect batch.push([:blank(not_counted)]) == :in_place
-  expect batch.push([:blank(not_stocked)]) == :layout_changed
-  expect batch.layout.field(0).representation is :codes(_)
-  expect cells_of(batch.view()).flatten() == [
-    :number(0),
-    :number(1),
-    :blank(not_counted),
-    :number(3),
-    :number(2),
-    :blank(not_counted),
-    :blank(not_stocked),
-  ]
-}
-
-test "a marker moves without moving any field" {
-  layout = report_layout()
-  var batch = batch_from_bytes(layout, report_bytes), cells = copy report_cells
-  batch.set(0, 0, :number(9999))
-  cells[0][0] = :number(9999)
-  expect cells_of(batch.view()) == cells
-  expect batch.layout.placed_fields()[1..] == layout.placed_fields()[1..]
-  expect batch.layout.placed_fields()[0].order == :big
-}
+import ./samples { report_bytes, report_layout }
 
 test "a write that's refused changes nothing, even if its other cells needed room" {
   layout = report_layout()
@@ -57,46 +22,6 @@ test "a write that's refused changes nothing, even if its other cells needed roo
   }
 
   expect batch == before
-}
-
-test "counting up or down through a field's values seldom collides" {
-  (kind, is_rising) = (each(unsigned(12), unsigned(32), signed(64)), each(true, false))
-  var batch = one_field(kind, [:blank(not_counted)]), changes = 0
-  for i in 0..4096 {
-    value = kind.highest() - if is_rising { 4095 - i } else { i }
-    if batch.push([:number(value)]) == :layout_changed { changes += 1 }
-  }
-
-  expect changes <= 40
-  expect batch.get(0, 0) == :blank(not_counted)
-}
-
-test "a counter that wraps around keeps moving a marker, but never changes a bitmap" {
-  has_bitmap = each(false, true)
-  var field = Field { name: "a", kind: unsigned(2) }
-  if has_bitmap {
-    field.representation = :bitmap(Bitmap { reason: not_counted })
-  }
-
-  var batch = Batch(Layout.packed([field])), changes = 0
-  for cell in [Cell.blank(not_counted), :number(0), :number(2)] { batch.push([cell]) }
-  for i in 0..30 {
-    if batch.set(2, 0, :number(1 + (i + 2) % 3)) == :layout_changed { changes += 1 }
-  }
-
-  expect changes == if has_bitmap { 0 } else { 30 }
-  expect cells_of(batch.view()).flatten() == [:blank(not_counted), :number(0), :number(2)]
-}
-
-test "the same writes give the same bytes, though markers move at random" {
-  var first = one_field(unsigned(16), [:blank(not_counted)]), second = copy first
-  for _ in 0..20 {
-    :reserved(markers) = first.layout.field(0).representation else panic("it took a tag")
-    collision = [Cell.number(markers[0].value)]
-    expect first.push(collision) == :layout_changed and second.push(collision) == :layout_changed
-  }
-
-  expect first == second
 }
 
 test "writes that alternate between reasons change the layout once for each" {
@@ -228,18 +153,4 @@ test "any write changes no more of a layout, or of other records, than it has to
 
     expect_least_change(before, batch, record, batch.view().record(record))
   }
-}
-
-// This is very slow if the layout is made again for each field that changes.
-test "a push can change thousands of fields at once" {
-  field_count = 3000
-  var batch = Batch(Layout.packed(List.filled_by(field_count, i => Field {
-    name: "f{i}",
-    kind: unsigned(1),
-  })))
-
-  cells =
-    [Cell.blank(1), :number(1), :number(0), :blank(2)].map(cell => List.filled(field_count, cell))
-  for row in cells { expect batch.push(row) == :layout_changed }
-  expect cells_of(batch.view()) == cells
 }

@@ -1,8 +1,10 @@
-// Each move of a marker visits every record, so it has to stop moving if it can.
-import blanks { Batch, Cell, Kind, Marker, signed, unsigned }
+// What happens when a number collides with a marker. Each move of a marker visits every record, so
+// it has to stop moving if it can.
+import blanks { Batch, Bitmap, Cell, Field, Kind, Layout, Marker, signed, unsigned }
 import random
 import ./helpers { batch_from_bytes, cells_of, one_field }
 import ./model { any_kind, any_value }
+import ./samples { not_counted, not_stocked, report_bytes, report_cells, report_layout }
 
 fn blank_then_zeros(size: Size) -> List<Cell> {
   [Cell.blank(1)] + List.filled(size - 1, Cell.number(0))
@@ -17,6 +19,54 @@ fn reserved_value(batch: Batch) -> Int {
   [marker] = markers_of(batch) else panic("it should have one marker")
   expect marker.reason == 1
   marker.value
+}
+
+test "a field moves its marker, then takes a bitmap, and then codes" {
+  var batch =
+    one_field(unsigned(2), [:number(0), :number(1), :blank(not_counted), :number(0), :number(0)])
+  expect batch.layout.field(0).representation
+    == :reserved([Marker { value: 3, reason: not_counted }])
+
+  expect batch.set(3, 0, :number(3)) == :layout_changed
+  expect batch.layout.field(0).representation
+    == :reserved([Marker { value: 2, reason: not_counted }])
+
+  expect batch.set(4, 0, :number(2)) == :layout_changed
+  expect batch.layout.field(0).representation == :bitmap(Bitmap { reason: not_counted })
+
+  expect batch.push([:blank(not_counted)]) == :in_place
+  expect batch.push([:blank(not_stocked)]) == :layout_changed
+  expect batch.layout.field(0).representation is :codes(_)
+  expect cells_of(batch.view()).flatten() == [
+    :number(0),
+    :number(1),
+    :blank(not_counted),
+    :number(3),
+    :number(2),
+    :blank(not_counted),
+    :blank(not_stocked),
+  ]
+}
+
+test "a marker moves without moving any field" {
+  layout = report_layout()
+  var batch = batch_from_bytes(layout, report_bytes), cells = copy report_cells
+  batch.set(0, 0, :number(9999))
+  cells[0][0] = :number(9999)
+  expect cells_of(batch.view()) == cells
+  expect batch.layout.placed_fields()[1..] == layout.placed_fields()[1..]
+  expect batch.layout.placed_fields()[0].order == :big
+}
+
+test "the same writes move a marker to the same values, and give the same bytes" {
+  var first = one_field(unsigned(16), [:blank(not_counted)]), second = copy first
+  for _ in 0..20 {
+    :reserved(markers) = first.layout.field(0).representation else panic("it took a tag")
+    collision = [Cell.number(markers[0].value)]
+    expect first.push(collision) == :layout_changed and second.push(collision) == :layout_changed
+  }
+
+  expect first == second
 }
 
 test "jobs that go through three stages let the marker rest, in a million records" {
@@ -85,6 +135,18 @@ test "while a value stays unused, no marker leaves the same value twice" (seed: 
   expect cells_of(batch.view()).flatten() == cells and batch.layout.field(0).stored_kind() == kind
 }
 
+test "counting up or down through a field's values seldom collides" {
+  (kind, is_rising) = (each(unsigned(12), unsigned(32), signed(64)), each(true, false))
+  var batch = one_field(kind, [:blank(not_counted)]), changes = 0
+  for i in 0..4096 {
+    value = kind.highest() - if is_rising { 4095 - i } else { i }
+    if batch.push([:number(value)]) == :layout_changed { changes += 1 }
+  }
+
+  expect changes <= 40
+  expect batch.get(0, 0) == :blank(not_counted)
+}
+
 test "a counter with any step seldom collides" {
   kind = Kind { bits: each(6..=9), is_signed: each(false, true) }
   count = 1 << kind.bits
@@ -97,6 +159,23 @@ test "a counter with any step seldom collides" {
 
     expect changes <= 12
   }
+}
+
+test "a counter that wraps around keeps moving a marker, but never changes a bitmap" {
+  has_bitmap = each(false, true)
+  var field = Field { name: "a", kind: unsigned(2) }
+  if has_bitmap {
+    field.representation = :bitmap(Bitmap { reason: not_counted })
+  }
+
+  var batch = Batch(Layout.packed([field])), changes = 0
+  for cell in [Cell.blank(not_counted), :number(0), :number(2)] { batch.push([cell]) }
+  for i in 0..30 {
+    if batch.set(2, 0, :number(1 + (i + 2) % 3)) == :layout_changed { changes += 1 }
+  }
+
+  expect changes == if has_bitmap { 0 } else { 30 }
+  expect cells_of(batch.view()).flatten() == [:blank(not_counted), :number(0), :number(2)]
 }
 
 // Returns the values that a marker has in turn, if each is written as soon as it's reserved.
