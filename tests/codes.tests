@@ -2,7 +2,7 @@
 import blanks {
   Batch, Bitmap, CantStore, Cell, Codes, Field, Kind, Layout, Placed, Reason, signed, unsigned,
 }
-import ./helpers { batch_from_bytes, cells_of, markers }
+import ./helpers { batch_from_bytes, cells_of, markers, reserving }
 import ./model { added_bits, lowest }
 
 fn coded(codes: Codes) -> Field {
@@ -74,6 +74,20 @@ test "a free code is still taken if another field forces a new layout, but not i
   expect batch.layout == Layout.packed([count_with([(1, 3)]).field, with_bitmap])
   expect cells_of(batch.view())
     == [[:number(120), :number(0)], [:blank(1), :number(1)], [:blank(3), :blank(1)]]
+}
+
+test "one record may take a free code in one field, and move a marker in another" {
+  a = Field { name: "a", kind: unsigned(8), representation: reserving([(255, 1)]) }
+  codes = Codes { kind: unsigned(8), markers: markers([(67, 1)]) }
+  b = Field { name: "b", kind: unsigned(8), representation: :codes(codes) }
+  var batch = batch_from_bytes(Layout.packed([a, b]), [255, 7, 0, 4, 0, 67])
+
+  expect batch.push([:number(255), :blank(2)]) == :layout_changed
+  expect batch.layout == Layout.packed([
+    Field { ..a, representation: reserving([(130, 1)]) },
+    Field { ..b, representation: :codes(Codes { ..codes, markers: markers([(67, 1), (1, 2)]) }) },
+  ])
+  expect batch.bytes == [130, 7, 0, 4, 0, 67, 255, 0, 1]
 }
 
 test "a field with no free code keeps its width, even if its reasons would fit in less" {

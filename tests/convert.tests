@@ -3,7 +3,7 @@ import blanks {
   signed, unsigned,
 }
 import random
-import ./helpers { cells_of, layout_of }
+import ./helpers { cells_of, layout_of, reserving }
 import ./model { any_format, any_kind, any_kinds, any_records, can_store, write }
 import ./samples { not_counted, not_stocked, report_bytes, report_cells, report_layout }
 
@@ -88,6 +88,34 @@ test "a conversion that would lose something says what, and where" {
   }
 
   expect outcome == message
+}
+
+test "a refused cell is the first by record, and then by the source's order of fields" {
+  source = byte_fields(["a", "b"])
+  target = Layout.packed(["b", "a"].map(name => Field { name, kind: unsigned(4) }))
+  expect Batch.convert(View.new(source, [1, 20, 30, 40]), target) fails CantStore {
+    record: 0,
+    field: "b",
+    ..,
+  }
+
+  expect Batch.convert(View.new(source, [1, 2, 30, 40]), target) fails CantStore {
+    record: 1,
+    field: "a",
+    ..,
+  }
+
+  expect Batch.convert(View.new(source, [1, 2]), target).bytes == [18]
+}
+
+test "each of a reason's markers is read, and the first is written" {
+  layout = Layout.packed([
+    Field { name: "a", kind: unsigned(8), representation: reserving([(99, 1), (98, 1)]) },
+  ])
+  records = View.new(layout, [98, 99, 5])
+  expect cells_of(records).flatten() == [:blank(1), :blank(1), :number(5)]
+  expect Batch.convert(records, layout).bytes == [99, 99, 5]
+  expect Batch.compact(records).bytes == [255, 255, 5]
 }
 
 test "reading and converting agree with the plain version, byte for byte" (seed: u32) {

@@ -1,8 +1,8 @@
 // What happens when a number collides with a marker. Each move of a marker visits every record, so
 // it has to stop moving if it can.
-import blanks { Batch, Bitmap, Cell, Field, Kind, Layout, Marker, signed, unsigned }
+import blanks { Batch, Bitmap, Cell, Field, Kind, Layout, Marker, View, signed, unsigned }
 import random
-import ./helpers { batch_from_bytes, cells_of, one_field }
+import ./helpers { batch_from_bytes, cells_of, one_field, reserving }
 import ./model { any_kind, any_value }
 import ./samples { not_counted, not_stocked, report_bytes, report_cells, report_layout }
 
@@ -56,6 +56,36 @@ test "a marker moves without moving any field" {
   expect cells_of(batch.view()) == cells
   expect batch.layout.placed_fields()[1..] == layout.placed_fields()[1..]
   expect batch.layout.placed_fields()[0].order == :big
+}
+
+test "once a marker has moved, the earlier layout gives wrong cells with no error" {
+  var batch = one_field(unsigned(16), [:number(12), :blank(1)], reserving([(9999, 1)]))
+  earlier = copy batch.layout
+  expect batch.set(0, 0, :number(9999)) == :layout_changed
+  expect batch.layout.field(0).representation == reserving([(7556, 1)])
+  expect batch.bytes == [15, 39, 132, 29]
+  expect cells_of(View.new(earlier, batch.bytes)).flatten() == [:blank(1), :number(7556)]
+}
+
+test "a marker goes round all of a field's unused values, and back to the first" {
+  var batch = one_field(unsigned(3), blank_then_zeros(2), reserving([(7, 1)]))
+  for next in [4, 6, 1, 2, 3, 5, 7] {
+    batch.set(1, 0, :number(reserved_value(batch)))
+    batch.set(1, 0, :number(0))
+    expect reserved_value(batch) == next
+  }
+}
+
+test "a marker can't move to the number that's being overwritten" {
+  cells = [Cell.number(0), :number(1), :number(2), :blank(1)]
+  var batch = one_field(unsigned(2), cells, reserving([(3, 1)]))
+  batch.set(2, 0, :number(3))
+  expect batch.layout.field(0).representation == :bitmap(Bitmap { reason: 1 })
+  expect batch.bytes == [0, 1, 3, 4]
+
+  compact = Batch.compact(batch.view())
+  expect compact.layout.field(0).representation == reserving([(2, 1)])
+  expect compact.bytes == [0, 1, 3, 2]
 }
 
 test "the same writes move a marker to the same values, and give the same bytes" {

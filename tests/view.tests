@@ -2,7 +2,7 @@ import blanks {
   BadRecords, Batch, Codes, Field, Layout, Placed, Representation, UnknownCode, View, signed,
   unsigned,
 }
-import ./helpers { cells_of }
+import ./helpers { cells_of, markers }
 import ./samples { report_bytes, report_cells, report_layout }
 
 test "all three representations are read in place" {
@@ -27,6 +27,22 @@ test "a big-endian number has its high byte first" {
 test "a record that's cut short is refused" {
   layout = report_layout()
   expect View.new(layout, report_bytes[..each(13..18)]) fails :partial_record(2)
+}
+
+test "bytes that are cut short between two records are accepted" {
+  layout = report_layout()
+  expect cells_of(View.new(layout, report_bytes[..12])) == report_cells[..2]
+}
+
+test "a record that's cut short is named before an earlier one's unknown code" {
+  codes = Codes { kind: unsigned(8), markers: markers([(67, 1)]) }
+  layout = Layout.packed([Field { name: "b", kind: unsigned(8), representation: :codes(codes) }])
+  expect View.new(layout, [5, 9, 6]) fails :partial_record(1)
+  expect View.new(layout, [5, 9, 6, 0]) fails :unknown_code(UnknownCode {
+    record: 0,
+    field: "b",
+    code: 9,
+  })
 }
 
 test "the first unknown code is reported, wherever it is" {

@@ -1,5 +1,6 @@
 // What the calls that don't write make of a field whose stored width is below its declared one.
 import blanks { Batch, CantStore, Field, Layout, Obstacle, Placed, Survey, View, signed, unsigned }
+import bytes
 import ./helpers { cells_of, reserving }
 import ./samples { narrow_bytes, narrow_layout, wide_bytes, wide_cells, wide_layout }
 
@@ -56,4 +57,14 @@ test "surveying and compacting work within the stored width" {
 
   batch = Batch.compact(records)
   expect batch.layout == narrow and batch.bytes == narrow_bytes
+}
+
+test "a stored width that equals the declared one is kept as it was given, until it's narrowed" {
+  plain = Field { name: "a", kind: unsigned(8) }
+  (left_out, given) = (Layout.packed([plain]), Layout.packed([Field { ..plain, stored_bits: 8 }]))
+  expect given != left_out
+  expect bytes.try_decode<Layout>(bytes.encode(given)) == given
+
+  records = View.new(given, [200])
+  expect Batch.compact(records).layout == given and Batch.narrow(records).layout == left_out
 }
