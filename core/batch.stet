@@ -1,6 +1,10 @@
 // Records that are owned, along with a layout that changes to suit whatever is written to them.
+//
+// This file has the public calls. A write whose cell doesn't fit goes on to batch/room.stet, which
+// has batch/markers.stet add or move a marker, to a value that batch/spare.stet finds. The words
+// that the claims use are defined in batch/terms.stet.
 
-part proofs/batch
+part batch/room, batch/markers, batch/spare, batch/terms, proofs/batch
 
 import ./choice { smallest_tag }
 import ./circle { circle_has_unused, first_on_circle, steps_between }
@@ -32,102 +36,6 @@ pub type Batch {
   claim every method { @layout.has_fields_of(old @layout) }
   // Nor does it shrink a stored width. No layout has one that's above the declared width.
   claim every method { keeps_stored_bits(old @layout, @layout) }
-
-spec fn keeps_stored_bits(was: Layout, now: Layout) -> Bool {
-  now.slots.size == was.slots.size and every i, slot in was.slots {
-    now.slots[i].field.stored_kind().bits >= slot.field.stored_kind().bits
-  }
-}
-
-spec fn keeps_tag_bits(before: Layout, after: Layout) -> Bool {
-  after.slots.size == before.slots.size and every i, slot in before.slots {
-    after.slots[i].field.representation.tag_bits() >= slot.field.representation.tag_bits()
-  }
-}
-
-spec fn keeps_reasons(was: Layout, now: Layout) -> Bool {
-  now.slots.size == was.slots.size and every i, slot in was.slots {
-    every reason: Reason {
-      if slot.field.representation.can_mark(reason) {
-        now.slots[i].field.representation.can_mark(reason)
-      }
-    }
-  }
-}
-
-internal spec fn Batch.cell(self, record: Int, field: Int) -> Cell? {
-  @layout.cell_in(@bytes, record, field)
-}
-
-spec fn Batch.can_store(self, field: Int, cell: Cell) -> Bool {
-  0 <= field < @layout.slots.size and @layout.slots[field].field.can_store(cell)
-}
-
-// Whether a field can store a cell as it is, or by taking a free code.
-spec fn Batch.has_room(self, field: Int, cell: Cell) -> Bool {
-  @can_store(field, cell)
-    or (0 <= field < @layout.slots.size
-      and cell is :blank(_)
-      and @layout.slots[field].field.representation.has_free_code())
-}
-
-// Whether a field has room for a cell, or can make it by reserving another value.
-spec fn Batch.can_stay(self, field: Int, cell: Cell) -> Bool {
-  @has_room(field, cell)
-    or (0 <= field < @layout.slots.size
-      and not @layout.slots[field].field.is_too_narrow_for(cell)
-      and any value: Int { @is_spare(field, value) })
-}
-
-// Whether a field has widened just as far as it had to for a cell. It needs no more bits if it can
-// stay in its place.
-spec fn is_widened_for(was: Field, now: Field, cell: Cell, can_stay: Bool) -> Bool {
-  (old_bits, bits) = (was.stored_kind().bits, now.stored_kind().bits)
-  if was.can_store(cell) {
-    now == was
-  } else if cell is :number(value) and not was.stored_kind().has(value) {
-    was.kind.holds_in(bits, value)
-      and not was.kind.holds_in(bits - 1, value)
-      and now.representation == was.representation
-  } else if was.representation is :reserved(_) and old_bits < was.kind.bits {
-    bits == old_bits + Int(not can_stay) and now.representation is :reserved(_)
-  } else {
-    bits == old_bits
-  }
-}
-
-spec fn has_widened(was: Batch, now: Batch, field: Int, cell: Cell) -> Bool {
-  0 <= field < was.layout.slots.size
-    and field < now.layout.slots.size
-    and is_widened_for(
-      was.layout.slots[field].field,
-      now.layout.slots[field].field,
-      cell,
-      was.can_stay(field, cell),
-    )
-}
-
-// Whether one cell is now the given one, and all the others are as they were.
-spec fn is_set(was: Batch, now: Batch, record: Int, field: Int, cell: Cell) -> Bool {
-  now.size == was.size and every r in 0..was.size {
-    every f in 0..was.layout.slots.size {
-      now.cell(r, f) == if r == record and f == field { some(cell) } else { was.cell(r, f) }
-    }
-  }
-}
-
-// Whether there's one more record, which has these cells, and the others are as they were.
-spec fn is_pushed(was: Batch, now: Batch, cells: [Cell]) -> Bool {
-  now.size == was.size + 1
-    and keeps_cells(was, now)
-    and every field, cell in cells { now.cell(was.size, field) == cell }
-}
-
-spec fn keeps_cells(was: Batch, now: Batch) -> Bool {
-  every record in 0..was.size {
-    every field in 0..was.layout.slots.size { now.cell(record, field) == was.cell(record, field) }
-  }
-}
 
 Batch is Equal
 
@@ -362,401 +270,4 @@ fn Batch.check_range(self, record: Size, index: Int, cell: Cell) fails CantStore
 
   field = @layout.field(index)
   if cell is :number(value) and not field.kind.has(value) { fail CantStore(record, field, cell) }
-}
-
-// Changes each of these fields that can't store its cell, so that it can. A field keeps every
-// reason that it had, even one that no cell has now, or writes that alternate could each rewrite
-// the whole batch.
-fn Batch.make_room(edit self, wanted: [(Int, Cell)]) {
-  proved require are_accepted(@layout, wanted)
-
-  claim keeps_the_rest(old self, self, wanted)
-  claim every (field, cell) in wanted {
-    @can_store(field, cell) and has_widened(old self, self, field, cell)
-  }
-
-  claim if every (field, cell) in wanted { (old self).has_room(field, cell) } {
-    @layout.has_places_of(old @layout) and @bytes == old @bytes
-  }
-
-  claim if every (field, cell) in wanted { (old self).can_stay(field, cell) } {
-    @layout.has_places_of(old @layout)
-  }
-
-  claim never panics except [too_large]
-
-  crowded = @make_room_in_place(wanted)
-  spec tried = self
-  if not crowded.is_empty() { @make_room_in_new_layout(crowded) }
-
-  prove every (field, cell) in wanted {
-    @can_store(field, cell) and has_widened(old self, self, field, cell)
-  } by {
-    prove has_tried_in_place(old self, tried, (field, cell), crowded)
-    prove (old self).can_stay(field, cell) == every each in crowded { each.0 != field }
-  }
-}
-
-fn Batch.make_room_in_new_layout(edit self, crowded: [(Int, Cell)]) {
-  proved require are_accepted(@layout, crowded)
-  proved require every (field, cell) in crowded { not @has_room(field, cell) }
-
-  claim keeps_the_rest(old self, self, crowded)
-  claim every (field, cell) in crowded {
-    @can_store(field, cell)
-      and is_widened_for((old @layout.slots)[field].field, @layout.slots[field].field, cell, false)
-  }
-
-  claim never panics except [too_large]
-
-  @lay_out_again(crowded)
-
-  // A field that has gained a bit still has to reserve one of its new values.
-  if not @make_room_in_place(crowded).is_empty() {
-    panic("a field is still crowded in a new layout")
-  }
-}
-
-// Makes what room it can without moving any field. Returns the cells that still don't fit.
-fn Batch.make_room_in_place(edit self, wanted: [(Int, Cell)]) -> List<(Int, Cell)> {
-  proved require are_accepted(@layout, wanted)
-
-  claim keeps_the_rest(old self, self, wanted) and @layout.has_places_of(old @layout)
-  claim are_accepted(@layout, result)
-  claim result.is_empty() == every (field, cell) in wanted { (old self).can_stay(field, cell) }
-  claim every (field, cell) in result {
-    wanted.has((field, cell))
-      and not (old self).can_stay(field, cell)
-      and not @has_room(field, cell)
-  }
-
-  claim every each in wanted { has_tried_in_place(old self, self, each, result) }
-  claim if every (field, cell) in wanted { (old self).has_room(field, cell) } {
-    @bytes == old @bytes
-  }
-
-  claim never panics
-
-  var crowded = List<(Int, Cell)>()
-  for done, (field, cell) in wanted {
-    invariant every index, slot in old @layout.slots {
-      @layout.slots[index] == slot or any i in 0..done { wanted[i].0 == index }
-    }
-
-    invariant every each in crowded {
-      any i in 0..done { wanted[i] == each }
-    }
-
-    invariant every i in 0..done { has_tried_in_place(old self, self, wanted[i], crowded) }
-    invariant if every (index, each) in wanted { (old self).has_room(index, each) } {
-      @bytes == old @bytes
-    }
-
-    invariant every (index, misfit) in crowded { not (old self).can_stay(index, misfit) }
-
-    proof stays_spare(old self, self, field)
-    if not @try_make_room(field, cell) { crowded.push((field, cell)) }
-  }
-
-  crowded
-}
-
-// Returns false if the field can't store the cell unless the batch is laid out again.
-fn Batch.try_make_room(edit self, field: Int, cell: Cell) -> Bool {
-  proved require is_accepted(@layout, field, cell)
-
-  claim result == (old self).can_stay(field, cell)
-  claim if result and not (old self).can_store(field, cell) {
-    has_changed_markers(old self, self, field, cell)
-  } else {
-    identical(self, old self)
-  }
-
-  claim if (old self).has_room(field, cell) { @bytes == old @bytes }
-  claim never panics
-
-  if @layout.field(field).encode(cell) is not none { return true }
-  if @layout.field(field).is_too_narrow_for(cell) { return false }
-
-  match @layout.field(field).representation {
-    :reserved(_) => @reserve_another_value(field, cell)
-    :bitmap(_) => false
-    :codes(_) => cell is :blank(reason) and @take_free_code(field, reason)
-  }
-}
-
-fn Batch.take_free_code(edit self, field: Int, reason: Reason) -> Bool {
-  proved require 0 <= field < @layout.slots.size
-
-  claim result == (old @layout.slots)[field].field.representation.has_free_code()
-    and @bytes == old @bytes
-  claim if result {
-    has_changed_markers(old self, self, field, :blank(reason))
-  } else {
-    identical(self, old self)
-  }
-
-  claim never panics
-
-  @layout.take_free_code(field, reason)
-}
-
-// Gives each of these fields more bits, and rewrites the records once for all of them.
-fn Batch.lay_out_again(edit self, crowded: [(Int, Cell)]) {
-  proved require are_accepted(@layout, crowded)
-  proved require every (field, cell) in crowded { not @has_room(field, cell) }
-
-  claim keeps_the_rest(old self, self, crowded)
-  claim every (field, cell) in crowded {
-    @can_stay(field, cell)
-      and has_more_room((old @layout.slots)[field].field, @layout.slots[field].field, cell)
-  }
-
-  claim never panics except [too_large]
-
-  var fields = @layout.slots.map(slot => slot.field)
-  for done, (field, cell) in crowded {
-    invariant fields.size == @layout.slots.size and every i, slot in @layout.slots {
-      has_room_of(fields[i], slot.field)
-        and (fields[i] == slot.field or any j in 0..done { crowded[j].0 == i })
-    }
-
-    invariant every j in 0..done {
-      has_more_room(@layout.slots[crowded[j].0].field, fields[crowded[j].0], crowded[j].1)
-    }
-
-    fields[field] = with_more_room(fields[field], cell)
-  }
-
-  layout = Layout.packed(fields) catch e { panic("fields with more room make a bad layout: {e}") }
-  proof roomier_layout_fits(@view(), layout)
-  self = Batch.convert(@view(), layout) catch e {
-    panic("the records don't fit a layout with more room: {e}")
-  }
-
-  prove every (field, cell) in crowded { @can_stay(field, cell) } by {
-    gains_spare(old self, self, field)
-  }
-}
-
-// Takes a field that can't make room for a cell in its place, and returns it wider or with a tag.
-fn with_more_room(field: Field, cell: Cell) -> Field {
-  proved require field.is_valid()
-    and not field.can_store(cell)
-    and if cell is :number(value) {
-      field.kind.has(value)
-    } else {
-      not field.representation.has_free_code()
-    }
-
-  claim has_room_of(result, field) and has_more_room(field, result, cell)
-  claim never panics
-
-  if cell is :number(value) and field.is_too_narrow_for(cell) {
-    field.stored_in(field.kind.bits_for(value))
-  } else if field.representation is :reserved(_) and field.is_narrowed() {
-    field.stored_in(field.stored_kind().bits + 1)
-  } else {
-    with_tag(field, cell)
-  }
-}
-
-// Returns the field with a bitmap or codes, for its reasons and this cell's.
-fn with_tag(field: Field, cell: Cell) -> Field {
-  proved require field.is_valid()
-    and not field.can_store(cell)
-    and not field.representation.has_free_code()
-    and not field.is_too_narrow_for(cell)
-  claim has_room_of(result, field) and result.stored_bits == field.stored_bits
-  claim result.can_store(cell)
-  claim never panics
-
-  var reasons = field.representation.reasons()
-  if cell is :blank(reason) { reasons.push(reason) }
-  proof {
-    pigeonhole_in_range(reasons, reason => Int(reason), 0, 256)
-    if field.representation is :codes(codes) { full_code_is_narrow(codes) }
-  }
-
-  Field {
-    ..field,
-    representation: smallest_tag(reasons, min_bits: field.representation.tag_bits()),
-  }
-}
-
-// Gives an unused value to a new reason, or to the marker that a number collides with. Everything
-// stays in its place. Returns false if the field has no unused value.
-fn Batch.reserve_another_value(edit self, field: Int, cell: Cell) -> Bool {
-  require @layout.field(field).representation is :reserved(_)
-  proved require is_misfit(@layout, field, cell)
-
-  claim result == any value: Int { (old self).is_spare(field, value) }
-  claim if result {
-    has_changed_markers(old self, self, field, cell)
-  } else {
-    identical(self, old self)
-  }
-
-  claim never panics
-
-  match cell {
-    :blank(reason) => {
-      usage = @usage(field)
-      proof window_has_spare(self, field, usage)
-      value = usage.unused(1).first() else return false
-      @add_marker(field, Marker { value, reason })
-    }
-    :number(collided) => {
-      value = @next_spare(field, collided) else return false
-      @move_marker(field, collided, value)
-    }
-  }
-
-  true
-}
-
-// Returns the first spare value that a marker comes to, on its way round the circle.
-fn Batch.next_spare(self, field: Int, from: Int) -> Int? {
-  proved require is_misfit(@layout, field, :number(from))
-  claim @is_next_spare(field, from, result)
-  claim never panics
-
-  slot = @layout.slots[field]
-  (kind, most_used) = (slot.value.kind, @size + slot.markers.size)
-  if i128(1) << kind.bits <= 2 * (most_used + 1) {
-    usage = @usage(field)
-    return first_on_circle(kind, from, 1 << kind.bits, value => usage.is_unused(value))
-  }
-
-  // The kind has more values than a usage tracks. But then most are spare, so few need a scan.
-  first_on_circle(kind, from, min(most_used + 1, max_scans), value => @scan_for_spare(field, value))
-    else @next_spare_by_set(field, from)
-}
-
-// With no limit, numbers that follow the circle would each cost a scan of the records.
-const max_scans = 16
-
-fn Batch.scan_for_spare(self, field: Int, value: Int) -> Bool {
-  require 0 <= field < @layout.slots.size, @layout.field(field).representation is :reserved(_)
-  claim result == @is_spare(field, value)
-  claim never panics
-
-  slot = @layout.slots[field]
-  slot.field.encode(:number(value)) is not none
-    and @size.all_below(record => slot.value.load(@bytes, record * @layout.record_size) != value)
-}
-
-// This is slower than a few scans, but takes no longer however many values it has to pass.
-fn Batch.next_spare_by_set(self, field: Int, from: Int) -> Int? {
-  proved require is_misfit(@layout, field, :number(from))
-    and @size + @layout.slots[field].markers.size < 1 << @layout.slots[field].value.kind.bits
-  claim @is_next_spare(field, from, result)
-  claim never panics
-
-  slot = @layout.slots[field]
-  values = List.filled_by(@size, record => slot.value.load(@bytes, record * @layout.record_size))
-    + slot.markers.map(marker => marker.value)
-  used = Set.of(values)
-  prove every value: Int {
-    @is_spare(field, value) == (slot.value.kind.has(value) and not used.has(value))
-  }
-
-  proof circle_has_unused(slot.value.kind, from, values)
-  first_on_circle(slot.value.kind, from, values.size + 1, value => not used.has(value))
-}
-
-fn Batch.add_marker(edit self, field: Int, marker: Marker) {
-  proved require @is_spare(field, marker.value)
-  claim has_changed_markers(old self, self, field, :blank(marker.reason))
-  claim never panics
-
-  spec was = @layout.slots[field].field
-  @layout.set_reserved(field, @layout.slots[field].markers + [marker])
-  prove every stored: Stored {
-    stored.value == marker.value or @layout.slots[field].field.decode(stored) == was.decode(stored)
-  }
-}
-
-// Has the marker at one value stand at another, in the layout and in every record.
-fn Batch.move_marker(edit self, field: Int, from: Int, to: Int) {
-  proved require @is_spare(field, to) and is_misfit(@layout, field, :number(from))
-  claim has_changed_markers(old self, self, field, :number(from))
-  claim never panics
-
-  spec was = @layout.slots[field].field
-  replace_value(@layout, edit @bytes, @size, field, from, to)
-  @layout.set_reserved(field, @layout.slots[field].markers.map(marker => {
-    if marker.value == from { Marker { value: to, reason: marker.reason } } else { marker }
-  }))
-
-  prove every value: Int {
-    value == to
-      or @layout.slots[field].field.decode(Stored {
-        value: if value == from { to } else { value },
-        tag: 0,
-      }) == was.decode(Stored { value, tag: 0 })
-  }
-}
-
-// Notes a field's numbers and its reserved values. At least half of a wide field's window is
-// unused.
-fn Batch.usage(self, field: Int) -> Usage {
-  proved require 0 <= field < @layout.slots.size
-    and @layout.slots[field].field.representation is :reserved(_)
-  claim @has_usage(field, result)
-
-  claim never panics
-
-  slot = @layout.slots[field]
-  var usage = Usage(slot.field.stored_kind(), 2 * (@size + slot.markers.size + 1))
-  spec empty = usage
-  for done, marker in slot.markers {
-    invariant every value: Int {
-      usage.is_unused(value)
-        == (empty.is_unused(value) and every i in 0..done { slot.markers[i].value != value })
-    }
-
-    usage.note(marker.value)
-  }
-
-  for record in 0..@size {
-    invariant every value: Int {
-      usage.is_unused(value)
-        == (empty.is_unused(value)
-          and slot.field.can_store(:number(value))
-          and every done in 0..record { @layout.value_in(@bytes, done, field) != value })
-    }
-
-    usage.note(slot.value.load(@bytes, record * @layout.record_size))
-  }
-
-  usage
-}
-
-fn replace_value(layout: Layout, edit bytes: [u8], count: Size, field: Int, from: Int, to: Int) {
-  proved require bytes.size == count * layout.record_size
-    and 0 <= field < layout.slots.size
-    and layout.slots[field].field.stored_kind().has(to)
-  claim is_replaced(layout, old bytes, bytes, count, count, field, from, to)
-  claim never panics
-
-  span = layout.slots[field].value
-  for record in 0..count {
-    invariant is_replaced(layout, old bytes, bytes, count, record, field, from, to)
-
-    start = record * layout.record_size
-    if span.load(bytes, start) == from {
-      spec was = bytes
-      span.store(edit bytes, start, to)
-      proof span_is_its_own(layout, was, bytes, record, field, span)
-      prove every other in 0..count {
-        other == record
-          or layout.value_in(bytes, other, field) == layout.value_in(was, other, field)
-      } by {
-        other_start = other * layout.record_size
-        prove other_start + layout.record_size <= start or start + layout.record_size <= other_start
-        same_bits_same_value(span, was, other_start, bytes, other_start)
-      }
-    }
-  }
 }
