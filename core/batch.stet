@@ -148,12 +148,12 @@ pub fn Batch.set(edit self, record: Int, field: Int, cell: Cell) -> ignorable Wr
   // The layout only changes if it has to, and a free code moves nothing.
   claim if succeeds { (result == :in_place) == (old self).can_store(field, cell) }
   claim if succeeds and result == :in_place { @layout == old @layout }
-  claim if succeeds and (old self).has_room(field, cell) {
+  claim if succeeds and (old self).can_store_with_free_code(field, cell) {
     @layout.has_places_of(old @layout) and @layout.keeps_other_records(old @bytes, @bytes, record)
   }
 
   // Nor does any field move while there's an unused value to reserve.
-  claim if (old self).can_stay(field, cell) { @layout.has_places_of(old @layout) }
+  claim if (old self).can_store_without_moving(field, cell) { @layout.has_places_of(old @layout) }
 
   // The field widens no more than it has to, and the others keep their widths and markers.
   claim if succeeds { has_widened(old self, self, field, cell) }
@@ -191,12 +191,13 @@ pub fn Batch.push(edit self, cells: [Cell]) -> ignorable Write fails CantStore {
   }
 
   claim if succeeds and result == :in_place { @layout == old @layout }
-  claim if succeeds and every field, cell in cells { (old self).has_room(field, cell) } {
+  claim if succeeds
+      and every field, cell in cells { (old self).can_store_with_free_code(field, cell) } {
     @layout.has_places_of(old @layout) and (old @bytes).is_prefix_of(@bytes)
   }
 
   // Nor does any field move while there are unused values to reserve.
-  claim if every field, cell in cells { (old self).can_stay(field, cell) } {
+  claim if every field, cell in cells { (old self).can_store_without_moving(field, cell) } {
     @layout.has_places_of(old @layout)
   }
 
@@ -237,7 +238,7 @@ fn Batch.try_push(edit self, cells: [Cell]) -> Bool {
 
   start = @bytes.size
 
-  // The spare bytes let the record's last word be written whole.
+  // The extra bytes let the record's last word be written whole.
   @bytes.grow_by(@layout.record_size + 7, 0)
   for field, cell in cells {
     invariant @bytes.size == start + @layout.record_size + 7

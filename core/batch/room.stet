@@ -17,11 +17,11 @@ fn Batch.make_room(edit self, wanted: [(Int, Cell)]) {
     @can_store(field, cell) and has_widened(old self, self, field, cell)
   }
 
-  claim if every (field, cell) in wanted { (old self).has_room(field, cell) } {
+  claim if every (field, cell) in wanted { (old self).can_store_with_free_code(field, cell) } {
     @layout.has_places_of(old @layout) and @bytes == old @bytes
   }
 
-  claim if every (field, cell) in wanted { (old self).can_stay(field, cell) } {
+  claim if every (field, cell) in wanted { (old self).can_store_without_moving(field, cell) } {
     @layout.has_places_of(old @layout)
   }
 
@@ -35,7 +35,8 @@ fn Batch.make_room(edit self, wanted: [(Int, Cell)]) {
     @can_store(field, cell) and has_widened(old self, self, field, cell)
   } by {
     prove has_tried_in_place(old self, tried, (field, cell), crowded)
-    prove (old self).can_stay(field, cell) == every each in crowded { each.0 != field }
+    prove (old self).can_store_without_moving(field, cell)
+      == every each in crowded { each.0 != field }
   }
 }
 
@@ -45,15 +46,16 @@ fn Batch.make_room_in_place(edit self, wanted: [(Int, Cell)]) -> List<(Int, Cell
 
   claim keeps_the_rest(old self, self, wanted) and @layout.has_places_of(old @layout)
   claim are_accepted(@layout, result)
-  claim result.is_empty() == every (field, cell) in wanted { (old self).can_stay(field, cell) }
+  claim result.is_empty()
+    == every (field, cell) in wanted { (old self).can_store_without_moving(field, cell) }
   claim every (field, cell) in result {
     wanted.has((field, cell))
-      and not (old self).can_stay(field, cell)
-      and not @has_room(field, cell)
+      and not (old self).can_store_without_moving(field, cell)
+      and not @can_store_with_free_code(field, cell)
   }
 
   claim every each in wanted { has_tried_in_place(old self, self, each, result) }
-  claim if every (field, cell) in wanted { (old self).has_room(field, cell) } {
+  claim if every (field, cell) in wanted { (old self).can_store_with_free_code(field, cell) } {
     @bytes == old @bytes
   }
 
@@ -70,11 +72,15 @@ fn Batch.make_room_in_place(edit self, wanted: [(Int, Cell)]) -> List<(Int, Cell
     }
 
     invariant every i in 0..done { has_tried_in_place(old self, self, wanted[i], crowded) }
-    invariant if every (index, each) in wanted { (old self).has_room(index, each) } {
+    invariant if every (index, each) in wanted {
+      (old self).can_store_with_free_code(index, each)
+    } {
       @bytes == old @bytes
     }
 
-    invariant every (index, misfit) in crowded { not (old self).can_stay(index, misfit) }
+    invariant every (index, misfit) in crowded {
+      not (old self).can_store_without_moving(index, misfit)
+    }
 
     proof stays_spare(old self, self, field)
     if not @try_make_room(field, cell) { crowded.push((field, cell)) }
@@ -87,14 +93,14 @@ fn Batch.make_room_in_place(edit self, wanted: [(Int, Cell)]) -> List<(Int, Cell
 fn Batch.try_make_room(edit self, field: Int, cell: Cell) -> Bool {
   proved require is_accepted(@layout, field, cell)
 
-  claim result == (old self).can_stay(field, cell)
+  claim result == (old self).can_store_without_moving(field, cell)
   claim if result and not (old self).can_store(field, cell) {
     has_changed_markers(old self, self, field, cell)
   } else {
     identical(self, old self)
   }
 
-  claim if (old self).has_room(field, cell) { @bytes == old @bytes }
+  claim if (old self).can_store_with_free_code(field, cell) { @bytes == old @bytes }
   claim never panics
 
   if @layout.field(field).encode(cell) is not none { return true }
@@ -125,7 +131,7 @@ fn Batch.take_free_code(edit self, field: Int, reason: Reason) -> Bool {
 
 fn Batch.make_room_in_new_layout(edit self, crowded: [(Int, Cell)]) {
   proved require are_accepted(@layout, crowded)
-  proved require every (field, cell) in crowded { not @has_room(field, cell) }
+  proved require every (field, cell) in crowded { not @can_store_with_free_code(field, cell) }
 
   claim keeps_the_rest(old self, self, crowded)
   claim every (field, cell) in crowded {
@@ -146,12 +152,12 @@ fn Batch.make_room_in_new_layout(edit self, crowded: [(Int, Cell)]) {
 // Gives each of these fields more bits, and rewrites the records once for all of them.
 fn Batch.lay_out_again(edit self, crowded: [(Int, Cell)]) {
   proved require are_accepted(@layout, crowded)
-  proved require every (field, cell) in crowded { not @has_room(field, cell) }
+  proved require every (field, cell) in crowded { not @can_store_with_free_code(field, cell) }
 
   claim keeps_the_rest(old self, self, crowded)
   claim every (field, cell) in crowded {
-    @can_stay(field, cell)
-      and has_more_room((old @layout.slots)[field].field, @layout.slots[field].field, cell)
+    @can_store_without_moving(field, cell)
+      and has_grown_for((old @layout.slots)[field].field, @layout.slots[field].field, cell)
   }
 
   claim never panics except [too_large]
@@ -159,15 +165,15 @@ fn Batch.lay_out_again(edit self, crowded: [(Int, Cell)]) {
   var fields = @layout.slots.map(slot => slot.field)
   for done, (field, cell) in crowded {
     invariant fields.size == @layout.slots.size and every i, slot in @layout.slots {
-      has_room_of(fields[i], slot.field)
+      can_replace(fields[i], slot.field)
         and (fields[i] == slot.field or any j in 0..done { crowded[j].0 == i })
     }
 
     invariant every j in 0..done {
-      has_more_room(@layout.slots[crowded[j].0].field, fields[crowded[j].0], crowded[j].1)
+      has_grown_for(@layout.slots[crowded[j].0].field, fields[crowded[j].0], crowded[j].1)
     }
 
-    fields[field] = with_more_room(fields[field], cell)
+    fields[field] = grown_for(fields[field], cell)
   }
 
   layout = Layout.packed(fields) catch e { panic("fields with more room make a bad layout: {e}") }
@@ -176,13 +182,13 @@ fn Batch.lay_out_again(edit self, crowded: [(Int, Cell)]) {
     panic("the records don't fit a layout with more room: {e}")
   }
 
-  prove every (field, cell) in crowded { @can_stay(field, cell) } by {
+  prove every (field, cell) in crowded { @can_store_without_moving(field, cell) } by {
     gains_spare(old self, self, field)
   }
 }
 
 // Takes a field that can't make room for a cell in its place, and returns it wider or with a tag.
-fn with_more_room(field: Field, cell: Cell) -> Field {
+fn grown_for(field: Field, cell: Cell) -> Field {
   proved require field.is_valid()
     and not field.can_store(cell)
     and if cell is :number(value) {
@@ -191,7 +197,7 @@ fn with_more_room(field: Field, cell: Cell) -> Field {
       not field.representation.has_free_code()
     }
 
-  claim has_room_of(result, field) and has_more_room(field, result, cell)
+  claim can_replace(result, field) and has_grown_for(field, result, cell)
   claim never panics
 
   if cell is :number(value) and field.is_too_narrow_for(cell) {
@@ -209,7 +215,7 @@ fn with_tag(field: Field, cell: Cell) -> Field {
     and not field.can_store(cell)
     and not field.representation.has_free_code()
     and not field.is_too_narrow_for(cell)
-  claim has_room_of(result, field) and result.stored_bits == field.stored_bits
+  claim can_replace(result, field) and result.stored_bits == field.stored_bits
   claim result.can_store(cell)
   claim never panics
 

@@ -56,21 +56,24 @@ spec fn keeps_reasons(was: Layout, now: Layout) -> Bool {
 
 // --- How much has to change before a field can store a cell ---
 
+// Whether a field can store a cell as it is. This and the next two each allow a larger change than
+// the one before, and are true whenever that one is.
 spec fn Batch.can_store(self, field: Int, cell: Cell) -> Bool {
   0 <= field < @layout.slots.size and @layout.slots[field].field.can_store(cell)
 }
 
 // Whether a field can store a cell as it is, or by taking a free code.
-spec fn Batch.has_room(self, field: Int, cell: Cell) -> Bool {
+spec fn Batch.can_store_with_free_code(self, field: Int, cell: Cell) -> Bool {
   @can_store(field, cell)
     or (0 <= field < @layout.slots.size
       and cell is :blank(_)
       and @layout.slots[field].field.representation.has_free_code())
 }
 
-// Whether a field has room for a cell, or can make it by reserving another value.
-spec fn Batch.can_stay(self, field: Int, cell: Cell) -> Bool {
-  @has_room(field, cell)
+// Whether a field can store a cell as it is, by taking a free code, or by reserving another value.
+// If it can't, the batch has to be laid out again.
+spec fn Batch.can_store_without_moving(self, field: Int, cell: Cell) -> Bool {
+  @can_store_with_free_code(field, cell)
     or (0 <= field < @layout.slots.size
       and not @layout.slots[field].field.is_too_narrow_for(cell)
       and any value: Int { @is_spare(field, value) })
@@ -85,13 +88,13 @@ spec fn has_widened(was: Batch, now: Batch, field: Int, cell: Cell) -> Bool {
       was.layout.slots[field].field,
       now.layout.slots[field].field,
       cell,
-      was.can_stay(field, cell),
+      was.can_store_without_moving(field, cell),
     )
 }
 
 // Whether a field has widened just as far as it had to for a cell. It needs no more bits if it can
 // stay in its place.
-spec fn is_widened_for(was: Field, now: Field, cell: Cell, can_stay: Bool) -> Bool {
+spec fn is_widened_for(was: Field, now: Field, cell: Cell, keeps_place: Bool) -> Bool {
   (old_bits, bits) = (was.stored_kind().bits, now.stored_kind().bits)
   if was.can_store(cell) {
     now == was
@@ -100,7 +103,7 @@ spec fn is_widened_for(was: Field, now: Field, cell: Cell, can_stay: Bool) -> Bo
       and not was.kind.holds_in(bits - 1, value)
       and now.representation == was.representation
   } else if was.representation is :reserved(_) and old_bits < was.kind.bits {
-    bits == old_bits + Int(not can_stay) and now.representation is :reserved(_)
+    bits == old_bits + Int(not keeps_place) and now.representation is :reserved(_)
   } else {
     bits == old_bits
   }
@@ -140,13 +143,17 @@ spec fn has_tried_in_place(
   (field, cell) = wanted
   0 <= field < was.layout.slots.size
     and field < now.layout.slots.size
-    and (if was.can_stay(field, cell) { now.can_store(field, cell) } else { crowded.has(wanted) })
+    and (if was.can_store_without_moving(field, cell) {
+      now.can_store(field, cell)
+    } else {
+      crowded.has(wanted)
+    })
     and (now.layout.slots[field].field == was.layout.slots[field].field
-      or (was.can_stay(field, cell) and not was.can_store(field, cell)))
+      or (was.can_store_without_moving(field, cell) and not was.can_store(field, cell)))
 }
 
 // Whether a crowded field can now store a cell, or has gained values that it can reserve.
-spec fn has_more_room(was: Field, now: Field, cell: Cell) -> Bool {
+spec fn has_grown_for(was: Field, now: Field, cell: Cell) -> Bool {
   is_widened_for(was, now, cell, false)
     and (now.can_store(cell)
       or (was.representation is :reserved(_)
@@ -156,7 +163,7 @@ spec fn has_more_room(was: Field, now: Field, cell: Cell) -> Bool {
 }
 
 // Whether a field can take another's place, and store all that it can.
-spec fn has_room_of(field: Field, other: Field) -> Bool {
+spec fn can_replace(field: Field, other: Field) -> Bool {
   field.name == other.name
     and field.kind == other.kind
     and field.is_valid()

@@ -33,7 +33,7 @@ proof fn gains_spare(was: Batch, now: Batch, field: Int) {
 
 proof fn roomier_layout_fits(records: View, layout: Layout) {
   require layout.slots.size == records.layout.slots.size
-  require every i, slot in records.layout.slots { has_room_of(layout.slots[i].field, slot.field) }
+  require every i, slot in records.layout.slots { can_replace(layout.slots[i].field, slot.field) }
   claim can_convert(records, layout)
 }
 
