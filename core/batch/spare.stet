@@ -2,23 +2,33 @@
 
 part of batch
 
-// Returns the first spare value that a marker comes to, on its way round the circle.
+// Returns the first spare value that a marker comes to, on its way round the circle. There are
+// three ways to tell which values are spare, and they differ only in speed.
 fn Batch.next_spare(self, field: Int, from: Int) -> Int? {
   proved require is_misfit(@layout, field, :number(from))
   claim @is_next_spare(field, from, result)
   claim never panics
 
-  slot = @layout.slots[field]
-  (kind, most_used) = (slot.value.kind, @size + slot.markers.size)
-  if i128(1) << kind.bits <= 2 * (most_used + 1) {
+  // If a usage's window covers the whole kind, one pass over the records answers for every value.
+  kind = @layout.slots[field].value.kind
+  if i128(1) << kind.bits <= @window_size(field) {
     usage = @usage(field)
     return first_on_circle(kind, from, 1 << kind.bits, value => usage.is_unused(value))
   }
 
-  // The kind has more values than a usage tracks. But then most are spare, so few need a scan.
-  first_on_circle(kind, from, min(most_used + 1, max_scans), value => @scan_for_spare(field, value))
+  // Otherwise most values are spare, so scanning for each in turn nearly always finds one soon. A
+  // set of all that are used is the last resort.
+  scans = min(@most_used(field) + 1, max_scans)
+  first_on_circle(kind, from, scans, value => @scan_for_spare(field, value))
     else @next_spare_by_set(field, from)
 }
+
+// Returns the most values that a field's records and markers could be using.
+inline fn Batch.most_used(self, field: Int) -> Int { @size + @layout.slots[field].markers.size }
+
+// Returns how many of a field's highest values its usage tracks. If the field has that many, over
+// half of them are spare.
+inline fn Batch.window_size(self, field: Int) -> Int { 2 * (@most_used(field) + 1) }
 
 // With no limit, numbers that follow the circle would each cost a scan of the records.
 const max_scans = 16
@@ -36,7 +46,7 @@ fn Batch.scan_for_spare(self, field: Int, value: Int) -> Bool {
 // This is slower than a few scans, but takes no longer however many values it has to pass.
 fn Batch.next_spare_by_set(self, field: Int, from: Int) -> Int? {
   proved require is_misfit(@layout, field, :number(from))
-    and @size + @layout.slots[field].markers.size < 1 << @layout.slots[field].value.kind.bits
+    and @most_used(field) < 1 << @layout.slots[field].value.kind.bits
   claim @is_next_spare(field, from, result)
   claim never panics
 
@@ -52,8 +62,7 @@ fn Batch.next_spare_by_set(self, field: Int, from: Int) -> Int? {
   first_on_circle(slot.value.kind, from, values.size + 1, value => not used.has(value))
 }
 
-// Notes a field's numbers and its reserved values. At least half of a wide field's window is
-// unused.
+// Notes a field's numbers and its reserved values.
 fn Batch.usage(self, field: Int) -> Usage {
   proved require 0 <= field < @layout.slots.size
     and @layout.slots[field].field.representation is :reserved(_)
@@ -62,7 +71,7 @@ fn Batch.usage(self, field: Int) -> Usage {
   claim never panics
 
   slot = @layout.slots[field]
-  var usage = Usage(slot.field.stored_kind(), 2 * (@size + slot.markers.size + 1))
+  var usage = Usage(slot.field.stored_kind(), @window_size(field))
   spec empty = usage
   for done, marker in slot.markers {
     invariant every value: Int {
