@@ -9,9 +9,10 @@ import ./layout { Layout }
 import ./parts { Parts }
 import ./survey {
   FieldSurvey, can_choose, can_store_all, describes_cells, holds_numbers, is_unused, needs_room,
-  read_column, smallest_field, survey_fields,
+  smallest_field, survey_fields,
 }
 import ./view { View }
+import ./walk { read_column }
 
 // Whether it has the records' fields with no gaps, and none has more bits than it needs.
 internal spec fn is_narrowest_layout(layout: Layout, records: View) -> Bool {

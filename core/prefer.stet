@@ -8,9 +8,10 @@ import ./column { Column }
 import ./field { Cell, Field, Kind, Marker }
 import ./layout { Layout }
 import ./parts { Parts }
-import ./survey { can_store_all, is_unused, read_column }
+import ./survey { can_store_all, is_unused }
 import ./unlisted { are_enough, are_unlisted, unlisted_values }
 import ./view { View }
+import ./walk { read_column }
 
 // Whether two layouts have everything in the same place, and differ only in which values they
 // reserve.

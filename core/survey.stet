@@ -2,15 +2,13 @@
 
 part proofs/survey
 
-import parallel
-import ./block { Block }
 import ./choice { smallest_representation }
-import ./column { Column, matching_block_has_cells }
+import ./column { Column }
 import ./field { Cell, Field, Kind, Marker, Reason, Width }
 import ./layout { Layout, Slot }
-import ./parts { Parts }
 import ./usage { Usage }
 import ./view { View }
+import ./walk { Question, answer_all }
 
 pub data Tally { reason: Reason, count: Size }
 
@@ -169,7 +167,7 @@ internal fn survey_fields(
   }
 
   spec planned = fields
-  usages = with_numbers(records, searches)
+  usages = answer_all(records, searches)
   for done, search in searches {
     invariant every i, field in fields {
       describes(field, records, i, unused_wanted)
@@ -336,149 +334,37 @@ fn Census.add(edit self, other: Census) {
   for i, tally in other.tallies { @tallies[i].count += tally.count }
 }
 
+// Asks for one field's census.
+type CensusOf { index: Size, slot: read Slot }
+
+CensusOf is Question {
+  fn field(self) -> Size { @index }
+
+  spec fn is_answer(self, census: Census, cells: [Cell]) -> Bool { census.is_of(@slot, cells) }
+
+  fn start(self) -> Census { Census(@slot) }
+  fn note(self, edit census: Census, column: Column) { census.note(column) }
+  fn merge(self, edit census: Census, next: Census) { census.add(next) }
+}
+
 fn take_census(records: View) -> List<Census> {
   claim result.size == records.layout.slots.size
   claim every i, census in result { census.is_of(records.layout.slots[i], records.column(i)) }
   claim never panics
 
-  parts = records.parts()
-  var censuses = records.layout.slots.map(slot => Census(slot))
-  by_part = parallel.filled_by(parts.count, part => census_of_part(records, parts, part))
-  for part, others in by_part {
-    invariant are_censuses_of(censuses, records, 0, parts.start(part))
-
-    spec (from, to) = (parts.start(part), parts.start(part + 1))
-    prove are_censuses_of(others, records, from, to)
-    spec was = censuses
-    for i, other in others {
-      invariant censuses.size == was.size
-      invariant every j, census in censuses {
-        census.is_of(records.layout.slots[j], records.column(j)[..if j < i { to } else { from }])
-      }
-
-      censuses[i].add(other)
-      prove records.column(i)[..to] == records.column(i)[..from] + records.column(i)[from..to]
-    }
-  }
-
-  censuses
-}
-
-fn census_of_part(records: View, parts: Parts, part: Int) -> List<Census> {
-  proved require parts.are_of(records.layout, records.bytes)
-    and parts.record_count == records.size
-    and 0 <= part < parts.count
-  claim are_censuses_of(result, records, parts.start(part), parts.start(part + 1))
-  claim never panics
-
-  spec from = parts.start(part)
-  var censuses = records.layout.slots.map(slot => Census(slot)), column = Column.new()
-  parts.each_block(part, (first, block) => {
-    invariant are_censuses_of(censuses, records, from, first)
-
-    spec to = first + block.size
-    for index in 0..censuses.size {
-      invariant every j, census in censuses {
-        census.is_of(
-          records.layout.slots[j],
-          records.column(j)[from..if j < index { to } else { first }],
-        )
-      }
-
-      read_column(records, index, first, block, edit column)
-      censuses[index].note(column)
-      prove records.column(index)[from..to] == records.column(index)[from..first] + column.cells()
-    }
-  })
-
-  censuses
-}
-
-// Decodes one field of the block that starts at the record `first`.
-internal fn read_column(records: View, index: Int, first: Int, block: Block, edit column: Column) {
-  proved require 0 <= index < records.layout.slots.size
-    and 0 <= first
-    and first + block.size <= records.size
-  proved require block.matches(
-    records.bytes,
-    first * records.layout.record_size,
-    records.layout.record_size,
-  )
-  proved require block.is_for(records.layout.record_size)
-  claim column.cells() == records.column(index)[first..first + block.size]
-  claim never panics
-
-  column.decode(block, records.layout.slots[index])
+  slots = records.layout.slots
+  answer_all(records, List.filled_by(slots.size, index => CensusOf { index, slot: slots[index] }))
 }
 
 // A search for gaps among one field's numbers. Its usage has noted none of them.
 internal data Search { index: Size, wanted: Size, usage: Usage }
 
-// Returns each search's usage, with each number of its field noted.
-internal fn with_numbers(records: View, searches: [Search]) -> List<Usage> {
-  proved require every search in searches { search.index < records.layout.slots.size }
-  claim result.size == searches.size and every i, search in searches {
-    result[i].has_noted(search.usage, records.column(search.index))
-  }
+pub Search is Question {
+  fn field(self) -> Size { @index }
 
-  claim never panics
+  spec fn is_answer(self, usage: Usage, cells: [Cell]) -> Bool { usage.has_noted(@usage, cells) }
 
-  var usages = searches.map(search => search.usage)
-  if searches.is_empty() { return usages }
-
-  parts = records.parts()
-  by_part = parallel.filled_by(parts.count, part => usages_of_part(records, parts, part, searches))
-  for part, others in by_part {
-    invariant are_usages_of(usages, searches, records, 0, parts.start(part))
-
-    spec (from, to) = (parts.start(part), parts.start(part + 1))
-    prove are_usages_of(others, searches, records, from, to)
-    for i, other in others {
-      invariant usages.size == searches.size
-      invariant every j, search in searches {
-        usages[j].has_noted(
-          search.usage,
-          records.column(search.index)[..if j < i { to } else { from }],
-        )
-      }
-
-      usages[i].add(other)
-      spec cells = records.column(searches[i].index)
-      prove cells[..to] == cells[..from] + cells[from..to]
-    }
-  }
-
-  usages
-}
-
-fn usages_of_part(records: View, parts: Parts, part: Int, searches: [Search]) -> List<Usage> {
-  proved require parts.are_of(records.layout, records.bytes)
-    and parts.record_count == records.size
-    and 0 <= part < parts.count
-  proved require every search in searches { search.index < records.layout.slots.size }
-  claim are_usages_of(result, searches, records, parts.start(part), parts.start(part + 1))
-  claim never panics
-
-  spec from = parts.start(part)
-  var usages = searches.map(search => search.usage), column = Column.new()
-  parts.each_block(part, (first, block) => {
-    invariant are_usages_of(usages, searches, records, from, first)
-
-    spec to = first + block.size
-    for i, search in searches {
-      invariant every j, each in searches {
-        usages[j].has_noted(
-          each.usage,
-          records.column(each.index)[from..if j < i { to } else { first }],
-        )
-      }
-
-      read_column(records, search.index, first, block, edit column)
-      column.note_numbers(edit usages[i])
-      spec cells = records.column(search.index)
-      prove cells[from..to] == cells[from..first] + column.cells()
-    }
-  })
-
-  usages
+  fn start(self) -> Usage { @usage }
+  fn note(self, edit usage: Usage, column: Column) { column.note_numbers(edit usage) }
+  fn merge(self, edit usage: Usage, next: Usage) { usage.add(next) }
 }

@@ -2,9 +2,10 @@
 
 import ./field { Cell, Field, Kind }
 import ./layout { Layout }
-import ./survey { Search, can_store_all, is_unused, window_is_enough, with_numbers }
+import ./survey { Search, can_store_all, is_unused, window_is_enough }
 import ./usage { Usage }
 import ./view { View }
+import ./walk { answer_all }
 
 // Most searches end this near the top. One that has to go further needs a byte for each record.
 const short_reach = 256
@@ -108,7 +109,7 @@ fn search_further(
     searches.push(Search { index, wanted: wanted[index], usage })
   }
 
-  usages = with_numbers(records, searches)
+  usages = answer_all(records, searches)
   for done, search in searches {
     invariant are_all_unlisted(found, listed, layout, records)
     invariant if reach >= records.size + listed.size {

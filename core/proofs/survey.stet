@@ -12,15 +12,6 @@ spec fn Census.is_of(self, slot: Slot, cells: [Cell]) -> Bool {
     }
 }
 
-// Whether there's a census for each field, of the records `from..to`.
-spec fn are_censuses_of(censuses: [Census], records: View, from: Int, to: Int) -> Bool {
-  0 <= from <= to <= records.size
-    and censuses.size == records.layout.slots.size
-    and every i, census in censuses {
-      census.is_of(records.layout.slots[i], records.column(i)[from..to])
-    }
-}
-
 spec fn Search.has_window(self, kind: Kind, window: Int) -> Bool {
   every value: Int {
     @usage.is_unused(value) == (kind.has(value) and kind.highest() - value < window)
@@ -35,19 +26,6 @@ spec fn is_ready(search: Search, field: FieldSurvey, records: View, unused_wante
     and has_counts(field, records.column(search.index))
     and search.wanted == max(field.blanks.size, unused_wanted)
     and search.has_window(field.stored_kind(), field.number_count + search.wanted)
-}
-
-// Whether there's a usage for each search, with the numbers of the records `from..to` noted.
-spec fn are_usages_of(
-  usages: [Usage],
-  searches: [Search],
-  records: View,
-  from: Int,
-  to: Int,
-) -> Bool {
-  0 <= from <= to <= records.size and usages.size == searches.size and every i, search in searches {
-    usages[i].has_noted(search.usage, records.column(search.index)[from..to])
-  }
 }
 
 // Each blank is in one tally, so the cells that are left are the numbers.
