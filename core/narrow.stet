@@ -2,17 +2,15 @@
 
 part proofs/narrow
 
-import parallel
 import ./column { Column, is_magnitude_of }
 import ./field { Cell, Field, Kind, Width }
 import ./layout { Layout }
-import ./parts { Parts }
 import ./survey {
   FieldSurvey, can_choose, can_store_all, describes_cells, holds_numbers, is_unused, needs_room,
   smallest_field, survey_fields,
 }
 import ./view { View }
-import ./walk { read_column }
+import ./walk { Question, answer_all }
 
 // Whether it has the records' fields with no gaps, and none has more bits than it needs.
 internal spec fn is_narrowest_layout(layout: Layout, records: View) -> Bool {
@@ -145,48 +143,27 @@ fn with_another_bit(take survey: FieldSurvey, cells: ProofOnly<List<Cell>>) -> F
 
 // Returns the magnitude of each field's numbers.
 fn magnitudes_of(records: View) -> List<Int> {
-  claim are_magnitudes_of(result, records, 0, records.size)
+  claim result.size == records.layout.slots.size
+  claim every i, magnitude in result { is_magnitude_of(magnitude, records.column(i)) }
   claim never panics
 
-  parts = records.parts()
-  var magnitudes = List.filled(records.layout.field_count(), 0)
-  by_part = parallel.filled_by(parts.count, part => magnitudes_of_part(records, parts, part))
-  for part, others in by_part {
-    invariant are_magnitudes_of(magnitudes, records, 0, parts.start(part))
+  answer_all(records, List.filled_by(records.layout.field_count(), index => MagnitudeOf { index }))
+}
 
-    magnitudes = List.filled_by(others.size, i => max(magnitudes[i], others[i]))
+type MagnitudeOf { index: Size }
+
+MagnitudeOf is Question {
+  fn field(self) -> Size { @index }
+
+  spec fn is_answer(self, magnitude: Int, cells: [Cell]) -> Bool {
+    is_magnitude_of(magnitude, cells)
   }
 
-  magnitudes
-}
+  fn start(self) -> Int { 0 }
 
-fn magnitudes_of_part(records: View, parts: Parts, part: Int) -> List<Int> {
-  proved require parts.are_of(records.layout, records.bytes)
-    and parts.record_count == records.size
-    and 0 <= part < parts.count
-  claim are_magnitudes_of(result, records, parts.start(part), parts.start(part + 1))
-  claim never panics
+  fn note(self, edit magnitude: Int, column: Column) {
+    magnitude = max(magnitude, column.magnitude())
+  }
 
-  spec from = parts.start(part)
-  var magnitudes = List.filled(records.layout.field_count(), 0), column = Column.new()
-  parts.each_block(part, (first, block) => {
-    spec to = first + block.size
-    for index in 0..magnitudes.size {
-      invariant every j, magnitude in magnitudes {
-        is_magnitude_of(magnitude, records.column(j)[from..if j < index { to } else { first }])
-      }
-
-      read_column(records, index, first, block, edit column)
-      magnitudes[index] = max(magnitudes[index], column.magnitude())
-    }
-  })
-
-  magnitudes
-}
-
-// Whether there's a magnitude for each field, of the records `from..to`.
-spec fn are_magnitudes_of(magnitudes: [Int], records: View, from: Int, to: Int) -> Bool {
-  0 <= from <= to <= records.size
-    and magnitudes.size == records.layout.slots.size
-    and every i, magnitude in magnitudes { is_magnitude_of(magnitude, records.column(i)[from..to]) }
+  fn merge(self, edit magnitude: Int, next: Int) { magnitude = max(magnitude, next) }
 }

@@ -3,15 +3,13 @@
 
 part proofs/prefer
 
-import parallel
 import ./column { Column }
 import ./field { Cell, Field, Kind, Marker }
 import ./layout { Layout }
-import ./parts { Parts }
 import ./survey { can_store_all, is_unused }
 import ./unlisted { are_enough, are_unlisted, unlisted_values }
 import ./view { View }
-import ./walk { read_column }
+import ./walk { Question, answer_all }
 
 // Whether two layouts have everything in the same place, and differ only in which values they
 // reserve.
@@ -264,69 +262,51 @@ fn with_values(markers: [Marker], granted: [Int?], spare: [Int]) -> List<Marker>
 // reserve values in the layout.
 fn numbers_among(values: Set<Int>, layout: Layout, records: View) -> List<Set<Int>> {
   proved require layout.slots.size == records.layout.slots.size
-  claim are_found(result, values, layout, records, 0, records.size)
-  claim never panics
-
-  parts = records.parts()
-  var found = List.filled(records.layout.field_count(), Set<Int>())
-  by_part =
-    parallel.filled_by(parts.count, part => numbers_of_part(values, layout, records, parts, part))
-  for part, others in by_part {
-    invariant are_found(found, values, layout, records, 0, parts.start(part))
-
-    spec (from, to) = (parts.start(part), parts.start(part + 1))
-    prove are_found(others, values, layout, records, from, to)
-    for index, other in others {
-      invariant found.size == others.size and every j, each in found {
-        if reserves_values(layout.slots[j].field) {
-          is_found(each, values, records.column(j)[..if j < index { to } else { from }])
-        }
-      }
-
-      found[index].add_all(other)
-      spec cells = records.column(index)
-      prove cells[..to] == cells[..from] + cells[from..to]
-    }
+  claim result.size == layout.slots.size and every i, found in result {
+    if reserves_values(layout.slots[i].field) { is_found(found, values, records.column(i)) }
   }
 
-  found
-}
-
-fn numbers_of_part(
-  values: Set<Int>,
-  layout: Layout,
-  records: View,
-  parts: Parts,
-  part: Int,
-) -> List<Set<Int>> {
-  proved require parts.are_of(records.layout, records.bytes)
-    and parts.record_count == records.size
-    and 0 <= part < parts.count
-  proved require layout.slots.size == records.layout.slots.size
-  claim are_found(result, values, layout, records, parts.start(part), parts.start(part + 1))
   claim never panics
 
-  spec from = parts.start(part)
-  var found = List.filled(records.layout.field_count(), Set<Int>()), column = Column.new()
-  parts.each_block(part, (first, block) => {
-    invariant are_found(found, values, layout, records, from, first)
-
-    spec to = first + block.size
-    for index in 0..found.size {
-      invariant found.size == layout.slots.size and every j, each in found {
-        if reserves_values(layout.slots[j].field) {
-          is_found(each, values, records.column(j)[from..if j < index { to } else { first }])
-        }
-      }
-
-      if not reserves_values(layout.field(index)) { continue }
-      read_column(records, index, first, block, edit column)
-      column.collect_numbers(values, edit found[index])
-      prove records.column(index)[from..to] == records.column(index)[from..first] + column.cells()
+  var questions = List<NumbersAmong>()
+  for index, slot in layout.slots {
+    invariant every question in questions { question.index < index and question.values == values }
+    invariant every i in 0..index {
+      if reserves_values(layout.slots[i].field) { questions.any(question => question.index == i) }
     }
-  })
 
-  found
+    if reserves_values(slot.field) { questions.push(NumbersAmong { index, values }) }
+  }
+
+  var by_field = List.filled(layout.field_count(), Set<Int>())
+  answers = answer_all(records, questions)
+  for done, found in take answers {
+    invariant by_field.size == layout.slots.size and every question in questions[..done] {
+      is_found(by_field[question.index], values, records.column(question.index))
+    }
+
+    by_field[questions[done].index] = found
+  }
+
+  by_field
+}
+
+type NumbersAmong { index: Size, values: read Set<Int> }
+
+NumbersAmong is Question {
+  fn field(self) -> Size { @index }
+
+  spec fn is_answer(self, found: Set<Int>, cells: [Cell]) -> Bool {
+    is_found(found, @values, cells)
+  }
+
+  fn start(self) -> Set<Int> { Set() }
+
+  fn note(self, edit found: Set<Int>, column: Column) {
+    column.collect_numbers(@values, edit found)
+  }
+
+  fn merge(self, edit found: Set<Int>, next: Set<Int>) { found.add_all(next) }
 }
 
 fn reserves_values(field: Field) -> Bool {

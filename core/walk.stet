@@ -102,7 +102,7 @@ fn answer_part<Q: Question>(
 }
 
 // Decodes one field of the block that starts at the record `first`.
-internal fn read_column(records: View, index: Int, first: Int, block: Block, edit column: Column) {
+fn read_column(records: View, index: Int, first: Int, block: Block, edit column: Column) {
   proved require 0 <= index < records.layout.slots.size
     and 0 <= first
     and first + block.size <= records.size

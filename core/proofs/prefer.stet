@@ -1,4 +1,4 @@
-// Says how far the search for numbers and the walk through the list have got.
+// Says how far the walk through the list has got.
 
 part of prefer
 
@@ -10,22 +10,6 @@ spec fn stores_columns(layout: Layout, records: View) -> Bool {
 spec fn is_found(found: Set<Int>, values: Set<Int>, cells: [Cell]) -> Bool {
   every value: Int {
     found.has(value) == (values.has(value) and cells.has(:number(value)))
-  }
-}
-
-// Whether the records `from..to` have been searched, in each field that reserves values.
-spec fn are_found(
-  found: [Set<Int>],
-  values: Set<Int>,
-  layout: Layout,
-  records: View,
-  from: Int,
-  to: Int,
-) -> Bool {
-  0 <= from <= to <= records.size and found.size == layout.slots.size and every i, each in found {
-    if reserves_values(layout.slots[i].field) {
-      is_found(each, values, records.column(i)[from..to])
-    }
   }
 }
 
