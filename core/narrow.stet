@@ -2,12 +2,12 @@
 
 part proofs/narrow
 
+import ./cells { can_store_all, holds_numbers, is_unused }
 import ./column { Column, is_magnitude_of }
 import ./field { Cell, Field, Kind, Width }
 import ./layout { Layout }
 import ./survey {
-  FieldSurvey, can_choose, can_store_all, describes_cells, holds_numbers, is_unused, needs_room,
-  smallest_field, survey_fields,
+  FieldSurvey, can_choose, describes_cells, needs_room, smallest_field, survey_fields,
 }
 import ./view { View }
 import ./walk { Question, answer_all }

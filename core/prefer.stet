@@ -3,10 +3,10 @@
 
 part proofs/prefer
 
+import ./cells { can_store_all, is_unused }
 import ./column { Column }
-import ./field { Cell, Field, Kind, Marker }
+import ./field { Cell, Field, Marker }
 import ./layout { Layout }
-import ./survey { can_store_all, is_unused }
 import ./unlisted { are_enough, are_unlisted, unlisted_values }
 import ./view { View }
 import ./walk { Question, answer_all }

@@ -2,10 +2,12 @@
 
 part proofs/survey
 
+import ./cells { can_store_all, holds_numbers, is_unused }
 import ./choice { smallest_representation }
 import ./column { Column }
 import ./field { Cell, Field, Kind, Marker, Reason, Width }
 import ./layout { Layout, Slot }
+import ./search { Search, window_is_enough }
 import ./usage { Usage }
 import ./view { View }
 import ./walk { Question, answer_all }
@@ -46,11 +48,6 @@ spec fn lists_every_reason(tallies: [Tally], cells: [Cell]) -> Bool {
   }
 }
 
-internal spec fn is_unused(value: Int, kind: Kind, cells: [Cell]) -> Bool {
-  kind.lowest() <= value <= kind.highest()
-    and not cells.any(cell => cell is :number(number) and number == value)
-}
-
 // Whether these are the `wanted` highest values that no number equals, or all of them if there are
 // fewer.
 spec fn are_highest_unused(values: [Int], wanted: Int, kind: Kind, cells: [Cell]) -> Bool {
@@ -74,12 +71,6 @@ internal spec fn describes_cells(survey: FieldSurvey, cells: [Cell], unused_want
       cells,
     )
     and holds_numbers(survey.stored_kind(), cells)
-}
-
-internal spec fn holds_numbers(kind: Kind, cells: [Cell]) -> Bool {
-  every cell in cells {
-    if cell is :number(value) { kind.has(value) }
-  }
 }
 
 // Whether it tells the truth about one of the records' fields.
@@ -248,10 +239,6 @@ spec fn is_smallest_field(field: Field, cells: [Cell]) -> Bool {
   }
 }
 
-internal spec fn can_store_all(field: Field, cells: [Cell]) -> Bool {
-  every cell in cells { field.can_store(cell) }
-}
-
 internal fn smallest_field(survey: FieldSurvey) -> Field {
   proved require can_choose(survey)
   claim result.name == survey.name and result.kind == survey.kind
@@ -354,17 +341,4 @@ fn take_census(records: View) -> List<Census> {
 
   slots = records.layout.slots
   answer_all(records, List.filled_by(slots.size, index => CensusOf { index, slot: slots[index] }))
-}
-
-// A search for gaps among one field's numbers. Its usage has noted none of them.
-internal data Search { index: Size, wanted: Size, usage: Usage }
-
-pub Search is Question {
-  fn field(self) -> Size { @index }
-
-  spec fn is_answer(self, usage: Usage, cells: [Cell]) -> Bool { usage.has_noted(@usage, cells) }
-
-  fn start(self) -> Usage { @usage }
-  fn note(self, edit usage: Usage, column: Column) { column.note_numbers(edit usage) }
-  fn merge(self, edit usage: Usage, next: Usage) { usage.add(next) }
 }

@@ -1,8 +1,9 @@
 // Finds a field's highest unused values that aren't in a list of preferred ones.
 
+import ./cells { can_store_all, is_unused }
 import ./field { Cell, Field, Kind }
 import ./layout { Layout }
-import ./survey { Search, can_store_all, is_unused, window_is_enough }
+import ./search { Search, window_is_enough }
 import ./usage { Usage }
 import ./view { View }
 import ./walk { answer_all }

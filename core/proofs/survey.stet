@@ -12,9 +12,9 @@ spec fn Census.is_of(self, slot: Slot, cells: [Cell]) -> Bool {
     }
 }
 
-spec fn Search.has_window(self, kind: Kind, window: Int) -> Bool {
+spec fn has_window(search: Search, kind: Kind, window: Int) -> Bool {
   every value: Int {
-    @usage.is_unused(value) == (kind.has(value) and kind.highest() - value < window)
+    search.usage.is_unused(value) == (kind.has(value) and kind.highest() - value < window)
   }
 }
 
@@ -25,7 +25,7 @@ spec fn is_ready(search: Search, field: FieldSurvey, records: View, unused_wante
     and field.kind == slot.field.kind
     and has_counts(field, records.column(search.index))
     and search.wanted == max(field.blanks.size, unused_wanted)
-    and search.has_window(field.stored_kind(), field.number_count + search.wanted)
+    and has_window(search, field.stored_kind(), field.number_count + search.wanted)
 }
 
 // Each blank is in one tally, so the cells that are left are the numbers.
@@ -64,29 +64,6 @@ proof fn top_is_unused(values: [Int], kind: Kind, highest: Int, cells: [Cell]) {
     if kind.highest() - values.size < value <= kind.highest() {
       values[kind.highest() - value] == value
     }
-  }
-}
-
-// Among any n + k values, n numbers leave at least k unused.
-internal proof fn window_is_enough(values: [Int], wanted: Int, kind: Kind, cells: [Cell]) {
-  spec window = cells.count(cell => cell is :number(_)) + wanted
-
-  require values.size < wanted
-  require every value in kind.highest() - window + 1..kind.highest() + 1 {
-    value < kind.lowest() or values.has(value) or not is_unused(value, kind, cells)
-  }
-
-  claim kind.highest() - window < kind.lowest()
-
-  if kind.highest() - window >= kind.lowest() {
-    numbers = cells
-      .filter(cell => cell is :number(_))
-      .map(cell => if cell is :number(value) { value } else { 0 })
-    pigeonhole(
-      range_list(kind.highest() - window + 1, kind.highest() + 1),
-      value => value,
-      values + numbers,
-    )
   }
 }
 
