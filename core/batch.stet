@@ -14,7 +14,7 @@ import ./convert {
 import ./field { Cell, Field, Marker, Reason, Stored, full_code_is_narrow }
 import ./layout { Layout, same_first_records, span_is_its_own }
 import ./narrow { is_narrowest_layout, narrowest_layout }
-import ./prefer { follows_list, has_shape_of, spares_listed_values, with_preferred }
+import ./prefer { avoids_listed_values, follows_list, has_shape_of, with_preferred }
 import ./span { same_bits_same_value }
 import ./survey { Survey, is_smallest_layout }
 import ./usage { Usage }
@@ -80,7 +80,7 @@ pub fn Batch.compact(records: View, preferred: [Marker] = []) -> Batch {
   spec plain = Survey(records).smallest_layout()
   claim has_shape_of(result.layout, plain) and follows_list(result.layout, records, preferred)
   claim if preferred.is_empty() { result.layout == plain }
-  claim spares_listed_values(result.layout, records, preferred)
+  claim avoids_listed_values(result.layout, records, preferred)
 
   claim never panics except [too_large]
   claim terminates
@@ -106,7 +106,7 @@ pub fn Batch.narrow(records: View, preferred: [Marker] = []) -> Batch {
   spec plain = narrowest_layout(records)
   claim has_shape_of(result.layout, plain) and follows_list(result.layout, records, preferred)
   claim if preferred.is_empty() { result.layout == plain }
-  claim spares_listed_values(result.layout, records, preferred)
+  claim avoids_listed_values(result.layout, records, preferred)
 
   claim never panics except [too_large]
   claim terminates

@@ -13,13 +13,17 @@ spec fn is_found(found: Set<Int>, values: Set<Int>, cells: [Cell]) -> Bool {
   }
 }
 
-// Whether there's a spare value for each marker that wasn't granted one, and all are different.
-spec fn can_fill(granted: [Int?], spare: [Int]) -> Bool {
-  spare.size >= granted.count(each => each is none)
-    and spare.all_distinct(value => value)
-    and every j, each in granted {
-      if each is some(value) {
-        not spare.has(value) and every i in 0..j { granted[i] != each }
+spec fn has_grant_for_each(grants: [Grant], markers: [Marker]) -> Bool {
+  grants.size == markers.size and every i, marker in markers { grants[i].reason == marker.reason }
+}
+
+// Whether there's another value for each reason that wasn't granted one, and all are different.
+spec fn can_fill(grants: [Grant], others: [Int]) -> Bool {
+  others.size >= grants.count(grant => grant.value is none)
+    and others.all_distinct(value => value)
+    and every j, grant in grants {
+      if grant.value is some(value) {
+        not others.has(value) and every i in 0..j { grants[i].value != grant.value }
       }
     }
 }
@@ -27,36 +31,33 @@ spec fn can_fill(granted: [Int?], spare: [Int]) -> Bool {
 // Whether a field was granted just entries that it can use, and each such entry is settled.
 spec fn are_grants_for(grants: Grants, field: Field, cells: [Cell], preferred: [Marker]) -> Bool {
   if field.representation is :reserved(markers) {
-    grants.granted.size == markers.size
-      and can_fill(grants.granted, grants.spare)
-      and (every value in grants.spare { markers.any(marker => marker.value == value) })
-      and (every at, each in grants.granted {
-        if each is some(value) {
+    has_grant_for_each(grants.by_reason, markers)
+      and can_fill(grants.by_reason, grants.fallbacks)
+      and (every value in grants.fallbacks { markers.any(marker => marker.value == value) })
+      and (every grant in grants.by_reason {
+        if grant.value is some(value) {
           is_unused(value, field.stored_kind(), cells)
-            and preferred.has(Marker { value, reason: markers[at].reason })
+            and preferred.has(Marker { value, reason: grant.reason })
         }
       })
       and every j, entry in preferred {
         if cells.has(:blank(entry.reason)) and is_unused(entry.value, field.stored_kind(), cells) {
-          is_granted_by(j, preferred, markers, grants.granted)
+          is_settled_by_grant(j, preferred, grants.by_reason)
         }
       }
   }
 }
 
-// A field's cells, a list, and the list's values.
-data Inputs { cells: List<Cell>, preferred: List<Marker>, listed: Set<Int> }
-
-spec fn has_value_from(marker: Marker, granted: Int?, spare: [Int]) -> Bool {
-  if granted is some(value) { marker.value == value } else { spare.has(marker.value) }
+spec fn has_value_from(marker: Marker, grant: Grant, others: [Int]) -> Bool {
+  if grant.value is some(value) { marker.value == value } else { others.has(marker.value) }
 }
 
 // Whether this entry was granted, or an earlier one with its value or its reason.
-spec fn is_granted_by(j: Int, preferred: [Marker], markers: [Marker], granted: [Int?]) -> Bool {
-  0 <= j < preferred.size and granted.size == markers.size and any i in 0..=j {
+spec fn is_settled_by_grant(j: Int, preferred: [Marker], grants: [Grant]) -> Bool {
+  0 <= j < preferred.size and any i in 0..=j {
     (preferred[i].value == preferred[j].value or preferred[i].reason == preferred[j].reason)
-      and any at, marker in markers {
-        marker.reason == preferred[i].reason and granted[at] == preferred[i].value
+      and any grant in grants {
+        grant.reason == preferred[i].reason and grant.value == preferred[i].value
       }
   }
 }
