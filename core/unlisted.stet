@@ -1,4 +1,8 @@
-// Finds a field's highest unused values that aren't in a list of preferred ones.
+// Finds a field's highest unused values that aren't in a list of preferred ones. This is step 3
+// of prefer.stet.
+//
+// A search tracks a window at the top of the field's range, with a byte for each value. Its reach
+// is how many used or listed values it can get past.
 
 import ./cells { can_store_all, is_unused }
 import ./field { Cell, Field, Kind }
@@ -8,26 +12,12 @@ import ./usage { Usage }
 import ./view { View }
 import ./walk { answer_all }
 
-// Most searches end this near the top. One that has to go further needs a byte for each record.
+// Most searches end this near the top, and so need little memory.
 const short_reach = 256
 
-internal spec fn are_unlisted(values: [Int], listed: Set<Int>, kind: Kind, cells: [Cell]) -> Bool {
-  values.all_distinct(value => value)
-    and every value in values { is_unused(value, kind, cells) and not listed.has(value) }
-}
-
-// Whether it has as many as are wanted, or else all that there are.
-internal spec fn are_enough(
-  values: [Int],
-  wanted: Int,
-  listed: Set<Int>,
-  kind: Kind,
-  cells: [Cell],
-) -> Bool {
-  values.size >= wanted or every value: Int {
-    if is_unused(value, kind, cells) and not listed.has(value) { values.has(value) }
-  }
-}
+// Each record rules out one value at most, and so does each listed value. So a search that can get
+// past this many either finds all that it wants, or covers the field's whole range.
+fn full_reach(records: View, listed: Set<Int>) -> Int { records.size + listed.size }
 
 // Takes the layout that the records have with no list, and how many values each field wants.
 // Returns each field's values, highest first.
@@ -48,8 +38,11 @@ internal fn unlisted_values(
 
   // The layout already reserves the highest unused values, and those are usually enough.
   var found = layout.slots.map(slot => unlisted_reserved(slot.field, listed))
+
+  // The full reach would do by itself, but takes a byte for each record. So it's kept for the
+  // fields that a short search leaves with too few. Neither reads the records if no field needs it.
   search_further(edit found, short_reach, listed, wanted, layout, records)
-  search_further(edit found, records.size + listed.size, listed, wanted, layout, records)
+  search_further(edit found, full_reach(records, listed), listed, wanted, layout, records)
   found
 }
 
@@ -64,8 +57,7 @@ fn unlisted_reserved(field: Field, listed: Set<Int>) -> List<Int> {
   markers.map(marker => marker.value).filter(value => not listed.has(value))
 }
 
-// Searches the fields that have too few, in one pass. Each gets past `reach` values that are used
-// or listed.
+// Searches the fields that have too few, in one pass.
 fn search_further(
   edit found: [List<Int>],
   reach: Int,
@@ -77,10 +69,10 @@ fn search_further(
   proved require found.size == wanted.size
     and wanted.size == layout.slots.size
     and layout.slots.size == records.layout.slots.size
-    and 0 <= reach <= max(short_reach, records.size + listed.size)
+    and 0 <= reach <= max(short_reach, full_reach(records, listed))
   proved require are_all_unlisted(found, listed, layout, records)
   claim are_all_unlisted(found, listed, layout, records)
-  claim if reach >= records.size + listed.size {
+  claim if reach >= full_reach(records, listed) {
     every i, slot in layout.slots {
       are_enough(found[i], wanted[i], listed, slot.field.stored_kind(), records.column(i))
     }
@@ -113,7 +105,7 @@ fn search_further(
   usages = answer_all(records, searches)
   for done, search in searches {
     invariant are_all_unlisted(found, listed, layout, records)
-    invariant if reach >= records.size + listed.size {
+    invariant if reach >= full_reach(records, listed) {
       every i, slot in layout.slots {
         are_enough(found[i], wanted[i], listed, slot.field.stored_kind(), records.column(i))
           or any j in done..searches.size { searches[j].index == i }
@@ -124,7 +116,7 @@ fn search_further(
     spec (kind, cells) =
       (layout.slots[search.index].field.stored_kind(), records.column(search.index))
     prove are_unlisted(values, listed, kind, cells)
-    prove if reach >= records.size + listed.size {
+    prove if reach >= full_reach(records, listed) {
       are_enough(values, search.wanted, listed, kind, cells)
     } by {
       if values.size < search.wanted {
@@ -142,6 +134,26 @@ fn usage_without(listed: Set<Int>, kind: Kind, window: Int) -> Usage {
   var usage = Usage(kind, window)
   for value in listed { usage.note(value, is_used: kind.has(value)) }
   usage
+}
+
+// --- The words that the claims use ---
+
+internal spec fn are_unlisted(values: [Int], listed: Set<Int>, kind: Kind, cells: [Cell]) -> Bool {
+  values.all_distinct(value => value)
+    and every value in values { is_unused(value, kind, cells) and not listed.has(value) }
+}
+
+// Whether it has as many as are wanted, or else all that there are.
+internal spec fn are_enough(
+  values: [Int],
+  wanted: Int,
+  listed: Set<Int>,
+  kind: Kind,
+  cells: [Cell],
+) -> Bool {
+  values.size >= wanted or every value: Int {
+    if is_unused(value, kind, cells) and not listed.has(value) { values.has(value) }
+  }
 }
 
 // Whether it tracks this many of the kind's highest values, and has noted just the listed ones.
