@@ -443,12 +443,6 @@ internal fn Layout.set_reserved(edit self, index: Int, markers: List<Marker>) {
 
   slot = @slots[index]
   field = Field { ..slot.field, representation: :reserved(markers) }
-  if slot.tag is not none
-      or field.representation.has_ambiguous_marker()
-      or not field.representation.fits(field.stored_kind()) {
-    panic("a field can't reserve these values")
-  }
-
   @slots[index] = Slot { field, value: slot.value, tag: none, markers }
 }
 
