@@ -1,10 +1,10 @@
 // Times each operation on a large batch of old-style records, and checks what it gives. The one
 // argument is the number of records.
 
-import blanks { Batch, Cell, Field, Layout, Marker, Survey, View, signed, unsigned }
+import blanks { Batch, Field, Layout, Marker, Survey, View, signed, unsigned }
 import random
 
-// Each record has eight counts. The narrow ones use all of their values, and so need tags.
+// Each record has eight counts. The small ones use all of their values, and so need tags.
 const widths = [16, 16, 32, 16, 12, 8, 4, 4]
 
 // The old layout gives every count 32 bits, and has a negative number for each reason.
@@ -59,6 +59,56 @@ fn check(what: Str, holds: Bool) {
   if not holds { panic("wrong answer from {what}") }
 }
 
+fn time_compacting(records: View, expected: Int) {
+  cells = records.size * widths.size
+  _ = timed("survey", cells, () => Survey(records))
+  batch = timed("compact", cells, () => Batch.compact(records))
+  check("compact", digest(batch.view()) == expected)
+}
+
+// Returns the records in unsigned fields, each just as wide as its counts.
+fn time_pushing(records: View) -> Batch {
+  cells = records.size * widths.size
+  fields = List.filled_by(widths.size, i => Field { name: "f{i}", kind: unsigned(widths[i]) })
+  var batch = Batch(Layout.packed(fields)), row = records.record(0)
+  timed("read and push every record", cells, () => {
+    for record in 0..records.size {
+      for field in 0..row.size { row[field] = records.get(record, field) }
+      batch.push(row)
+    }
+  })
+
+  _ = timed("check codes", cells, () => View.new(batch.layout, batch.bytes).size)
+  batch
+}
+
+// Compacts the batch that was pushed, converts it back to the old layout, and returns it compacted.
+fn time_crowded_fields(pushed: Batch, records: View, expected: Int) -> Batch {
+  cells = records.size * widths.size
+  batch = timed("compact crowded fields", cells, () => Batch.compact(pushed.view()))
+  check("push", timed("read every packed cell", cells, () => digest(batch.view())) == expected)
+  back = timed("convert back", cells, () => Batch.convert(batch.view(), records.layout))
+  check("convert", back.bytes == records.bytes)
+  batch
+}
+
+fn time_setting(take batch: Batch, records: View, expected: Int) {
+  count = records.size
+  timed("set a cell in every record", count, () => {
+    for record in 0..count { batch.set(record, 1, records.get(record, 1)) }
+  })
+
+  _ = timed("move a marker", count, () => batch.set(0, 0, :number(65_535)))
+  batch.set(0, 0, records.get(0, 0))
+
+  // In a large batch, field 5 has 2-bit codes for two reasons, which leaves one free.
+  _ = timed("take a free code", count, () => batch.set(0, 5, :blank(3)))
+  _ = timed("widen a full code", count, () => batch.set(0, 5, :blank(4)))
+  batch.set(0, 5, records.get(0, 5))
+  check("set", digest(batch.view()) == expected)
+  Console.print("{records.layout.record_size} bytes a record became {batch.layout.record_size}")
+}
+
 fn time_narrowing(records: View, expected: Int) {
   cells = records.size * widths.size
   var batch = timed("narrow", cells, () => Batch.narrow(records))
@@ -105,44 +155,15 @@ fn main() -> u8 {
     return 2
   }
 
-  cells = count * widths.size
   layout = old_layout()
   bytes = old_bytes(count)
   records = View.new(layout, bytes)
-  expected = timed("read every cell", cells, () => digest(records))
-  _ = timed("survey", cells, () => Survey(records))
-  wide = timed("compact", cells, () => Batch.compact(records))
-  check("compact", digest(wide.view()) == expected)
+  expected = timed("read every cell", count * widths.size, () => digest(records))
 
-  narrow_fields =
-    List.filled_by(widths.size, i => Field { name: "f{i}", kind: unsigned(widths[i]) })
-  var pushed = Batch(Layout.packed(narrow_fields)), row = records.record(0)
-  timed("read and push every record", cells, () => {
-    for record in 0..count {
-      for field in 0..row.size { row[field] = records.get(record, field) }
-      pushed.push(row)
-    }
-  })
-
-  _ = timed("check codes", cells, () => View.new(pushed.layout, pushed.bytes).size)
-  var narrow = timed("compact crowded fields", cells, () => Batch.compact(pushed.view()))
-  check("push", timed("read every packed cell", cells, () => digest(narrow.view())) == expected)
-  back = timed("convert back", cells, () => Batch.convert(narrow.view(), layout))
-  check("convert", back.bytes == bytes)
-
-  timed("set a cell in every record", count, () => {
-    for record in 0..count { narrow.set(record, 1, records.get(record, 1)) }
-  })
-
-  _ = timed("move a marker", count, () => narrow.set(0, 0, :number(65_535)))
-  narrow.set(0, 0, records.get(0, 0))
-
-  // In a large batch, field 5 has 2-bit codes for two reasons, which leaves one free.
-  _ = timed("take a free code", count, () => narrow.set(0, 5, :blank(3)))
-  _ = timed("widen a full code", count, () => narrow.set(0, 5, :blank(4)))
-  narrow.set(0, 5, records.get(0, 5))
-  check("set", digest(narrow.view()) == expected)
-  Console.print("{layout.record_size} bytes a record became {narrow.layout.record_size}")
+  time_compacting(records, expected)
+  pushed = time_pushing(records)
+  compacted = time_crowded_fields(pushed, records, expected)
+  time_setting(compacted, records, expected)
   time_narrowing(records, expected)
   time_preferring(records, expected)
   0
