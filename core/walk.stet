@@ -40,14 +40,18 @@ internal fn answer_all<Q: Question>(records: View, questions: [Q]) -> List<Q.Ans
 
   claim never panics
 
-  var answers = questions.map(question => question.start())
-  if questions.is_empty() { return answers }
+  if questions.is_empty() or records.size == 0 {
+    return questions.map(question => question.start())
+  }
 
   parts = records.parts()
-  by_part = parallel.filled_by(parts.count, part => answer_part(records, parts, part, questions))
-  for part, next in by_part {
+  var by_part =
+    parallel.filled_by(parts.count, part => answer_part(records, parts, part, questions))
+  var answers = replace(edit by_part[0], [])
+  for part in 1..parts.count {
     invariant are_answers(answers, questions, records, 0, parts.start(part))
 
+    next = by_part[part]
     spec (from, to) = (parts.start(part), parts.start(part + 1))
     prove are_answers(next, questions, records, from, to)
     for i, question in questions {
