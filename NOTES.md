@@ -11,7 +11,7 @@ None.
 5. Writing one cell changes no other, even when a marker moves or the representation has to change. A write that's refused changes nothing.
 6. Taking a free code changes no other record's bytes, unless another field forces a new layout.
 7. A write never takes bits from a field, either from its stored width or from those that mark its blanks.
-8. A field accepts exactly the numbers of its declared width. No write, compacting, narrowing or saving changes that width, and no layout can be made, written to or read back so that a stored width is above it.
+8. A write accepts exactly the numbers that its field's declared width holds. No write, compacting, narrowing or saving changes that width, and no layout can be made, written to or read back so that a stored width is above it.
 9. A list of preferred values never changes a field's widths or the size of a record.
 10. Compacting and narrowing never give a listed value to a reason that it isn't listed for, while the field has an unused, unlisted value left.
 11. An undamaged layout always reads back as itself, whichever version saved it.

@@ -1,36 +1,70 @@
 # blanks
-Zero boxes, "not counted" and "not stocked" are three different answers. This package keeps them apart while it moves fixed-size binary records among three ways of marking a blank:
+In a supply report, zero boxes, "not counted" and "not stocked" are three different answers. Older files hide such blanks in special numbers like 9999, and newer ones mark them with a bitmap or a code. This package reads fixed-size binary records of any of those sorts, makes them smaller, and lets you change them. A number never turns into a blank, a blank never turns into zero, and different reasons for a blank stay different.
 
-| Representation | What it adds to a record | When it's chosen |
-|-|-|-|
-| Reserved values, such as 9999 or -1 | Nothing | The field has an unused value for each reason |
-| A null bitmap | 1 bit | It hasn't, and there's one reason |
-| Reason codes | 2 to 9 bits | Otherwise |
+Each field of a record holds a **cell**, which is either a whole number or a blank with a **reason**. A **layout** says where the fields are and how each marks its blanks. A **marker** is a value or a code that stands for one reason. A **view** reads records where they are, and a **batch** owns its records and can be written to.
 
-It can also narrow each field to the bits that its answers need.
+## When to compact, narrow or convert
+Each of these copies records into a new batch, and keeps every cell.
 
-## Using it
-Add it with `stet add DIR local/blanks`, where DIR is this folder.
+- **Compact** when the fields should keep their widths. The package finds the smallest way to mark each field's blanks, and leaves no gaps between fields.
+- **Narrow** when you want the records as small as they can be. That also cuts each field down to the bits that its answers need. The field still accepts the same numbers, and widens again if a write needs it to.
+- **Convert** when another program expects one fixed layout. You give the layout, and the records are refused if it can't store one of their cells. Do this last, since a write can change a batch's layout.
+
+## Shrinking, correcting and saving records
+Add the package with `stet add DIR local/blanks`, where DIR is this folder. This program reads four old records, shrinks them, corrects a cell, saves the layout and the bytes, and reads them back.
 
 ```stet
+import bytes { Bytes }
 import local/blanks { Batch, Field, Layout, Marker, View, unsigned }
 
 const not_counted = 1
 const not_stocked = 2
 
-fn main() {
-  // An old layout: one byte for boxes, in which 99 and 98 aren't counts.
-  special = [Marker { value: 99, reason: not_counted }, Marker { value: 98, reason: not_stocked }]
-  boxes = Field { name: "boxes", kind: unsigned(8), representation: :reserved(special) }
-  layout = Layout.packed([boxes])
-  reports = View.new(layout, [12, 0, 99, 98])
+// The records only have a meaning with their layout, so the two are saved together.
+data SavedReports is Bytes { layout: Layout, records: List<u8> }
 
-  var batch = Batch.compact(reports)  // This reserves 255 and 254.
-  batch.set(0, 0, :number(255))  // A real 255 collides, so that marker moves.
-  for record in 0..batch.size { Console.print("{batch.get(record, 0)}") }
+type Damaged {}
+
+fn main() {
+  // The old records have two bytes for boxes, in which 9999 and 9998 aren't counts.
+  special = [
+    Marker { value: 9999, reason: not_counted },
+    Marker { value: 9998, reason: not_stocked },
+  ]
+  boxes = Field { name: "boxes", kind: unsigned(16), representation: :reserved(special) }
+  old_layout = Layout.packed([boxes])
+  old_reports = View.new(old_layout, [12, 0, 0, 0, 15, 39, 14, 39])  // 12, 0, 9999 and 9998
+
+  // Four bits are enough, with 15 and 14 for the two reasons.
+  var batch = Batch.narrow(old_reports)
+  Console.print("{old_reports.bytes.size} bytes became {batch.bytes.size}")
+
+  // Record 0 should have had 15 boxes in field 0. That collides with a marker, which moves.
+  batch.set(0, 0, :number(15))
+
+  // These are the bytes to put in a file, as `io.save(path, contents)` would.
+  contents = bytes.encode(SavedReports { layout: batch.layout, records: batch.bytes })
+
+  saved = bytes.try_decode<SavedReports>(contents) else fail Damaged {}
+  reports = View.new(saved.layout, saved.records)
+  for record in 0..reports.size { Console.print("{reports.get(record, 0)}") }
 }
 ```
-That prints `number(255)`, `number(0)`, `blank(1)` and `blank(2)`. demo/main.stet goes on through all three representations.
+That prints `8 bytes became 4`, and then `number(15)`, `number(0)`, `blank(1)` and `blank(2)`. demo/main.stet goes on to bitmaps and codes.
+
+## What to watch for
+- **Save the layout again after any write that returns `:layout_changed`.** The earlier one can give wrong cells with no error. Above, the layout from before the `set` would read the 15 as "not counted". Always keep a batch's layout with its bytes, since its markers depend on its data.
+- **Bytes that are cut short between two records are accepted,** since a layout doesn't say how many records there are. If you save the bytes by themselves, keep their count too.
+- **Narrow last.** Each `set` or `push` that widens a field rewrites the whole batch. Pushing 100,000 records of running totals into 200 narrowed fields took 4.7 s, against 0.2 s for narrowing afterward.
+- **Describe every field that you want to keep.** Bits that no field describes are padding, and aren't copied.
+
+## What you can rely on
+It's proved, for every layout and any number of records, that converting, compacting, narrowing and writing keep every cell, apart from the one that you overwrite, and that what you write reads back. It's also proved that compacting and narrowing use no more bits than they need, and that a layout which this version saves reads back the same.
+
+It's only tested that a damaged layout is refused, that an earlier version's reads back, which marker is chosen, which fault a refusal names, and how the time grows. Nothing checks that records are undamaged, or that you read them with the layout that wrote them. [What's proved](#whats-proved) and [What's only tested](#whats-only-tested) have the full lists.
+
+## The calls
+A field is a whole number, signed in 1 to 64 bits or unsigned in 1 to 63. A reason is a number from 0 to 255, and you decide what each one means. Records and fields count from 0.
 
 | Call | What it does |
 |-|-|
@@ -47,34 +81,16 @@ That prints `number(255)`, `number(0)`, `blank(1)` and `blank(2)`. demo/main.ste
 | `Batch(layout)`, `batch.push(cells)`, `batch.set(record, field, cell)` | Start a batch and write to it. A write changes the representation or widens a field if it has to, and then returns `:layout_changed`. |
 | `batch.get(record, field)`, `batch.view()`, `batch.bytes`, `batch.layout` | Read a batch. |
 
-- A field is a whole number, signed in 1 to 64 bits or unsigned in 1 to 63. A reason is a number from 0 to 255.
-- **Keep a batch's layout with its bytes,** since its markers depend on its data. For a program that expects one fixed layout, convert to that layout last.
-- A new reason takes a free code if its field has one, and nothing moves. If a field has run out of codes or unused values, or its bitmap gets a second reason, the whole batch is laid out again.
-- Bits that no field describes are padding, and aren't copied. Describe every field that you want to keep.
+## How a blank is marked
+A field has one of three representations, and compacting chooses the first that loses nothing.
 
-## Which fault is named
-If there are several, a refusal names the first in this order.
+| Representation | What it adds to a record | When it's chosen |
+|-|-|-|
+| Reserved values, such as 9999 or -1 | Nothing | The field has an unused value for each reason. |
+| A null bitmap, which holds one reason | 1 bit | It has no unused value, and there's one reason. |
+| Reason codes | 2 to 9 bits | Neither of those would do. |
 
-- **Converting** names the first source field that the target lacks, or else the first target field that the source lacks. After those comes the first cell that would be lost, by record and then by source field.
-- **`View.new`** names a partial record, or else the first unknown code.
-- **A layout** with no fields gets `:no_fields`. Otherwise each field is checked in turn, for `:repeated_name`, `:stored_too_wide`, `:ambiguous_marker`, `:marker_out_of_range`, and `:missing_tag_position` or `:needless_tag_position`, and then for `:outside_record` and `:partial_byte`, first in its bitmap bit or code and then in its value.
-- **`:overlap` comes last,** once every field has passed those. It goes by the lowest bit that's shared, and names the field that starts later there, or is listed later if they start together. So in a 3-byte record with 8-bit fields a, b and c at bits 0, 4 and 20, c is named for going past the end, and not b for overlapping.
-
-## Saving a layout
-Save it with `bytes.encode(batch.layout)`, and read it with `bytes.try_decode<Layout>(saved)`. It's saved with a CRC-32, so a damaged one gives none, unless it still reads as the same layout. That has limits:
-
-- About one damaged layout in four billion gets through.
-- **Layouts that were saved before the checksum was added read back unchecked,** so a damaged one may read as a different layout. Saving one again protects it from then on.
-- **Records' bytes have no check.** Damage to them can change a cell with no error.
-- Anyone can forge a checksum. If a layout comes from outside, check its `record_size` before you convert to it or push, since that decides how much is allocated.
-- Earlier versions of the package refuse any layout that this one saves, so upgrade the programs that read layouts first.
-
-**If upgrading stops your program building,** with `old-bytes` errors about `Layout`, that's because Stet can't tell that your saved layouts still read back. They do, even those from before narrowing. So run the command that ends in `Layout:same`, as the errors print it, and commit your saved/ folder:
-
-```sh
-stet accept src/main.stet from_deps/local_blanks/core/layout.Layout:same
-```
-Don't choose `:lost`, which says that nothing has to read the old layouts.
+If you write a number that's reserved, its marker moves to an unused value. A new reason takes a free code if its field has one, and nothing moves. If a field has run out of codes or unused values, or its bitmap gets a second reason, the whole batch is laid out again.
 
 ## Narrowing
 A field's **declared width** says which numbers it accepts, and its **stored width** is what its value takes in a record. They're `field.kind.bits` and `field.stored_kind().bits`, and are equal unless the field has been narrowed.
@@ -102,7 +118,7 @@ That prints `4 of 32 bits, 2 bytes`, and then `9 of 32 bits, 4 bytes`.
 - Each field gets the least width that holds its numbers and leaves an unused value for each reason. If even its declared width doesn't, it gets the least that holds its numbers, and a bitmap or codes. A signed field stays signed.
 - A write is only refused outside the declared range. A larger number widens its field just enough. A field that has run out of values to reserve gains one bit, and only takes a bitmap or codes at its declared width. Widening lays the whole batch out again.
 - No write makes a field narrower. To get bits back, narrow the batch again.
-- Surveying and compacting work within the stored width. Converting never widens its target, and refuses a number that the stored width can't hold.
+- Surveying and compacting work within the stored width. Converting never widens its target, and refuses a number that the stored width can't hold as `:out_of_range`.
 - To describe a narrowed field by hand, give it `stored_bits`. A layout is refused if that's above the declared width.
 
 ## Preferred values
@@ -133,8 +149,24 @@ That prints `[15, 39, 99]`, which is 9999 in two bytes and then 99.
 - Each field that reserves values takes the entries in order. A reason gets the first of its entries that it can, and a value goes to one reason at most.
 - A field passes over an entry if none of its cells has the reason, if its stored width can't hold the value, or **if one of its real numbers equals the value.** So 9999 may still be a count in some field, and only the layout says for certain. No list is refused.
 - The reasons that are left choose from the lowest up. Each takes the highest unused value left that no entry has, counting entries that were passed over. Only if there's none does it take the highest unused value left, so in a field that's nearly full, a listed value may still stand for another reason.
-- A list never changes a width or the size of a record, and has no effect on a bitmap or codes. Narrowing won't keep extra bits to make room for 9999.
+- A list never changes a width or the size of a record, and has no effect on a bitmap or codes, or on whether a field gets them. Narrowing won't keep extra bits to make room for 9999.
 - The list isn't remembered, so give it each time that you compact or narrow. Writing a real 9999 moves that marker, as it would any other.
+
+## Saving a layout
+To save a layout by itself, use `bytes.encode(batch.layout)`, and read it with `bytes.try_decode<Layout>(saved)`. It's saved with a CRC-32, so a damaged one gives none, unless it still reads as the same layout. That has limits:
+
+- About one damaged layout in four billion gets through.
+- **Layouts that were saved before the checksum was added read back unchecked,** so a damaged one may read as a different layout. Saving one again protects it from then on.
+- **Records' bytes have no check.** Damage to them can change a cell with no error.
+- Anyone can forge a checksum. If a layout comes from outside, check its `record_size` before you convert to it or push, since that decides how much is allocated.
+- Earlier versions of the package refuse any layout that this one saves, so upgrade the programs that read layouts first.
+
+**If upgrading stops your program building,** with `old-bytes` errors about `Layout`, that's because Stet can't tell that your saved layouts still read back. They do, even those from before narrowing. So run the command that ends in `Layout:same`, as the errors print it, and commit your saved/ folder:
+
+```sh
+stet accept src/main.stet from_deps/local_blanks/core/layout.Layout:same
+```
+Don't choose `:lost`, which says that nothing has to read the old layouts.
 
 ## Joining batches
 **Two batches' bytes can only be put end to end if their layouts are equal** (`==`). The same fields and record size aren't enough, since each batch chooses its own widths and markers. Bytes can't say which layout wrote them, so reading them with another turns numbers into blanks, and blanks into numbers, with no error.
@@ -166,6 +198,14 @@ fn main() {
 ```
 That prints `number(12)`, `blank(1)`, `number(15)`, `number(31)` and `blank(2)`. `push` goes by position and not by name, so the batches need the same fields in the same order.
 
+## Which fault is named
+If there are several, a refusal names the first in this order.
+
+- **Converting** names the first source field that the target lacks, or else the first target field that the source lacks. After those comes the first cell that would be lost, by record and then by source field.
+- **`View.new`** names a partial record, or else the first unknown code.
+- **A layout** with no fields gets `:no_fields`. Otherwise each field is checked in turn, for `:repeated_name`, `:stored_too_wide`, `:ambiguous_marker`, `:marker_out_of_range`, and `:missing_tag_position` or `:needless_tag_position`, and then for `:outside_record` and `:partial_byte`, first in its bitmap bit or code and then in its value.
+- **`:overlap` comes last,** once every field has passed those. It goes by the lowest bit that's shared, and names the field that starts later there, or is listed later if they start together. So in a 3-byte record with 8-bit fields a, b and c at bits 0, 4 and 20, c is named for going past the end, and not b for overlapping.
+
 ## Speed
 bench/main.stet times 10 million records of eight fields. On four cores, in nanoseconds a cell, a survey took 0.8, a conversion 1.2 and compacting 2.0. On one core they take about four times as long. `get` took 11, and `set` and `push` about 20.
 
@@ -175,10 +215,11 @@ A list of preferred values takes one more pass over the records, and an empty on
 
 A write that changes the layout visits every record, unless it only takes free codes. Moving a marker took 0.1 s in that batch.
 
-When writes go round the same few numbers, a marker soon comes to rest, whatever the number of records. While some value in the stored width stays unused, by numbers and by other markers, it never leaves the same value twice. So six numbers move it six times at most. That leaves two limits:
+When writes go round the same few numbers, a marker soon comes to rest, whatever the number of records. While some value in the stored width stays unused, by numbers and by other markers, it never leaves the same value twice. So six numbers move it six times at most. That leaves these limits:
 
 - **A marker can move on every write,** if a few cells keep cycling through all the values that the other records and markers leave unused. In a million records, 3,000 such writes to a 2-bit field took 23 s. Give a field like that a bitmap or codes from the start, which no write takes away.
-- Numbers that are always new can go on colliding. That's rare, unless they're aimed at the marker, whose moves are no secret.
+- **Rising numbers collide often in a narrowed field with many reasons.** Pushing two million took 13 s with 256 reasons, and 0.3 s with 3. Narrow such a field after you've filled it.
+- Other numbers that are always new can go on colliding too. That's rare, unless they're aimed at the marker, whose moves are no secret.
 
 A cell's cost also grows with its field's number of markers. Compacting took about 100 ns a cell with 256 of them, and 6,000 with 32,768.
 

@@ -21,7 +21,7 @@ expect_example() {
   test "$(stet run | tr '\n' ';')" = "$2"
 }
 
-expect_example 1 'number(255);number(0);blank(1);blank(2);'
+expect_example 1 '8 bytes became 4;number(15);number(0);blank(1);blank(2);'
 expect_example 2 '4 of 32 bits, 2 bytes;9 of 32 bits, 4 bytes;'
 expect_example 3 '[15, 39, 99];'
 expect_example 4 'number(12);blank(1);number(15);number(31);blank(2);'
