@@ -23,7 +23,7 @@ const not_stocked = 2
 // The records only have a meaning with their layout, so the two are saved together.
 data SavedReports is Bytes { layout: Layout, records: List<u8> }
 
-type Damaged {}
+data Damaged {}
 
 fn main() {
   // The old records have two bytes for boxes, in which 9999 and 9998 aren't counts.
@@ -59,7 +59,7 @@ That prints `8 bytes became 4`, and then `number(15)`, `number(0)`, `blank(1)` a
 - **Describe every field that you want to keep.** Bits that no field describes are padding, and aren't copied.
 
 ## What you can rely on
-It's proved, for every layout and any number of records, that converting, compacting, narrowing and writing keep every cell, apart from the one that you overwrite, and that what you write reads back. It's also proved that compacting and narrowing use no more bits than they need, and that a layout which this version saves reads back the same.
+It's proved, for every layout and any number of records, that converting, compacting, narrowing and writing keep every cell, apart from the one that you overwrite, and that what you write reads back. It's also proved that compacting adds the fewest bits that could mark a field's blanks, that narrowing leaves no field with more bits than it needs, and that a layout which this version saves reads back the same.
 
 It's only tested that a damaged layout is refused, that an earlier version's reads back, which marker is chosen, which fault a refusal names, and how the time grows. Nothing checks that records are undamaged, or that you read them with the layout that wrote them. [What's proved](#whats-proved) and [What's only tested](#whats-only-tested) have the full lists.
 
@@ -240,7 +240,7 @@ These hold for every layout and any number of records, from the calls above down
 - **Widening.** A number that's outside the stored range gives its field the least width that holds it, with the same reserved values, bitmap or codes. A field that reserves values and is below its declared width gains one bit if it needs another value and has none, and takes no bitmap or codes. No other write changes a stored width.
 - **Panics.** Making a layout or a view, reading, surveying, converting, compacting, narrowing and writing never panic, apart from the mistakes under "What's checked at run time". Making a view, surveying, converting, compacting, narrowing and writing always come to an end.
 
-The proofs take the claims of Stet's own libraries as given, and don't cover running out of memory or how long a call takes. `stet prove --list-claims` lists the package's claims. Lemmas are in core/proofs/.
+The proofs take the claims of Stet's own libraries as given, and don't cover running out of memory or how long a call takes. `stet prove --list-claims` lists the package's claims. It says of many that they're proved for what this program passes. That's because the walk in core/walk.stet is generic, and is proved for each of its four uses, which an importer can't add to. Lemmas are in core/proofs/.
 
 ## What's only tested
 Most of these are compared, on random layouts, with a plain version that works a bit at a time (tests/model.tests).
